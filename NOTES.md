@@ -1,0 +1,27 @@
+# Notes
+
+## Open questions
+SPEC.md leaves these open. Each says what the program does today.
+
+- **What is a supplier's share a share of?** Of each line's quantity, rounded down to whole units,
+  and not of the tender's value. The limit holds even if nobody else can cover the line.
+- **What makes up the delivered unit cost?** The price of a pack plus the delivery charge for a
+  pack, divided by the pack's size. A tender has one currency, and a line has one unit. There is no
+  flat charge per shipment, since the ranking would then depend on the quantities awarded.
+- **Does a minimum apply to each award, or to a supplier's total?** To each award, since each is
+  answered by itself. So a winner isn't topped up by less than its minimum, and can't confirm less.
+- **May the last pack overshoot the need?** No. What no whole pack fits into stays uncovered.
+- **What if a winner never answers?** The award lapses after a time that the buyer sets, and its
+  quantity is passed on as if it had been declined.
+- **Who sees a bid after the deadline?** Its author and the tender's buyer. Rivals never do.
+- **May a buyer change or cancel a tender, or veto an award?** No.
+
+## Rules that must always hold
+1. Nobody but its author sees a bid before the deadline, or learns that it exists.
+2. No bid is placed, changed or withdrawn after the deadline.
+3. An award always respects the bidder's minimum, capacity and whole packs.
+4. A buyer is never awarded more than a line needs, and no supplier gets more than the share limit.
+5. Awards go in order of delivered unit cost. Whenever a cheaper bid is passed over, the award
+   records the constraint that ruled it out.
+6. Whatever a winner turns down is offered to the others, and what a winner confirmed stays theirs.
+7. The report accounts for every unit, as confirmed, awaiting an answer or uncovered.
