@@ -25,3 +25,7 @@ SPEC.md leaves these open. Each says what the program does today.
    records the constraint that ruled it out.
 6. Whatever a winner turns down is offered to the others, and what a winner confirmed stays theirs.
 7. The report accounts for every unit, as confirmed, awaiting an answer or uncovered.
+
+## Other rules
+- The admin adds every account, so that a supplier can't get around the share limit by signing up
+  twice. An account is a buyer or a supplier for good.

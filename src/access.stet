@@ -1,12 +1,15 @@
 // Who is calling, and which rows they may reach. A statement takes each table from one of these
 // functions, so a handler can't forget the rule.
 
+import error
 import json { Json }
 import keys
 import sql { Row }
 import server/auth
-import server/http { Staff }
+import server/db { Tx }
+import server/http { SignedIn, Staff }
 import server/tables
+import server/verbs
 
 // ## Signing in
 
@@ -37,6 +40,46 @@ pub fn sign_in(request: http.SignInRequest, admin_token: keys.Key) -> auth.SignI
   })
 }
 
+// ## Callers
+
+data Standing is Row { id: Int, role: Role, is_invited: Bool }
+
+// This is read in the request's own transaction, so a new invitation shuts out a write that's
+// already under way.
+fn standing_of(caller: SignedIn<Text>, edit tx: Tx) -> Standing {
+  id = caller.id.to_int() else fail error.forbidden("the admin takes no part in tenders")
+  error.found(tx.find<Standing>(Accounts.rows(), id))
+}
+
+// Whoever holds an account's token, or its invitation.
+pub check Holder { pub readonly id: Int }
+
+pub Holder is verbs.Caller<Text> {
+  checks = ["account"]
+
+  fn admit(take by: SignedIn<Text>, _given: (), edit tx: Tx) -> Holder {
+    Holder { id: standing_of(by, edit tx).id }
+  }
+}
+
+// A buyer or a supplier. The admin has seen their invitation, so that isn't enough.
+pub check Party { pub readonly id: Int, pub readonly role: Role }
+
+pub Party is verbs.Caller<Text> {
+  checks = ["account", "own token"]
+
+  fn admit(take by: SignedIn<Text>, _given: (), edit tx: Tx) -> Party { party_of(by, edit tx) }
+}
+
+fn party_of(caller: SignedIn<Text>, edit tx: Tx) -> Party {
+  standing = standing_of(caller, edit tx)
+  if standing.is_invited {
+    fail error.forbidden("exchange the invitation at POST /token first", code: "invitation_only")
+  }
+
+  Party { id: standing.id, role: standing.role }
+}
+
 // ## Accounts
 
 pub type Accounts {}
@@ -47,3 +90,11 @@ Accounts is tables.Shared {
 }
 
 pub fn all_accounts(_: Staff<Text>) -> sql.Writable<Accounts, sql.Everyone> { Accounts.rows() }
+
+pub fn held_account(holder: Holder) -> sql.Writable<Accounts, sql.Everyone> {
+  Accounts.rows().where("id = {holder.id}")
+}
+
+pub fn own_account(party: Party) -> sql.Rows<Accounts> {
+  Accounts.rows().where("id = {party.id}").read_only()
+}

@@ -1,4 +1,6 @@
-// The admin adds the accounts of buyers and suppliers.
+// The admin adds the accounts of buyers and suppliers, but never learns their tokens, which would
+// open their sealed bids. It only hands out an invitation, which its holder exchanges for a token.
+import error
 import json { Json }
 import sql { Row }
 import server/auth
@@ -6,11 +8,14 @@ import server/db { Tx }
 import server/http { Staff }
 import server/row
 import server/verbs { Verbs }
-import ./access { Role }
+import ./access { Holder, Party, Role }
 
 pub fn add_routes(edit router: http.Router<Text>) {
   // A token is never stored, so a retry can't be sent the same one.
   router.change("POST /accounts", add_account, key: :ignored)
+  router.change("POST /accounts/:id/invitation", invite_again, key: :ignored)
+  router.change("POST /token", replace_token, key: :ignored)
+  router.query("GET /me", show_own_account)
 }
 
 type Name = Text where 1 <= it.char_count() <= 100
@@ -19,10 +24,34 @@ data NewAccount is Json { name: Name, role: Role }
 data Account is Json, Row { id: Int, name: Text, role: Role }
 
 fn add_account(admin: Staff<Text>, edit tx: Tx, new: NewAccount) -> http.Response {
-  token = auth.new_token()
+  invitation = auth.new_token()
   account = row.required(tx.execute_one<Account>("""
     insert into {access.all_accounts(admin)} (name, role, token_hash)
-    values ({new.name}, {new.role}, {token.hash}) returning *
+    values ({new.name}, {new.role}, {invitation.hash}) returning *
     """))
-  http.json(201, json.encode(account)).with_token("token", token)
+  http.json(201, json.encode(account)).with_token("invitation", invitation)
+}
+
+// For a token that was lost or stolen, which stops working.
+fn invite_again(admin: Staff<Text>, edit tx: Tx, id: Int) -> http.Response {
+  invitation = auth.new_token()
+  tx.must_change("""
+    update {access.all_accounts(admin)} set token_hash = {invitation.hash}, is_invited = true
+    where id = {id}
+    """)
+  http.json_with_token(201, "invitation", invitation)
+}
+
+// The invitation or the token that the request came with stops working.
+fn replace_token(holder: Holder, edit tx: Tx) -> http.Response {
+  token = auth.new_token()
+  tx.must_change("""
+    update {access.held_account(holder)} set token_hash = {token.hash}, is_invited = false
+    where id = {holder.id}
+    """)
+  http.json_with_token(201, "token", token)
+}
+
+fn show_own_account(party: Party, edit tx: Tx) -> Account {
+  error.found(tx.find<Account>(access.own_account(party), party.id))
 }

@@ -20,5 +20,9 @@ pub Migrations is db.Schema {
           token_hash bytea not null unique)
         """,
     ),
+    db.step(
+      "add_invitations",
+      "alter table account add column is_invited boolean not null default true",
+    ),
   ]
 }
