@@ -29,3 +29,4 @@ SPEC.md leaves these open. Each says what the program does today.
 ## Other rules
 - The admin adds every account, so that a supplier can't get around the share limit by signing up
   twice. An account is a buyer or a supplier for good.
+- A line whose share limit is less than one unit is refused, since nobody could ever win it.

@@ -8,6 +8,7 @@ import sql { Row }
 import server/auth
 import server/db { Tx }
 import server/http { SignedIn, Staff }
+import server/row_ids
 import server/tables
 import server/verbs
 
@@ -71,6 +72,18 @@ pub Party is verbs.Caller<Text> {
   fn admit(take by: SignedIn<Text>, _given: (), edit tx: Tx) -> Party { party_of(by, edit tx) }
 }
 
+pub check Buyer { pub readonly party: Party }
+
+pub Buyer is verbs.Caller<Text> {
+  checks = ["account", "own token", "buyer"]
+
+  fn admit(take by: SignedIn<Text>, _given: (), edit tx: Tx) -> Buyer {
+    party = party_of(by, edit tx)
+    if party.role != :buyer { fail error.forbidden("only a buyer may do that") }
+    Buyer { party }
+  }
+}
+
 fn party_of(caller: SignedIn<Text>, edit tx: Tx) -> Party {
   standing = standing_of(caller, edit tx)
   if standing.is_invited {
@@ -98,3 +111,49 @@ pub fn held_account(holder: Holder) -> sql.Writable<Accounts, sql.Everyone> {
 pub fn own_account(party: Party) -> sql.Rows<Accounts> {
   Accounts.rows().where("id = {party.id}").read_only()
 }
+
+// ## Tenders and their lines
+
+pub type Tenders {}
+
+Tenders is tables.Shared {
+  name = "tender"
+  fixed = ["buyer_id", "deadline"]
+}
+
+pub Tenders is row_ids.Table {
+  Key = Int
+  fn column() -> row_ids.Column { Tenders.whole().ids_in("id") }
+}
+
+pub type Lines {}
+
+Lines is tables.Shared {
+  name = "line"
+  fixed = ["tender_id", "quantity", "max_share_percent"]
+}
+
+pub fn own_tenders(buyer: Buyer) -> sql.Writable<Tenders, sql.Everyone> {
+  Tenders.rows().restrict_to("buyer_id = {buyer.party.id}")
+}
+
+pub fn own_lines(buyer: Buyer) -> sql.Writable<Lines, sql.Everyone> {
+  Lines.rows().restrict_to("tender_id in (select id from {own_tenders(buyer)})")
+}
+
+// Every supplier sees every tender, and a buyer only their own.
+pub fn visible_tenders(party: Party) -> sql.Rows<Tenders> {
+  match party.role {
+    :supplier => Tenders.rows().read_only()
+    :buyer => Tenders.rows().where("buyer_id = {party.id}").read_only()
+  }
+}
+
+pub fn visible_lines(party: Party) -> sql.Rows<Lines> {
+  Lines.rows().where("tender_id in (select id from {visible_tenders(party)})").read_only()
+}
+
+pub data Named is Row { id: Int, name: Text }
+
+// Any party may learn the name of an account that a tender, a bid or an award shows them.
+pub fn account_names() -> sql.Rows<Named> { "select id, name from {Accounts.rows()}" }

@@ -24,5 +24,25 @@ pub Migrations is db.Schema {
       "add_invitations",
       "alter table account add column is_invited boolean not null default true",
     ),
+    db.step(
+      "create_tender",
+      """
+        create table tender (
+          id bigserial primary key,
+          buyer_id bigint not null references account,
+          title text not null,
+          currency text not null,
+          deadline timestamptz not null);
+        create index tender_by_buyer on tender (buyer_id, id);
+        create table line (
+          id bigserial primary key,
+          tender_id bigint not null references tender,
+          item text not null,
+          unit text not null,
+          quantity bigint not null check (quantity > 0),
+          max_share_percent bigint not null check (max_share_percent between 1 and 100));
+        create index line_by_tender on line (tender_id, id)
+        """,
+    ),
   ]
 }

@@ -12,8 +12,13 @@ import server/http
 import ./access
 import ./accounts
 import ./database
+import ./tenders
 
-fn add_routes(edit router: http.Router<Text>) { accounts.add_routes(edit router) }
+fn add_routes(edit router: http.Router<Text>) {
+  accounts.add_routes(edit router)
+  tenders.add_routes(edit router)
+  router.health("/healthz", () => true)
+}
 
 // HOSTS lists the names that the server answers to, and DATABASE_URL names the database.
 fn main() {

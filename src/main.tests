@@ -2,7 +2,7 @@
 import json
 import keys { FakeKeys }
 import server/db { Schema }
-import server/scenarios { Reply, TestClient, anonymous, as_user }
+import server/scenarios { Reply, TestClient, anonymous, as_user, wait }
 import server/test_db
 
 with scenarios
@@ -32,6 +32,8 @@ fn accept(name: Str, invited: Reply) -> TestClient {
   exchanged = with_token(name, invited.text_at("invitation")).post("/token", "")
   with_token(name, exchanged.text_at("token"))
 }
+
+fn buyer(name: Str) -> TestClient { accept(name, add_account(admin(), name, "buyer")) }
 
 fn supplier(name: Str) -> TestClient { accept(name, add_account(admin(), name, "supplier")) }
 
@@ -67,5 +69,83 @@ test "a new invitation ends the account's token" {
     expect sam.get("/me").status() == 401
     expect accept("sam", invited).get("/me").text_at("name") == "sam"
     expect admin().post("/accounts/99/invitation", "").status() == 404
+  })
+}
+
+// ## Tenders
+
+// A scene's clock starts an hour before this.
+const deadline: Str = "2027-03-01T10:00:00Z"
+
+// One line of 100 bolts.
+fn tender_body(max_share: Int = 60, title: Str = "Fasteners") -> Text {
+  """
+    \{"title": "{title}", "currency": "EUR", "deadline": "{deadline}",
+      "max_share_percent": {max_share},
+      "lines": [\{"item": "M8 bolt", "unit": "piece", "quantity": 100}]}
+    """
+}
+
+data Published { path: Text, line: Text }
+
+// Returns the paths of the tender and of its line.
+fn publish(by: TestClient, body: Str = tender_body()) -> Published {
+  reply = by.post("/tenders", body)
+  Published { path: "/tenders/{reply.int_at("id")}", line: "/lines/{reply.int_at("lines.0.id")}" }
+}
+
+test "a tender is seen by its buyer and every supplier" {
+  with_server(() => {
+    (ann, bo, sam) = (buyer("ann"), buyer("bo"), supplier("sam"))
+    tender = publish(ann)
+    shown = sam.get(tender.path)
+    expect shown.text_at("buyer") == "ann" and shown.text_at("lines.0.item") == "M8 bolt"
+    expect ann.get(tender.path).body == shown.body
+    expect bo.get(tender.path).status() == 404 and bo.get("/tenders").int_at("items.size") == 0
+    expect admin().get(tender.path).status() == 403
+    expect sam.post("/tenders", tender_body()).status() == 403
+
+    expect sam.get("/tenders?open=true").int_at("items.size") == 1
+    wait(1h)
+    expect sam.get("/tenders?open=true").int_at("items.size") == 0
+    expect sam.get("/tenders?open=false").int_at("items.size") == 1
+  })
+}
+
+test "a line may have its own share limit" {
+  with_server(() => {
+    press = `{"item": "Press", "unit": "piece", "quantity": 1, "max_share_percent": 100}`
+    reply = buyer("ann").post("/tenders", tender_body().replace("[", "[{press}, "))
+    expect reply.int_at("lines.0.max_share_percent") == 100
+    expect reply.int_at("lines.1.max_share_percent") == 60
+  })
+}
+
+test "a tender that could never be awarded is refused" {
+  with_server(() => {
+    ann = buyer("ann")
+    for (good, bad) in [
+      (deadline, "2027-03-01T08:00:00Z"),
+      ("EUR", "euro"),
+      (": 60", ": 0"),
+      (": 60", ": 101"),
+      (": 100", ": 0"),
+      (": 100", ": 1"),  // 60% of that is less than one.
+      (": 100", ": 1000000001"),
+      (`{"item": "M8 bolt", "unit": "piece", "quantity": 100}`, ""),
+    ] {
+      expect ann.post("/tenders", tender_body().replace(good, bad)).status() == 400
+    }
+
+    expect ann.get("/tenders").int_at("items.size") == 0
+  })
+}
+
+test "a retry doesn't publish twice, even if a reply is lost" {
+  with_server(() => {
+    ann = buyer("ann").with_header("idempotency-key", "k")
+    _ = simulate(only: [:lost_reply], () => ann.post("/tenders", tender_body()))
+    expect ann.post("/tenders", tender_body()).status() == 201
+    expect ann.get("/tenders").int_at("items.size") == 1
   })
 }

@@ -1,0 +1,17 @@
+// The numbers that tenders and bids are made of. Their ranges keep all arithmetic exact.
+
+// A count of a line's units, such as bolts or kilograms.
+pub type Quantity = Int where 0 <= it <= 1_000_000_000
+pub type PositiveQuantity = Int where 1 <= it <= 1_000_000_000
+
+pub type Percent = Int where 1 <= it <= 100
+
+// The most of a line that one supplier may hold.
+pub fn share_limit(needed: Quantity, max_share: Percent) -> Quantity {
+  claim result * 100 <= needed * max_share < (result + 1) * 100
+
+  needed * max_share / 100
+}
+
+expect share_limit(999, 50) == 499
+expect share_limit(1, 99) == 0

@@ -1,0 +1,123 @@
+// A buyer publishes a tender, which is a list of needed goods with a deadline for bids.
+import error
+import format
+import json { Json }
+import sql { Row }
+import server/db { Page, Tx }
+import server/http { Created }
+import server/owned
+import server/row
+import server/row_ids { Id }
+import server/verbs { Verbs }
+import ./access { Buyer, Party, Tenders }
+import ./amounts { Percent, PositiveQuantity }
+
+pub fn add_routes(edit router: http.Router<Text>) {
+  // This fits the most lines, each with the longest texts.
+  router.with(http.Options { max_body: 4_000_000 }, large => large.change("POST /tenders", publish))
+  router.query("GET /tenders", list_tenders)
+  router.query("GET /tenders/:id", show_tender)
+}
+
+type Words = Text where 1 <= it.char_count() <= 200
+type Unit = Text where 1 <= it.char_count() <= 20
+
+type Currency = Text
+  where it.size == 3 and it.bytes.all(letter => letter is 'A'..='Z'),
+    "must be three capital letters"
+
+data NewLine is Json {
+  item: Words,
+  unit: Unit,
+  quantity: PositiveQuantity,
+  max_share_percent: Percent? = none,  // in place of the tender's
+}
+
+type NewLines = List<NewLine> where 1 <= it.size <= 1000
+
+data NewTender is Json {
+  title: Words,
+  currency: Currency,
+  deadline: Moment,
+  max_share_percent: Percent,
+  lines: NewLines,
+}
+
+data Heading is Json, Row {
+  id: Id<Tenders>,
+  buyer_id: Int,
+  buyer: Text,
+  title: Text,
+  currency: Text,
+  deadline: Moment,
+}
+
+data AddedLine is Row {
+  tender_id: Id<Tenders>,
+  item: Text,
+  unit: Text,
+  quantity: Int,
+  max_share_percent: Int,
+}
+
+data Line is Json, Row { id: Int, item: Text, unit: Text, quantity: Int, max_share_percent: Int }
+
+data Tender is Json { heading: format.Flat<Heading>, lines: List<Line> }
+Tender is row_ids.Searchable { skip lines }  // They last as long as the tender does.
+
+fn publish(buyer: Buyer, edit tx: Tx, new: NewTender) -> Created<Tender> {
+  if new.deadline <= Clock.now() {
+    fail error.bad_request("the deadline has to be in the future")
+  }
+
+  id = row.required(tx.execute_one<Id<Tenders>>("""
+    insert into {access.own_tenders(buyer)} (buyer_id, title, currency, deadline)
+    values ({buyer.party.id}, {new.title}, {new.currency}, {new.deadline}) returning id
+    """))
+
+  var lines = List<AddedLine>()
+  for index, line in new.lines {
+    max_share_percent = line.max_share_percent else new.max_share_percent
+    if amounts.share_limit(line.quantity, max_share_percent) == 0 {
+      fail error.bad_request("the share limit of lines[{index}] is less than one unit")
+    }
+
+    lines.push(AddedLine {
+      tender_id: id,
+      item: line.item,
+      unit: line.unit,
+      quantity: line.quantity,
+      max_share_percent,
+    })
+  }
+
+  _ = tx.insert_all(access.own_lines(buyer), lines)
+  Created(show_tender(buyer.party, edit tx, id))
+}
+
+fn headings(party: Party) -> sql.Rows<Heading> {
+  """
+    select tender.id, buyer_id, buyer.name as buyer, title, currency, deadline
+    from {access.visible_tenders(party)} join {access.account_names()} buyer on buyer.id = buyer_id
+    """
+}
+
+data Filter is http.Query { open: Bool? = none }
+
+fn list_tenders(
+  party: Party,
+  edit tx: Tx,
+  filter: Filter,
+  paging: owned.Wanted<100>,
+) -> Page<Heading> {
+  var rows = headings(party)
+  if filter.open is some(is_open) { rows = rows.where("(deadline > {Clock.now()}) = {is_open}") }
+  tx.page<Heading>(rows, "id", paging.page())
+}
+
+fn show_tender(party: Party, edit tx: Tx, id: Id<Tenders>) -> Tender {
+  heading = error.found(tx.find<Heading>(headings(party), id))
+  lines =
+    tx.all<Line>("select * from {access.visible_lines(party)} where tender_id = {id} order by id")
+  Tender { heading: format.Flat(heading), lines }
+}
