@@ -84,6 +84,18 @@ pub Buyer is verbs.Caller<Text> {
   }
 }
 
+pub check Supplier { pub readonly party: Party }
+
+pub Supplier is verbs.Caller<Text> {
+  checks = ["account", "own token", "supplier"]
+
+  fn admit(take by: SignedIn<Text>, _given: (), edit tx: Tx) -> Supplier {
+    party = party_of(by, edit tx)
+    if party.role != :supplier { fail error.forbidden("only a supplier may do that") }
+    Supplier { party }
+  }
+}
+
 fn party_of(caller: SignedIn<Text>, edit tx: Tx) -> Party {
   standing = standing_of(caller, edit tx)
   if standing.is_invited {
@@ -157,3 +169,26 @@ pub data Named is Row { id: Int, name: Text }
 
 // Any party may learn the name of an account that a tender, a bid or an award shows them.
 pub fn account_names() -> sql.Rows<Named> { "select id, name from {Accounts.rows()}" }
+
+// ## Bids
+
+pub type Bids {}
+
+Bids is tables.Shared {
+  name = "bid"
+  fixed = ["line_id", "supplier_id"]
+}
+
+pub fn own_bids(supplier: Supplier) -> sql.Writable<Bids, sql.Everyone> {
+  Bids.rows().restrict_to("supplier_id = {supplier.party.id}")
+}
+
+// This returns a statement and not the rows, so that the admin can't read them.
+pub fn withdraw_sealed_bids(_: Staff<Text>, supplier_id: Int, now: Moment) -> sql.Statement {
+  """
+    delete from {Bids.rows()}
+    where supplier_id = {supplier_id} and exists (
+      select 1 from {Lines.rows()} join {Tenders.rows()} on tender.id = line.tender_id
+      where line.id = bid.line_id and tender.deadline > {now})
+    """
+}

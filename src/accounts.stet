@@ -32,8 +32,10 @@ fn add_account(admin: Staff<Text>, edit tx: Tx, new: NewAccount) -> http.Respons
   http.json(201, json.encode(account)).with_token("invitation", invitation)
 }
 
-// For a token that was lost or stolen, which stops working.
+// For a token that was lost or stolen, which stops working. The admin could use the new invitation
+// itself, so the account's sealed bids are withdrawn first.
 fn invite_again(admin: Staff<Text>, edit tx: Tx, id: Int) -> http.Response {
+  tx.execute(access.withdraw_sealed_bids(admin, id, Clock.now()))
   invitation = auth.new_token()
   tx.must_change("""
     update {access.all_accounts(admin)} set token_hash = {invitation.hash}, is_invited = true

@@ -6,6 +6,10 @@ pub type PositiveQuantity = Int where 1 <= it <= 1_000_000_000
 
 pub type Percent = Int where 1 <= it <= 100
 
+// An amount in the tender's currency.
+pub type Money = Decimal(2)
+pub type Price = Money where 0 <= it <= 10_000_000
+
 // The most of a line that one supplier may hold.
 pub fn share_limit(needed: Quantity, max_share: Percent) -> Quantity {
   claim result * 100 <= needed * max_share < (result + 1) * 100

@@ -44,5 +44,22 @@ pub Migrations is db.Schema {
         create index line_by_tender on line (tender_id, id)
         """,
     ),
+    // A bid has no serial number, since the gaps would tell a supplier about other bids.
+    db.step(
+      "create_bid",
+      """
+        create table bid (
+          line_id bigint not null references line,
+          supplier_id bigint not null references account,
+          pack_size bigint not null check (pack_size > 0),
+          pack_price numeric(10, 2) not null check (pack_price >= 0),
+          delivery_per_pack numeric(10, 2) not null check (delivery_per_pack >= 0),
+          minimum bigint not null check (minimum >= 0),
+          capacity bigint not null check (capacity >= minimum),
+          placed_at timestamptz not null,
+          primary key (line_id, supplier_id));
+        create index bid_by_supplier on bid (supplier_id, line_id)
+        """,
+    ),
   ]
 }

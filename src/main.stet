@@ -11,12 +11,14 @@ import server/db { Db, Tx }
 import server/http
 import ./access
 import ./accounts
+import ./bids
 import ./database
 import ./tenders
 
 fn add_routes(edit router: http.Router<Text>) {
   accounts.add_routes(edit router)
   tenders.add_routes(edit router)
+  bids.add_routes(edit router)
   router.health("/healthz", () => true)
 }
 

@@ -4,6 +4,7 @@ import keys { FakeKeys }
 import server/db { Schema }
 import server/scenarios { Reply, TestClient, anonymous, as_user, wait }
 import server/test_db
+import server/two_worlds
 
 with scenarios
 
@@ -147,5 +148,89 @@ test "a retry doesn't publish twice, even if a reply is lost" {
     _ = simulate(only: [:lost_reply], () => ann.post("/tenders", tender_body()))
     expect ann.post("/tenders", tender_body()).status() == 201
     expect ann.get("/tenders").int_at("items.size") == 1
+  })
+}
+
+// ## Bids
+
+fn bid_body(price: Str, pack_size: Int = 1, minimum: Int = 0, capacity: Int = 1000) -> Text {
+  """
+    \{"pack_size": {pack_size}, "pack_price": {price}, "minimum": {minimum}, "capacity": {capacity}}
+    """
+}
+
+fn Published.bid(self, by: TestClient, body: Str) -> Reply { by.put("{@line}/bid", body) }
+
+fn Published.own_bids(self, by: TestClient) -> Reply { by.get("{@path}/bids") }
+
+test "a bid can be replaced or withdrawn until the deadline" {
+  with_server(() => {
+    (ann, sam, tia) = (buyer("ann"), supplier("sam"), supplier("tia"))
+    tender = publish(ann)
+    expect tender.bid(sam, bid_body("2.00")).status() == 200
+    expect tia.delete("{tender.line}/bid").status() == 404
+    expect sam.delete("{tender.line}/bid").status() == 204
+    expect tender.own_bids(sam).int_at("items.size") == 0
+    expect tender.bid(sam, bid_body("3.00")).status() == 200
+    expect tender.bid(sam, bid_body("2.50")).json_at("pack_price") == "2.50"
+
+    wait(1h)
+    expect tender.bid(sam, bid_body("1.00")).status() == 409
+    expect tender.bid(tia, bid_body("1.00")).status() == 409
+    expect sam.delete("{tender.line}/bid").status() == 409
+    kept = tender.own_bids(sam)
+    expect kept.int_at("items.size") == 1 and kept.json_at("items.0.pack_price") == "2.50"
+  })
+}
+
+test "a bid that could never be awarded is refused" {
+  with_server(() => {
+    (ann, sam) = (buyer("ann"), supplier("sam"))
+    tender = publish(ann)
+    for body in [
+      bid_body("-0.01"),
+      bid_body("0.001"),
+      bid_body("10000000.01"),
+      bid_body("1", pack_size: 0),
+      bid_body("1", pack_size: 10, capacity: 9),
+      bid_body("1", minimum: 11, capacity: 10),
+      bid_body("1", pack_size: 10, minimum: 21, capacity: 29),
+    ] {
+      expect tender.bid(sam, body).status() == 400
+    }
+
+    expect tender.bid(ann, bid_body("1")).status() == 403
+    expect sam.put("/lines/99/bid", bid_body("1")).status() == 404
+  })
+}
+
+test "before the deadline, nobody but its author can tell that a bid exists" {
+  set_time_limit(5m)
+  two_worlds.run(with_server, worlds => {
+    (ann, sam, tia) = (buyer("ann"), supplier("sam"), supplier("tia"))
+    tender = publish(ann)
+    _ = worlds.secretly(
+      owner: sam,
+      outsiders: [ann, tia, admin(), anonymous()],
+      () => tender.bid(sam, bid_body("2.00")),
+    )
+    expect tender.bid(tia, bid_body("3.00")).status() == 200
+  })
+}
+
+test "the admin can't read a sealed bid by taking over its account" {
+  with_server(() => {
+    (ann, sam, tia) = (buyer("ann"), supplier("sam"), supplier("tia"))
+    closed = publish(ann)
+    sealed = publish(ann, tender_body().replace(deadline, "2027-03-02T10:00:00Z"))
+    for tender in [closed, sealed] {
+      for bidder in [sam, tia] { expect tender.bid(bidder, bid_body("2.00")).status() == 200 }
+    }
+
+    wait(1h)
+    impostor = accept("impostor", admin().post("/accounts/{id_of(sam)}/invitation", ""))
+    expect sealed.own_bids(impostor).int_at("items.size") == 0
+    expect closed.own_bids(impostor).int_at("items.size") == 1
+    expect sealed.own_bids(tia).int_at("items.size") == 1
   })
 }

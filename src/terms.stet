@@ -1,0 +1,37 @@
+// What a supplier offers on one line.
+import json { Json }
+import sql { Row }
+import ./amounts { PositiveQuantity, Price, Quantity }
+
+// The pack size, the minimum and the capacity all count the line's units.
+pub data Terms {
+  pack_size: PositiveQuantity,
+  pack_price: Price,
+  delivery_per_pack: Price = 0,
+  minimum: Quantity = 0,       // for each award
+  capacity: PositiveQuantity,  // for all of the line's awards together
+}
+
+pub Terms is Json
+pub Terms is Row
+
+// Whether this quantity could be delivered as one order, leaving the capacity aside.
+pub spec fn is_order(terms: Terms, quantity: Int) -> Bool {
+  quantity > 0 and quantity % terms.pack_size == 0 and quantity >= terms.minimum
+}
+
+// Returns the largest order that fits in `room`, or 0 if none does.
+pub fn Terms.largest_order(self, room: Quantity) -> Quantity {
+  claim result <= room and (result == 0 or is_order(self, result))
+  claim every quantity: Int {
+    if result < quantity <= room { not is_order(self, quantity) }
+  }
+
+  whole_packs = room - room % @pack_size
+  if whole_packs >= @minimum { whole_packs } else { 0 }
+}
+
+test "an order is whole packs, and at least the minimum" {
+  terms = Terms { pack_size: 10, pack_price: 1, minimum: 25, capacity: 100 }
+  expect [9, 29, 30, 39].map(room => terms.largest_order(room)) == [0, 0, 30, 30]
+}
