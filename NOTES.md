@@ -32,3 +32,5 @@ SPEC.md leaves these open. Each says what the program does today.
 - A line whose share limit is less than one unit is refused, since nobody could ever win it.
 - Bidding is closed from the very moment of the deadline, by the server's clock.
 - A bid is refused if no whole number of packs lies between its minimum and its capacity.
+- Of two bids with exactly the same delivered unit cost, the one placed earlier ranks first, and then
+  the older account's. A bid that's replaced counts as placed anew.

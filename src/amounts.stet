@@ -9,6 +9,7 @@ pub type Percent = Int where 1 <= it <= 100
 // An amount in the tender's currency.
 pub type Money = Decimal(2)
 pub type Price = Money where 0 <= it <= 10_000_000
+pub type UnitCost = Decimal(6)
 
 // The most of a line that one supplier may hold.
 pub fn share_limit(needed: Quantity, max_share: Percent) -> Quantity {

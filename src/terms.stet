@@ -1,7 +1,7 @@
 // What a supplier offers on one line.
 import json { Json }
 import sql { Row }
-import ./amounts { PositiveQuantity, Price, Quantity }
+import ./amounts { Money, PositiveQuantity, Price, Quantity, UnitCost }
 
 // The pack size, the minimum and the capacity all count the line's units.
 pub data Terms {
@@ -14,6 +14,15 @@ pub data Terms {
 
 pub Terms is Json
 pub Terms is Row
+
+pub fn Terms.delivered_pack_price(self) -> Money { @pack_price + @delivery_per_pack }
+
+// Rounded for people to read. The ranking goes by the exact cost.
+pub fn Terms.delivered_unit_cost(self) -> UnitCost {
+  pack_cost = UnitCost.from_decimal(@delivered_pack_price(), :half_even)
+    else panic("a price fits in six places")
+  pack_cost.div(@pack_size, :half_even)
+}
 
 // Whether this quantity could be delivered as one order, leaving the capacity aside.
 pub spec fn is_order(terms: Terms, quantity: Int) -> Bool {
@@ -34,4 +43,9 @@ pub fn Terms.largest_order(self, room: Quantity) -> Quantity {
 test "an order is whole packs, and at least the minimum" {
   terms = Terms { pack_size: 10, pack_price: 1, minimum: 25, capacity: 100 }
   expect [9, 29, 30, 39].map(room => terms.largest_order(room)) == [0, 0, 30, 30]
+}
+
+test "the unit cost includes delivery" {
+  terms = Terms { pack_size: 3, pack_price: 1.50, delivery_per_pack: 0.50, capacity: 100 }
+  expect terms.delivered_unit_cost() == 0.666667
 }
