@@ -34,3 +34,6 @@ SPEC.md leaves these open. Each says what the program does today.
 - A bid is refused if no whole number of packs lies between its minimum and its capacity.
 - Of two bids with exactly the same delivered unit cost, the one placed earlier ranks first, and then
   the older account's. A bid that's replaced counts as placed anew.
+- The cheapest bid takes all that it can, even if taking less would let a later bid's packs or
+  minimum cover more of the line.
+- If several constraints rule a bid out, the award names the tightest.

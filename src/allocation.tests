@@ -1,0 +1,34 @@
+fn bidder(pack_size: Quantity = 1, minimum: Quantity = 0, capacity: Quantity = 1000) -> Bidder {
+  Bidder { terms: Terms { pack_size, pack_price: 1, minimum, capacity } }
+}
+
+fn outcome(ranked: [Bidder], share_limit: Quantity, open: Quantity) -> List<(Int, Constraint)> {
+  allocate(ranked, share_limit, open).map(turn => (Int(turn.awarded), turn.stopped_by))
+}
+
+test "each bidder is stopped by its tightest constraint" {
+  ranked = [bidder(capacity: 15), bidder(), bidder(minimum: 26), bidder(pack_size: 10), bidder()]
+  expect outcome(ranked, 60, 100)
+    == [(15, :capacity), (60, :share_limit), (0, :minimum), (20, :whole_packs), (5, :whole_packs)]
+}
+
+test "a minimum over the share limit rules a bid out" {
+  expect outcome([bidder(minimum: 61)], 60, 100) == [(0, :share_limit)]
+}
+
+test "a minimum that isn't whole packs is rounded up to them" {
+  expect outcome([bidder(pack_size: 10, minimum: 25)], 100, 29) == [(0, :minimum)]
+  expect outcome([bidder(pack_size: 10, minimum: 25)], 100, 30) == [(30, :whole_packs)]
+}
+
+test "what a bidder already holds counts toward its capacity and its share" {
+  ranked = [Bidder { ..bidder(capacity: 30), held: 20 }, Bidder { ..bidder(), held: 35 }]
+  expect outcome(ranked, 50, 45) == [(10, :capacity), (15, :share_limit)]
+}
+
+test "a bidder that turned an award down gets no more" {
+  ranked = [Bidder { ..bidder(), has_declined: true }, Bidder { ..bidder(), has_lapsed: true }]
+  expect outcome(ranked, 100, 100) == [(0, :declined), (0, :lapsed)]
+}
+
+expect outcome([], 100, 100) == []
