@@ -8,6 +8,7 @@ import sql { Row }
 import server/auth
 import server/db { Tx }
 import server/http { SignedIn, Staff }
+import server/jobs_sql
 import server/row_ids
 import server/tables
 import server/verbs
@@ -183,6 +184,19 @@ pub fn own_bids(supplier: Supplier) -> sql.Writable<Bids, sql.Everyone> {
   Bids.rows().restrict_to("supplier_id = {supplier.party.id}")
 }
 
+// This is the only way to another's bid, so that nothing can read one while it's sealed.
+fn opened_bids() -> sql.Rows<Bids> {
+  Bids.rows()
+    .where(
+      "exists (select 1 from {Lines.rows()} where line.id = bid.line_id and opened_at is not null)"
+    )
+    .read_only()
+}
+
+pub fn received_bids(buyer: Buyer) -> sql.Rows<Bids> {
+  opened_bids().where("line_id in (select id from {own_lines(buyer)})")
+}
+
 // This returns a statement and not the rows, so that the admin can't read them.
 pub fn withdraw_sealed_bids(_: Staff<Text>, supplier_id: Int, now: Moment) -> sql.Statement {
   """
@@ -192,3 +206,12 @@ pub fn withdraw_sealed_bids(_: Staff<Text>, supplier_id: Int, now: Moment) -> sq
       where line.id = bid.line_id and tender.deadline > {now})
     """
 }
+
+// ## The service's own work
+// These have no caller, so package.stet lets only rounds.stet use them.
+
+pub fn due_lines() -> jobs_sql.Times<Lines, tables.Nobody> {
+  jobs_sql.times(Lines.whole(), "due_at", key: "id")
+}
+
+pub fn lines_for_rounds() -> sql.Writable<Lines, sql.Everyone> { Lines.rows() }

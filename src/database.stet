@@ -1,6 +1,8 @@
 // The tables, and the rules that the database keeps whichever route or job writes to them.
 import server/db
+import server/db_rules
 import server/idempotency_sql
+import server/jobs_sql
 
 pub type Migrations {}
 
@@ -60,6 +62,45 @@ pub Migrations is db.Schema {
           primary key (line_id, supplier_id));
         create index bid_by_supplier on bid (supplier_id, line_id)
         """,
+    ),
+    jobs_sql.create_calls_table,
+
+    // `due_at` is when the service next has work to do on the line.
+    db.step(
+      "add_opening",
+      """
+        alter table line add column opened_at timestamptz, add column due_at timestamptz;
+        create index line_by_due_time on line (due_at, id) where due_at is not null
+        """,
+    ),
+    db_rules.on_update(
+      "line_opens_once_after_deadline",
+      "line",
+      """
+        new.opened_at is not distinct from old.opened_at
+        or (old.opened_at is null
+          and new.opened_at >= (select deadline from tender where tender.id = new.tender_id))
+        """,
+    ),
+
+    // These hold even if one copy of the server has a slow clock.
+    db_rules.on_insert(
+      "no_bid_added_once_opened",
+      "bid",
+      "exists (select 1 from line where line.id = new.line_id and opened_at is null)",
+      message: "the deadline has passed",
+    ),
+    db_rules.on_update(
+      "no_bid_changed_once_opened",
+      "bid",
+      "exists (select 1 from line where line.id = old.line_id and opened_at is null)",
+      message: "the deadline has passed",
+    ),
+    db_rules.on_delete(
+      "no_bid_withdrawn_once_opened",
+      "bid",
+      "exists (select 1 from line where line.id = old.line_id and opened_at is null)",
+      message: "the deadline has passed",
     ),
   ]
 }

@@ -12,13 +12,17 @@ import server/http
 import ./access
 import ./accounts
 import ./bids
+import ./comparison
 import ./database
+import ./rounds
 import ./tenders
 
 fn add_routes(edit router: http.Router<Text>) {
   accounts.add_routes(edit router)
   tenders.add_routes(edit router)
   bids.add_routes(edit router)
+  comparison.add_routes(edit router)
+  router.background(rounds.run_when_due)
   router.health("/healthz", () => true)
 }
 

@@ -1,8 +1,9 @@
 // These tests run the real server beside an empty database, on a simulated network and clock.
 import json
 import keys { FakeKeys }
+import sql
 import server/db { Schema }
-import server/scenarios { Reply, TestClient, anonymous, as_user, wait }
+import server/scenarios { Reply, TestClient, anonymous, as_user, kill, start, wait }
 import server/test_db
 import server/two_worlds
 
@@ -232,5 +233,65 @@ test "the admin can't read a sealed bid by taking over its account" {
     expect sealed.own_bids(impostor).int_at("items.size") == 0
     expect closed.own_bids(impostor).int_at("items.size") == 1
     expect sealed.own_bids(tia).int_at("items.size") == 1
+  })
+}
+
+// ## Opening
+
+// Time passes quickest while the server is off. It then catches up on what fell due.
+fn skip(time: Duration) {
+  kill()
+  wait(time)
+  start([])
+  wait(3s)
+}
+
+// Sends a statement of the test's own, as a faulty route would. Returns why it was refused, if it
+// was.
+fn refusal(statement: Sql) -> Text? {
+  with db.Pool = db.new_pool(), db.Db = test_db.of_scene() {
+    _ = db.transaction(tx => tx.execute(db.unchecked(statement))) catch e {
+      return e.operator_message().trim_prefix("it broke the rule ")
+    }
+  }
+
+  none
+}
+
+test "the buyer sees the bids ranked, but only after the deadline" {
+  with_server(() => {
+    (ann, bo, sam, tia) = (buyer("ann"), buyer("bo"), supplier("sam"), supplier("tia"))
+    tender = publish(ann)
+    _ = tender.bid(
+      sam,
+      `{"pack_size": 10, "pack_price": 9, "delivery_per_pack": 3, "capacity": 50}`,
+    )
+    _ = tender.bid(tia, bid_body("1.10"))
+    path = "{tender.line}/ranking"
+    skip(59m)
+    expect ann.get(path).status() == 409
+
+    wait(1m)
+    ranked = ann.get(path)
+    expect ranked.text_at("items.0.supplier") == "tia"
+      and ranked.text_at("items.1.supplier") == "sam"
+    expect ranked.json_at("items.1.delivered_unit_cost") == "1.200000"
+    expect sam.get(path).status() == 403 and bo.get(path).status() == 404
+  })
+}
+
+test "the database opens no line early, and freezes the bids on one that's open" {
+  with_server(() => {
+    tender = publish(buyer("ann"))
+    _ = tender.bid(supplier("sam"), bid_body("1.00"))
+    expect refusal("update line set opened_at = now()") == "line_opens_once_after_deadline"
+    expect refusal("update bid set pack_price = 2") is none
+
+    skip(1h)
+    expect refusal("update line set opened_at = null") == "line_opens_once_after_deadline"
+    expect refusal("update bid set pack_price = 3") == "the deadline has passed"
+    expect refusal("delete from bid") == "the deadline has passed"
+    expect refusal("insert into bid values (1, 1, 1, 1, 0, 0, 1, now())")
+      == "the deadline has passed"
   })
 }

@@ -58,6 +58,7 @@ data AddedLine is Row {
   unit: Text,
   quantity: Int,
   max_share_percent: Int,
+  due_at: Moment,
 }
 
 data Line is Json, Row { id: Int, item: Text, unit: Text, quantity: Int, max_share_percent: Int }
@@ -88,6 +89,7 @@ fn publish(buyer: Buyer, edit tx: Tx, new: NewTender) -> Created<Tender> {
       unit: line.unit,
       quantity: line.quantity,
       max_share_percent,
+      due_at: new.deadline,
     })
   }
 
