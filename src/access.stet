@@ -207,6 +207,18 @@ pub fn withdraw_sealed_bids(_: Staff<Text>, supplier_id: Int, now: Moment) -> sq
     """
 }
 
+// ## Awards
+
+pub type Awards {}
+
+Awards is tables.Shared {
+  name = "award"
+  fixed = ["line_id", "supplier_id", "quantity"]
+}
+
+pub type StoppedBids {}
+StoppedBids is tables.Shared { name = "stopped_bid" }
+
 // ## The service's own work
 // These have no caller, so package.stet lets only rounds.stet use them.
 
@@ -215,3 +227,9 @@ pub fn due_lines() -> jobs_sql.Times<Lines, tables.Nobody> {
 }
 
 pub fn lines_for_rounds() -> sql.Writable<Lines, sql.Everyone> { Lines.rows() }
+
+pub fn bids_for_rounds() -> sql.Rows<Bids> { opened_bids() }
+
+pub fn awards_for_rounds() -> sql.Writable<Awards, sql.Everyone> { Awards.rows() }
+
+pub fn stopped_bids_for_rounds() -> sql.Writable<StoppedBids, sql.Everyone> { StoppedBids.rows() }

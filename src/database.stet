@@ -102,5 +102,70 @@ pub Migrations is db.Schema {
       "exists (select 1 from line where line.id = old.line_id and opened_at is null)",
       message: "the deadline has passed",
     ),
+    // A round is one walk down a line's ranking. An award passed over the bids that were stopped in
+    // its round at a better rank, so each of those is stored once and not for every award.
+    // `held` is how much of an award its supplier hasn't turned down.
+    db.step(
+      "create_award",
+      """
+        alter table line add column rounds bigint not null default 0;
+        create table award (
+          id bigserial primary key,
+          line_id bigint not null,
+          supplier_id bigint not null,
+          round bigint not null,
+          rank bigint not null,
+          quantity bigint not null check (quantity > 0),
+          held bigint not null check (held between 0 and quantity),
+          unique (line_id, supplier_id, round),
+          foreign key (line_id, supplier_id) references bid);
+        create index award_by_supplier on award (supplier_id, id);
+        create table stopped_bid (
+          line_id bigint not null,
+          round bigint not null,
+          rank bigint not null,
+          supplier_id bigint not null,
+          stopped_by text not null,
+          primary key (line_id, round, rank),
+          foreign key (line_id, supplier_id) references bid);
+        create index stopped_bid_by_bid on stopped_bid (line_id, supplier_id)
+        """,
+    ),
+    db_rules.always(
+      "award_is_an_order",
+      "award",
+      """
+        exists (
+          select 1 from bid
+          where bid.line_id = award.line_id and bid.supplier_id = award.supplier_id
+            and award.quantity % pack_size = 0 and award.quantity >= minimum
+            and award.held % pack_size = 0 and (award.held = 0 or award.held >= minimum))
+        """,
+    ),
+    db_rules.always(
+      "awards_fit_capacity",
+      "bid",
+      """
+        capacity >= (
+          select coalesce(sum(held), 0) from award
+          where award.line_id = bid.line_id and award.supplier_id = bid.supplier_id)
+        """,
+    ),
+    db_rules.always(
+      "awards_fit_need",
+      "line",
+      """
+        quantity >= (select coalesce(sum(held), 0) from award where award.line_id = line.id)
+        """,
+    ),
+    db_rules.always(
+      "awards_fit_share_limit",
+      "line",
+      """
+        not exists (
+          select 1 from award where award.line_id = line.id
+          group by supplier_id having sum(held) * 100 > line.quantity * line.max_share_percent)
+        """,
+    ),
   ]
 }

@@ -283,7 +283,9 @@ test "the buyer sees the bids ranked, but only after the deadline" {
 test "the database opens no line early, and freezes the bids on one that's open" {
   with_server(() => {
     tender = publish(buyer("ann"))
-    _ = tender.bid(supplier("sam"), bid_body("1.00"))
+
+    // This wins nothing, so no award's foreign key holds it in place.
+    _ = tender.bid(supplier("sam"), bid_body("1.00", minimum: 61))
     expect refusal("update line set opened_at = now()") == "line_opens_once_after_deadline"
     expect refusal("update bid set pack_price = 2") is none
 
@@ -293,5 +295,76 @@ test "the database opens no line early, and freezes the bids on one that's open"
     expect refusal("delete from bid") == "the deadline has passed"
     expect refusal("insert into bid values (1, 1, 1, 1, 0, 0, 1, now())")
       == "the deadline has passed"
+  })
+}
+
+// ## Awards
+
+data Contest {
+  tender: Published,
+  ann: TestClient,
+  sam: TestClient,
+  tia: TestClient,
+  uma: TestClient,
+  vic: TestClient,
+}
+
+// Ann needs 100 bolts, and no more than 60 from one supplier. The bids are in the order of their
+// cost. Sam wins 60, Tia's minimum is over the 40 that are left, Uma wins 30 and Vic 8.
+fn bid_on_contest(name: Str = "") -> Contest {
+  ann = buyer("ann{name}")
+  contest = Contest {
+    tender: publish(ann),
+    ann,
+    sam: supplier("sam{name}"),
+    tia: supplier("tia{name}"),
+    uma: supplier("uma{name}"),
+    vic: supplier("vic{name}"),
+  }
+
+  for (bidder, body) in [
+    (contest.vic, bid_body("5.60", pack_size: 4)),
+    (contest.sam, bid_body("10.00", pack_size: 10, minimum: 20)),
+    (contest.uma, bid_body("1.30", capacity: 30)),
+    (contest.tia, bid_body("6.00", pack_size: 5, minimum: 45)),
+  ] {
+    expect contest.tender.bid(bidder, body).status() == 200
+  }
+
+  contest
+}
+
+fn opened_contest() -> Contest {
+  contest = bid_on_contest()
+  skip(1h)
+  contest
+}
+
+fn column(query: Sql) -> List<Text> {
+  test_db.rows(query).map(row => row[0] else panic("the column has no nulls"))
+}
+
+test "awards are proposed at the deadline" {
+  with_server(() => {
+    _ = opened_contest()
+    expect column("""
+      select name || ' ' || quantity from award join account on account.id = supplier_id
+      order by award.id
+      """)
+      == ["sam 60", "uma 30", "vic 8"]
+    expect column("select stopped_by from stopped_bid order by rank")
+      == ["share_limit", "minimum", "capacity"]
+  })
+}
+
+test "the database refuses an award that breaks a constraint" {
+  with_server(() => {
+    _ = opened_contest()
+    expect refusal("update award set held = 55 where rank = 1") == "award_is_an_order"
+    expect refusal("update award set held = 10 where rank = 1") == "award_is_an_order"
+    expect refusal("update award set quantity = 31, held = 31 where rank = 3")
+      == "awards_fit_capacity"
+    expect refusal("update award set quantity = 12, held = 12 where rank = 4") == "awards_fit_need"
+    expect refusal("update line set max_share_percent = 59") == "awards_fit_share_limit"
   })
 }
