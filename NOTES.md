@@ -37,3 +37,5 @@ SPEC.md leaves these open. Each says what the program does today.
 - The cheapest bid takes all that it can, even if taking less would let a later bid's packs or
   minimum cover more of the line.
 - If several constraints rule a bid out, the award names the tightest.
+- An award lists every bid that ranks above its own, even one that ties with it or won a part, with
+  the constraint that kept that bid from taking more in that round.

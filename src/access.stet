@@ -79,10 +79,12 @@ pub Buyer is verbs.Caller<Text> {
   checks = ["account", "own token", "buyer"]
 
   fn admit(take by: SignedIn<Text>, _given: (), edit tx: Tx) -> Buyer {
-    party = party_of(by, edit tx)
-    if party.role != :buyer { fail error.forbidden("only a buyer may do that") }
-    Buyer { party }
+    party_of(by, edit tx).as_buyer() else fail error.forbidden("only a buyer may do that")
   }
+}
+
+pub fn Party.as_buyer(self) -> Buyer? {
+  if @role == :buyer { Buyer { party: Party { id: @id, role: @role } } } else { none }
 }
 
 pub check Supplier { pub readonly party: Party }
@@ -193,8 +195,12 @@ fn opened_bids() -> sql.Rows<Bids> {
     .read_only()
 }
 
-pub fn received_bids(buyer: Buyer) -> sql.Rows<Bids> {
-  opened_bids().where("line_id in (select id from {own_lines(buyer)})")
+// After the deadline a buyer sees the bids on their lines, and a supplier still only its own.
+pub fn visible_opened_bids(party: Party) -> sql.Rows<Bids> {
+  match party.role {
+    :supplier => opened_bids().where("supplier_id = {party.id}")
+    :buyer => opened_bids().where("line_id in (select id from {visible_lines(party)})")
+  }
 }
 
 // This returns a statement and not the rows, so that the admin can't read them.
@@ -216,8 +222,25 @@ Awards is tables.Shared {
   fixed = ["line_id", "supplier_id", "quantity"]
 }
 
+pub Awards is row_ids.Table {
+  Key = Int
+  fn column() -> row_ids.Column { Awards.whole().ids_in("id") }
+}
+
 pub type StoppedBids {}
 StoppedBids is tables.Shared { name = "stopped_bid" }
+
+// The awards that a supplier won, or that were made on a buyer's lines.
+pub fn visible_awards(party: Party) -> sql.Rows<Awards> {
+  match party.role {
+    :supplier => Awards.rows().where("supplier_id = {party.id}").read_only()
+    :buyer => Awards.rows().where("line_id in (select id from {visible_lines(party)})").read_only()
+  }
+}
+
+pub fn stopped_bids(buyer: Buyer) -> sql.Rows<StoppedBids> {
+  StoppedBids.rows().where("line_id in (select id from {own_lines(buyer)})").read_only()
+}
 
 // ## The service's own work
 // These have no caller, so package.stet lets only rounds.stet use them.

@@ -33,7 +33,7 @@ fn show_ranking(buyer: Buyer, edit tx: Tx, id: Int) -> Ranking {
     fail error.conflict("the bids are still sealed", code: "sealed")
   }
 
-  received = access.received_bids(buyer).where("line_id = {id}")
+  received = access.visible_opened_bids(buyer.party).where("line_id = {id}")
   bids = tx.all<Bid>("select * from {received}")
   bidders = tx.all<access.Named>(
     "select * from {access.account_names()} where id in (select supplier_id from {received})"

@@ -11,6 +11,7 @@ import server/db { Db, Tx }
 import server/http
 import ./access
 import ./accounts
+import ./awards
 import ./bids
 import ./comparison
 import ./database
@@ -22,6 +23,7 @@ fn add_routes(edit router: http.Router<Text>) {
   tenders.add_routes(edit router)
   bids.add_routes(edit router)
   comparison.add_routes(edit router)
+  awards.add_routes(edit router)
   router.background(rounds.run_when_due)
   router.health("/healthz", () => true)
 }

@@ -340,20 +340,64 @@ fn opened_contest() -> Contest {
   contest
 }
 
-fn column(query: Sql) -> List<Text> {
-  test_db.rows(query).map(row => row[0] else panic("the column has no nulls"))
+// Describes each item of a list in a reply by some of its fields, as in "sam 60".
+fn described(reply: Reply, list: Str, fields: [Str]) -> List<Text> {
+  List.filled_by(reply.int_at("{list}.size"), index => {
+    fields.map(field => reply.text_at("{list}.{index}.{field}")).join(" ")
+  })
 }
 
-test "awards are proposed at the deadline" {
+fn awards_seen_by(client: TestClient) -> List<Text> {
+  described(client.get("/awards"), "items", ["supplier", "quantity"])
+}
+
+// The path of the supplier's latest award.
+fn award_of(winner: TestClient) -> Text {
+  awards = winner.get("/awards")
+  "/awards/{awards.int_at("items.{awards.int_at("items.size") - 1}.id")}"
+}
+
+fn Contest.passed_over_for(self, winner: TestClient) -> List<Text> {
+  described(@ann.get(award_of(winner)), "passed_over", ["supplier", "constraint"])
+}
+
+test "awards are proposed at the deadline, and name what ruled out each cheaper bid" {
   with_server(() => {
-    _ = opened_contest()
-    expect column("""
-      select name || ' ' || quantity from award join account on account.id = supplier_id
-      order by award.id
-      """)
-      == ["sam 60", "uma 30", "vic 8"]
-    expect column("select stopped_by from stopped_bid order by rank")
-      == ["share_limit", "minimum", "capacity"]
+    contest = bid_on_contest()
+    expect awards_seen_by(contest.ann).is_empty()
+
+    skip(1h)
+    expect awards_seen_by(contest.ann) == ["sam 60", "uma 30", "vic 8"]
+    expect contest.passed_over_for(contest.sam).is_empty()
+    expect contest.passed_over_for(contest.uma) == ["sam share_limit", "tia minimum"]
+    expect contest.passed_over_for(contest.vic)
+      == ["sam share_limit", "tia minimum", "uma capacity"]
+    costs = described(contest.ann.get("/awards"), "items", ["packs", "delivered_unit_cost", "cost"])
+    expect costs == ["6 1.000000 60.00", "30 1.300000 39.00", "2 1.400000 11.20"]
+  })
+}
+
+test "a winner sees its own award, and nothing of its rivals" {
+  with_server(() => {
+    contest = opened_contest()
+    path = award_of(contest.vic)
+    expect awards_seen_by(contest.vic) == ["vic 8"] and awards_seen_by(contest.tia).is_empty()
+    expect contest.vic.get(path).int_at("quantity") == 8
+    expect not contest.vic.get(path).contains("passed_over")
+    expect contest.sam.get(path).status() == 404 and buyer("bo").get(path).status() == 404
+  })
+}
+
+test "awards are filtered and paged" {
+  with_server(() => {
+    ann = opened_contest().ann
+    for filter in ["tender_id", "line_id"] {
+      expect ann.get("/awards?{filter}=1").int_at("items.size") == 3
+      expect ann.get("/awards?{filter}=2").int_at("items.size") == 0
+    }
+
+    rest = ann.get("/awards?after={ann.get("/awards?limit=2").text_at("next")}")
+    expect described(rest, "items", ["supplier"]) == ["vic"]
   })
 }
 

@@ -1,0 +1,133 @@
+// Buyers and winners read the awards.
+import error
+import json { Json }
+import sql { Row }
+import server/db { Page, Tx }
+import server/http
+import server/owned
+import server/row_ids { Id }
+import server/verbs { Verbs }
+import ./access { Awards, Buyer, Party }
+import ./allocation { Constraint }
+import ./amounts { Money, Quantity, UnitCost }
+import ./terms { Terms }
+
+pub fn add_routes(edit router: http.Router<Text>) {
+  router.query("GET /awards", list_awards)
+  router.query("GET /awards/:id", show_award)
+}
+
+data StoredAward is Row {
+  id: Id<Awards>,
+  tender_id: Int,
+  line_id: Int,
+  supplier_id: Int,
+  supplier: Text,
+  round: Int,
+  rank: Int,
+  quantity: Quantity,
+  terms: Terms,
+}
+
+fn stored_awards(party: Party) -> sql.Rows<StoredAward> {
+  """
+    select award.*, tender_id, winner.name as supplier,
+      pack_size, pack_price, delivery_per_pack, minimum, capacity
+    from {access.visible_awards(party)}
+    join {access.visible_lines(party)} on line.id = award.line_id
+    join {access.visible_opened_bids(party)}
+      on bid.line_id = award.line_id and bid.supplier_id = award.supplier_id
+    join {access.account_names()} winner on winner.id = award.supplier_id
+    """
+}
+
+data Award is Json {
+  id: Id<Awards>,
+  tender_id: Int,
+  line_id: Int,
+  supplier_id: Int,
+  supplier: Text,
+  round: Int,
+  quantity: Int,
+  packs: Int,
+  delivered_unit_cost: UnitCost,
+  cost: Money,
+  passed_over: List<PassedOver>? = none,
+}
+
+// A bid that ranks above the award's, and why it didn't get the award's quantity.
+data PassedOver is Json {
+  rank: Int,
+  supplier_id: Int,
+  supplier: Text,
+  delivered_unit_cost: UnitCost,
+  constraint: Constraint,
+}
+
+Award is row_ids.Searchable { skip passed_over }
+
+fn StoredAward.shown(self) -> Award {
+  packs = @quantity / @terms.pack_size
+  Award {
+    id: @id,
+    tender_id: @tender_id,
+    line_id: @line_id,
+    supplier_id: @supplier_id,
+    supplier: @supplier,
+    round: @round,
+    quantity: @quantity,
+    packs,
+    delivered_unit_cost: @terms.delivered_unit_cost(),
+    cost: @terms.delivered_pack_price() * packs,
+  }
+}
+
+data Filter is http.Query { tender_id: Int? = none, line_id: Int? = none }
+
+fn list_awards(
+  party: Party,
+  edit tx: Tx,
+  filter: Filter,
+  paging: owned.Wanted<100>,
+) -> Page<Award> {
+  var rows = stored_awards(party)
+  if filter.tender_id is some(id) { rows = rows.where("tender_id = {id}") }
+  if filter.line_id is some(id) { rows = rows.where("line_id = {id}") }
+  page = tx.page<StoredAward>(rows, "id", paging.page())
+  Page { items: page.items.map(award => award.shown()), next: page.next }
+}
+
+// Only the buyer is told which bids were passed over, since they're the winner's rivals'.
+fn show_award(party: Party, edit tx: Tx, id: Id<Awards>) -> Award {
+  award = error.found(tx.find<StoredAward>(stored_awards(party), id))
+  buyer = party.as_buyer() else return award.shown()
+  Award { ..award.shown(), passed_over: passed_over(buyer, edit tx, award) }
+}
+
+data StoppedBid is Row {
+  rank: Int,
+  supplier_id: Int,
+  name: Text,
+  terms: Terms,
+  stopped_by: Constraint,
+}
+
+fn passed_over(buyer: Buyer, edit tx: Tx, award: StoredAward) -> List<PassedOver> {
+  stopped = tx.all<StoppedBid>("""
+    select rank, stopped_by, name, bid.*
+    from {access.stopped_bids(buyer)}
+    join {access.visible_opened_bids(buyer.party)}
+      on bid.line_id = stopped_bid.line_id and bid.supplier_id = stopped_bid.supplier_id
+    join {access.account_names()} rival on rival.id = bid.supplier_id
+    where stopped_bid.line_id = {award.line_id} and round = {award.round} and rank < {award.rank}
+    order by rank
+    """)
+
+  stopped.map(bid => PassedOver {
+    rank: bid.rank,
+    supplier_id: bid.supplier_id,
+    supplier: bid.name,
+    delivered_unit_cost: bid.terms.delivered_unit_cost(),
+    constraint: bid.stopped_by,
+  })
+}
