@@ -39,3 +39,7 @@ SPEC.md leaves these open. Each says what the program does today.
 - If several constraints rule a bid out, the award names the tightest.
 - An award lists every bid that ranks above its own, even one that ties with it or won a part, with
   the constraint that kept that bid from taking more in that round.
+- An answer is final. A supplier that turns down any part of an award is offered no more of that
+  line, but keeps its other awards.
+- Each reopening starts from the top of the ranking, and offers all that's uncovered. So a cheaper
+  bid whose minimum didn't fit before can win then. No award is ever taken back to make room.

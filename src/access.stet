@@ -238,6 +238,10 @@ pub fn visible_awards(party: Party) -> sql.Rows<Awards> {
   }
 }
 
+pub fn won_awards(supplier: Supplier) -> sql.Writable<Awards, sql.Everyone> {
+  Awards.rows().where("supplier_id = {supplier.party.id}")
+}
+
 pub fn stopped_bids(buyer: Buyer) -> sql.Rows<StoppedBids> {
   StoppedBids.rows().where("line_id in (select id from {own_lines(buyer)})").read_only()
 }

@@ -1,4 +1,4 @@
-// Buyers and winners read the awards.
+// Buyers and winners read the awards, and winners answer them.
 import error
 import json { Json }
 import sql { Row }
@@ -7,14 +7,17 @@ import server/http
 import server/owned
 import server/row_ids { Id }
 import server/verbs { Verbs }
-import ./access { Awards, Buyer, Party }
+import ./access { Awards, Buyer, Party, Supplier }
 import ./allocation { Constraint }
 import ./amounts { Money, Quantity, UnitCost }
+import ./rounds
+import ./standing { Status }
 import ./terms { Terms }
 
 pub fn add_routes(edit router: http.Router<Text>) {
   router.query("GET /awards", list_awards)
   router.query("GET /awards/:id", show_award)
+  router.change("POST /awards/:id/answer", answer)
 }
 
 data StoredAward is Row {
@@ -26,6 +29,8 @@ data StoredAward is Row {
   round: Int,
   rank: Int,
   quantity: Quantity,
+  status: Status,
+  held: Quantity,
   terms: Terms,
 }
 
@@ -52,6 +57,8 @@ data Award is Json {
   packs: Int,
   delivered_unit_cost: UnitCost,
   cost: Money,
+  status: Status,
+  confirmed: Int,
   passed_over: List<PassedOver>? = none,
 }
 
@@ -79,10 +86,12 @@ fn StoredAward.shown(self) -> Award {
     packs,
     delivered_unit_cost: @terms.delivered_unit_cost(),
     cost: @terms.delivered_pack_price() * packs,
+    status: @status,
+    confirmed: if @status == :proposed { 0 } else { @held },
   }
 }
 
-data Filter is http.Query { tender_id: Int? = none, line_id: Int? = none }
+data Filter is http.Query { tender_id: Int? = none, line_id: Int? = none, status: Status? = none }
 
 fn list_awards(
   party: Party,
@@ -93,6 +102,7 @@ fn list_awards(
   var rows = stored_awards(party)
   if filter.tender_id is some(id) { rows = rows.where("tender_id = {id}") }
   if filter.line_id is some(id) { rows = rows.where("line_id = {id}") }
+  if filter.status is some(status) { rows = rows.where("status = {status}") }
   page = tx.page<StoredAward>(rows, "id", paging.page())
   Page { items: page.items.map(award => award.shown()), next: page.next }
 }
@@ -130,4 +140,22 @@ fn passed_over(buyer: Buyer, edit tx: Tx, award: StoredAward) -> List<PassedOver
     delivered_unit_cost: bid.terms.delivered_unit_cost(),
     constraint: bid.stopped_by,
   })
+}
+
+// How much of the award its winner confirms. The rest is declined.
+data Answer is Json { confirmed: Quantity }
+
+fn answer(winner: Supplier, edit tx: Tx, id: Id<Awards>, given: Answer) -> Award {
+  award = error.found(tx.find<StoredAward>(stored_awards(winner.party), id))
+  if award.status != :proposed {
+    fail error.conflict("the award has been answered", code: "already_answered")
+  }
+
+  status = standing.status_after_answer(award.terms, award.quantity, given.confirmed)
+    else fail error.bad_request("confirm 0, or whole packs from the bid's minimum up to the award")
+  tx.must_change("""
+    update {access.won_awards(winner)} set status = {status}, held = {given.confirmed} where id = {id}
+    """)
+  if status != :confirmed { rounds.run_round(edit tx, award.line_id) }
+  StoredAward { ..award, status, held: given.confirmed }.shown()
 }

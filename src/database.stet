@@ -167,5 +167,18 @@ pub Migrations is db.Schema {
           group by supplier_id having sum(held) * 100 > line.quantity * line.max_share_percent)
         """,
     ),
+    db.step(
+      "add_answers",
+      """
+        alter table award
+          add column status text not null default 'proposed',
+          add constraint status_fits_held check (
+            (status in ('proposed', 'confirmed') and held = quantity)
+            or (status = 'partly_confirmed' and held > 0 and held < quantity)
+            or (status in ('declined', 'lapsed') and held = 0))
+        """,
+    ),
+    db_rules.on_update("answer_is_final", "award", "old.status = 'proposed'"),
+    db_rules.on_delete("award_is_kept", "award", "false"),
   ]
 }

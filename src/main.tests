@@ -2,6 +2,7 @@
 import json
 import keys { FakeKeys }
 import sql
+import tasks
 import server/db { Schema }
 import server/scenarios { Reply, TestClient, anonymous, as_user, kill, start, wait }
 import server/test_db
@@ -404,11 +405,90 @@ test "awards are filtered and paged" {
 test "the database refuses an award that breaks a constraint" {
   with_server(() => {
     _ = opened_contest()
-    expect refusal("update award set held = 55 where rank = 1") == "award_is_an_order"
-    expect refusal("update award set held = 10 where rank = 1") == "award_is_an_order"
+    expect refusal("update award set status = 'partly_confirmed', held = 55 where rank = 1")
+      == "award_is_an_order"
+    expect refusal("update award set status = 'partly_confirmed', held = 10 where rank = 1")
+      == "award_is_an_order"
     expect refusal("update award set quantity = 31, held = 31 where rank = 3")
       == "awards_fit_capacity"
     expect refusal("update award set quantity = 12, held = 12 where rank = 4") == "awards_fit_need"
     expect refusal("update line set max_share_percent = 59") == "awards_fit_share_limit"
+  })
+}
+
+// ## Answers
+
+fn answer(winner: TestClient, path: Str, confirmed: Int) -> Reply {
+  winner.post("{path}/answer", json.object().int("confirmed", confirmed).finish())
+}
+
+fn answer_latest(winner: TestClient, confirmed: Int) -> Text {
+  answer(winner, award_of(winner), confirmed).text_at("status")
+}
+
+fn Contest.proposed(self) -> List<Text> {
+  described(@ann.get("/awards?status=proposed"), "items", ["supplier", "quantity"])
+}
+
+test "a declined quantity passes down the ranking" {
+  with_server(() => {
+    contest = opened_contest()
+    expect answer_latest(contest.uma, 30) == "confirmed"
+    expect answer_latest(contest.sam, 0) == "declined"
+    expect contest.proposed() == ["vic 8", "tia 60"]
+    expect contest.passed_over_for(contest.tia) == ["sam declined"]
+
+    expect answer_latest(contest.tia, 45) == "partly_confirmed"
+    expect contest.proposed() == ["vic 8", "vic 16"]
+    expect contest.passed_over_for(contest.vic) == ["sam declined", "tia declined", "uma capacity"]
+    expect described(contest.ann.get("/awards"), "items", ["confirmed"])
+      == ["0", "30", "0", "45", "0"]
+
+    // An earlier award keeps the reasons of its own round.
+    expect contest.passed_over_for(contest.uma) == ["sam share_limit", "tia minimum"]
+  })
+}
+
+test "a cheaper bid that was passed over wins once enough is open" {
+  with_server(() => {
+    contest = opened_contest()
+    expect answer_latest(contest.vic, 0) == "declined"
+    expect answer_latest(contest.sam, 50) == "partly_confirmed"
+    expect contest.proposed() == ["uma 30"]
+    expect answer_latest(contest.uma, 5) == "partly_confirmed"
+    expect contest.proposed() == ["tia 45"]
+  })
+}
+
+test "only its winner answers an award, once, and within the bid's terms" {
+  with_server(() => {
+    contest = opened_contest()
+    path = award_of(contest.sam)
+    expect answer(contest.tia, path, 0).status() == 404
+    expect answer(contest.ann, path, 0).status() == 403
+    for confirmed in [-10, 10, 25, 70] {
+      expect answer(contest.sam, path, confirmed).status() == 400
+    }
+
+    expect contest.sam.post("{path}/answer", `{}`).status() == 400
+
+    expect answer(contest.sam, path, 60).int_at("confirmed") == 60
+    expect answer(contest.sam, path, 0).status() == 409
+    expect refusal("update award set status = 'declined', held = 0") == "answer_is_final"
+    expect refusal("delete from award") == "award_is_kept"
+  })
+}
+
+test "when winners decline at once, each unit is passed on once" {
+  with_server(() => {
+    contest = opened_contest()
+    winners = [contest.sam, contest.uma, contest.sam]
+    paths = winners.map(winner => award_of(winner))
+    statuses = tasks.map_index(3, at => answer(winners[at], paths[at], 0).status())
+    expect statuses.sorted() == [200, 200, 409]
+
+    // Tia gets her share limit in either order, and Vic the rest.
+    expect test_db.rows("select sum(held) from award group by rank order by rank")
+      == [[some("0")], [some("60")], [some("0")], [some("40")]]
   })
 }

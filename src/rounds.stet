@@ -1,11 +1,13 @@
-// The service's own work on a line: at the deadline it opens the bids, and proposes awards.
+// The service's own work on a line: at the deadline it opens the bids, and proposes awards. It
+// does so again for whatever a winner turns down.
 import error
 import sql { Row }
 import server/db { Tx }
 import ./access
-import ./allocation { Bidder, Constraint }
+import ./allocation { Constraint }
 import ./amounts { Percent, Quantity }
 import ./ranking { Bid }
+import ./standing { Holding }
 
 // Each line is a transaction of its own, which one copy of the server takes.
 pub fn run_when_due() { access.due_lines().when_due(open_line) }
@@ -39,7 +41,7 @@ data StoppedBid is Row {
 }
 
 // Offers whatever is open on the line to its bidders, cheapest first.
-fn run_round(edit tx: Tx, line_id: Int) {
+pub fn run_round(edit tx: Tx, line_id: Int) {
   lines = access.lines_for_rounds()
   line = error.found(tx.find_for_update<Line>(lines, line_id))
   round = line.rounds + 1
@@ -48,10 +50,11 @@ fn run_round(edit tx: Tx, line_id: Int) {
   bids = ranking.ranked(
     tx.all<Bid>("select * from {access.bids_for_rounds()} where line_id = {line_id}")
   )
+  earlier = tx.all<Holding>("select * from {access.awards_for_rounds()} where line_id = {line_id}")
   turns = allocation.allocate(
-    bids.map(bid => Bidder { terms: bid.terms }),
+    standing.bidders(bids, earlier),
     amounts.share_limit(line.quantity, line.max_share_percent),
-    line.quantity,
+    line.quantity - earlier.sum(award => Int(award.held)),
   )
 
   // No award passed over the last winner, or anyone below it.
