@@ -43,3 +43,5 @@ SPEC.md leaves these open. Each says what the program does today.
   line, but keeps its other awards.
 - Each reopening starts from the top of the ranking, and offers all that's uncovered. So a cheaper
   bid whose minimum didn't fit before can win then. No award is ever taken back to make room.
+- A supplier whose award lapses is offered no more of that line either. The time to answer runs
+  even while the service is down.

@@ -7,6 +7,7 @@ limits src/main.stet
 
   // One file says which rows a statement can reach. Plain SQL can reach any (stet doc POSTGRES).
   only src/access may use server/tables
-  only src/rounds may use src/access.due_lines, src/access.lines_for_rounds, src/access.bids_for_rounds
+  only src/rounds may use src/access.due_lines, src/access.tenders_for_rounds
+  only src/rounds may use src/access.lines_for_rounds, src/access.bids_for_rounds
   only src/rounds may use src/access.awards_for_rounds, src/access.stopped_bids_for_rounds
   nobody may use db.unchecked

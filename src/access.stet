@@ -253,6 +253,8 @@ pub fn due_lines() -> jobs_sql.Times<Lines, tables.Nobody> {
   jobs_sql.times(Lines.whole(), "due_at", key: "id")
 }
 
+pub fn tenders_for_rounds() -> sql.Rows<Tenders> { Tenders.rows().read_only() }
+
 pub fn lines_for_rounds() -> sql.Writable<Lines, sql.Everyone> { Lines.rows() }
 
 pub fn bids_for_rounds() -> sql.Rows<Bids> { opened_bids() }

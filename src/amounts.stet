@@ -6,6 +6,9 @@ pub type PositiveQuantity = Int where 1 <= it <= 1_000_000_000
 
 pub type Percent = Int where 1 <= it <= 100
 
+// How long a winner has to answer, which is up to a year.
+pub type Hours = Int where 1 <= it <= 8760
+
 // An amount in the tender's currency.
 pub type Money = Decimal(2)
 pub type Price = Money where 0 <= it <= 10_000_000

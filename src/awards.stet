@@ -31,6 +31,7 @@ data StoredAward is Row {
   quantity: Quantity,
   status: Status,
   held: Quantity,
+  answer_by: Moment,
   terms: Terms,
 }
 
@@ -59,6 +60,7 @@ data Award is Json {
   cost: Money,
   status: Status,
   confirmed: Int,
+  answer_by: Moment,
   passed_over: List<PassedOver>? = none,
 }
 
@@ -88,6 +90,7 @@ fn StoredAward.shown(self) -> Award {
     cost: @terms.delivered_pack_price() * packs,
     status: @status,
     confirmed: if @status == :proposed { 0 } else { @held },
+    answer_by: @answer_by,
   }
 }
 
@@ -147,8 +150,12 @@ data Answer is Json { confirmed: Quantity }
 
 fn answer(winner: Supplier, edit tx: Tx, id: Id<Awards>, given: Answer) -> Award {
   award = error.found(tx.find<StoredAward>(stored_awards(winner.party), id))
-  if award.status != :proposed {
+  if award.status is not (:proposed | :lapsed) {
     fail error.conflict("the award has been answered", code: "already_answered")
+  }
+
+  if award.status == :lapsed or Clock.now() >= award.answer_by {
+    fail error.conflict("the time to answer has passed", code: "lapsed")
   }
 
   status = standing.status_after_answer(award.terms, award.quantity, given.confirmed)

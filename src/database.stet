@@ -180,5 +180,12 @@ pub Migrations is db.Schema {
     ),
     db_rules.on_update("answer_is_final", "award", "old.status = 'proposed'"),
     db_rules.on_delete("award_is_kept", "award", "false"),
+    db.step(
+      "add_lapses",
+      """
+        alter table tender add column answer_hours bigint not null check (answer_hours > 0);
+        alter table award add column answer_by timestamptz not null
+        """,
+    ),
   ]
 }

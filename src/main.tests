@@ -492,3 +492,41 @@ test "when winners decline at once, each unit is passed on once" {
       == [[some("0")], [some("60")], [some("0")], [some("40")]]
   })
 }
+
+// ## Lapses
+
+test "an award that isn't answered in time is passed on" {
+  with_server(() => {
+    contest = opened_contest()
+    late = award_of(contest.sam)
+    expect answer_latest(contest.uma, 30) == "confirmed"
+    skip(71h)
+    expect contest.proposed() == ["sam 60", "vic 8"]
+
+    // Vic lapses along with Sam, and so isn't offered any of Sam's.
+    skip(1h)
+    expect answer(contest.sam, late, 60).status() == 409
+    expect contest.proposed() == ["tia 60"]
+    expect contest.passed_over_for(contest.tia) == ["sam lapsed"]
+
+    skip(72h)
+    statuses = described(contest.ann.get("/awards"), "items", ["supplier", "status"])
+    expect statuses == ["sam lapsed", "uma confirmed", "vic lapsed", "tia lapsed"]
+  })
+}
+
+test "each award has the buyer's time to answer, from when it's proposed" {
+  with_server(() => {
+    (ann, sam, tia, uma) = (buyer("ann"), supplier("sam"), supplier("tia"), supplier("uma"))
+    tender = publish(ann, tender_body(50).replace(`"lines"`, `"answer_hours": 2, "lines"`))
+    for bidder in [sam, tia, uma] { _ = tender.bid(bidder, bid_body("1.00")) }
+    skip(1h)
+    expect ann.get(award_of(sam)).text_at("answer_by").starts_with("2027-03-01T12:00:0")
+
+    skip(1h)
+    expect answer_latest(sam, 0) == "declined"
+    skip(1h)
+    expect ann.get(award_of(tia)).text_at("status") == "lapsed"
+    expect answer_latest(uma, 50) == "confirmed"
+  })
+}

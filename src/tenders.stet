@@ -10,7 +10,7 @@ import server/row
 import server/row_ids { Id }
 import server/verbs { Verbs }
 import ./access { Buyer, Party, Tenders }
-import ./amounts { Percent, PositiveQuantity }
+import ./amounts { Hours, Percent, PositiveQuantity }
 
 pub fn add_routes(edit router: http.Router<Text>) {
   // This fits the most lines, each with the longest texts.
@@ -40,6 +40,7 @@ data NewTender is Json {
   currency: Currency,
   deadline: Moment,
   max_share_percent: Percent,
+  answer_hours: Hours = 72,
   lines: NewLines,
 }
 
@@ -50,6 +51,7 @@ data Heading is Json, Row {
   title: Text,
   currency: Text,
   deadline: Moment,
+  answer_hours: Int,
 }
 
 data AddedLine is Row {
@@ -72,8 +74,9 @@ fn publish(buyer: Buyer, edit tx: Tx, new: NewTender) -> Created<Tender> {
   }
 
   id = row.required(tx.execute_one<Id<Tenders>>("""
-    insert into {access.own_tenders(buyer)} (buyer_id, title, currency, deadline)
-    values ({buyer.party.id}, {new.title}, {new.currency}, {new.deadline}) returning id
+    insert into {access.own_tenders(buyer)} (buyer_id, title, currency, deadline, answer_hours)
+    values ({buyer.party.id}, {new.title}, {new.currency}, {new.deadline}, {new.answer_hours})
+    returning id
     """))
 
   var lines = List<AddedLine>()
@@ -99,7 +102,7 @@ fn publish(buyer: Buyer, edit tx: Tx, new: NewTender) -> Created<Tender> {
 
 fn headings(party: Party) -> sql.Rows<Heading> {
   """
-    select tender.id, buyer_id, buyer.name as buyer, title, currency, deadline
+    select tender.id, buyer_id, buyer.name as buyer, title, currency, deadline, answer_hours
     from {access.visible_tenders(party)} join {access.account_names()} buyer on buyer.id = buyer_id
     """
 }
