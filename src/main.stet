@@ -15,6 +15,7 @@ import ./awards
 import ./bids
 import ./comparison
 import ./database
+import ./report
 import ./rounds
 import ./tenders
 
@@ -24,6 +25,7 @@ fn add_routes(edit router: http.Router<Text>) {
   bids.add_routes(edit router)
   comparison.add_routes(edit router)
   awards.add_routes(edit router)
+  report.add_routes(edit router)
   router.background(rounds.run_when_due)
   router.health("/healthz", () => true)
 }

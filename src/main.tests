@@ -530,3 +530,45 @@ test "each award has the buyer's time to answer, from when it's proposed" {
     expect answer_latest(uma, 50) == "confirmed"
   })
 }
+
+// ## The report
+
+fn Published.coverage(self, by: TestClient) -> List<Text> {
+  described(by.get("{@path}/report"), "lines", ["state", "confirmed", "awaiting", "uncovered"])
+}
+
+test "the report follows a line until nothing more can be covered" {
+  with_server(() => {
+    contest = bid_on_contest()
+    (ann, tender) = (contest.ann, contest.tender)
+    expect tender.coverage(ann) == ["sealed 0 0 100"]
+    skip(1h)
+    expect tender.coverage(ann) == ["awaiting_answers 0 98 2"]
+    _ = answer_latest(contest.vic, 8)
+    _ = answer_latest(contest.sam, 50)
+    expect tender.coverage(ann) == ["awaiting_answers 58 42 0"]
+    expect ann.get("{tender.path}/report").json_at("is_final") == "false"
+
+    skip(73h)
+    expect tender.coverage(ann) == ["short 58 0 42"]
+    expect ann.get("{tender.path}/report").json_at("is_final") == "true"
+    expect contest.sam.get("{tender.path}/report").status() == 403
+    expect buyer("bo").get("{tender.path}/report").status() == 404
+  })
+}
+
+test "each line is awarded by itself, and one with no bids is uncovered" {
+  with_server(() => {
+    (ann, sam) = (buyer("ann"), supplier("sam"))
+    others = `{"item": "Nut", "unit": "piece", "quantity": 50}, {"item": "Oil", "unit": "l", "quantity": 7}`
+    tender = publish(ann, tender_body(100).replace("[", "[{others}, "))
+    for line_id in [1, 3] {
+      _ = sam.put("/lines/{line_id}/bid", bid_body("1.00", capacity: 70))
+    }
+
+    skip(1h)
+    nuts = sam.get("/awards?line_id=1").int_at("items.0.id")
+    expect answer(sam, "/awards/{nuts}", 50).status() == 200
+    expect tender.coverage(ann) == ["covered 50 0 0", "short 0 0 7", "awaiting_answers 0 70 30"]
+  })
+}
