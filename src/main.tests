@@ -1,12 +1,14 @@
 // These tests run the real server beside an empty database, on a simulated network and clock.
 import json
 import keys { FakeKeys }
+import random
 import sql
 import tasks
 import server/db { Schema }
 import server/scenarios { Reply, TestClient, anonymous, as_user, kill, start, wait }
 import server/test_db
 import server/two_worlds
+import ./model
 
 with scenarios
 
@@ -570,5 +572,76 @@ test "each line is awarded by itself, and one with no bids is uncovered" {
     nuts = sam.get("/awards?line_id=1").int_at("items.0.id")
     expect answer(sam, "/awards/{nuts}", 50).status() == 200
     expect tender.coverage(ann) == ["covered 50 0 0", "short 0 0 7", "awaiting_answers 0 70 30"]
+  })
+}
+
+// ## Against a plain model
+
+// The numbers are small, so that ties and limits come up often.
+fn Published.place_random_bid(
+  self,
+  by: TestClient,
+  name: Str,
+  edit rng: random.Rng,
+) -> model.Offer {
+  (pack_size, price, delivery) = (1 + rng.below(5), rng.below(5), rng.below(3))
+  minimum = rng.below(2) * rng.below(12)
+  capacity = minimum + pack_size + rng.below(20)
+  body = json.object()
+    .int("pack_size", pack_size)
+    .int("pack_price", price)
+    .int("delivery_per_pack", delivery)
+    .int("minimum", minimum)
+    .int("capacity", capacity)
+  expect @bid(by, body.finish()).status() == 200
+  model.Offer { name, pack_size, cents_per_pack: (price + delivery) * 100, minimum, capacity }
+}
+
+fn Published.expect_to_match(self, by: TestClient, line: model.Line) {
+  expect described(by.get("/awards"), "items", ["supplier", "quantity", "status"])
+    == line.awards.map(award => "{award.offer.name} {award.quantity} {award.status}")
+  expect by.get("{@path}/report").int_at("lines.0.uncovered") == line.uncovered()
+}
+
+// Generated parameters lean toward zero, and seldom led to a second round. So this draws evenly.
+test "the server awards a line as a plain model does" {
+  set_time_limit(5m)
+  var rng = random.new(each(0..30))
+  with_server(() => {
+    (ann, quantity, max_share_percent) = (buyer("ann"), 10 + rng.below(30), 20 + rng.below(81))
+    body = tender_body(max_share_percent).replace(`"quantity": 100`, "\"quantity\": {quantity}")
+    tender = publish(ann, body)
+    var line = model.Line { quantity, max_share_percent, offers: [] }
+    var suppliers = Map<Text, TestClient>()
+    for index in 0..6 {
+      name = "s{index}"
+      suppliers[name] = supplier(name)
+      line.offers.push(tender.place_random_bid(suppliers[name], name, edit rng))
+    }
+
+    skip(1h)
+    line.propose()
+    tender.expect_to_match(ann, line)
+    for _ in 0..8 {
+      if line.awards.is_empty() or rng.below(8) == 0 {
+        skip(73h)
+        line.lapse()
+      } else {
+        at = rng.below(line.awards.size)
+        award = copy line.awards[at]
+        confirmed = [0, award.quantity, rng.below(award.quantity + 3)][rng.below(3)]
+        path = "/awards/{ann.get("/awards").int_at("items.{at}.id")}"
+        expect answer(suppliers[award.offer.name], path, confirmed).status()
+          == line.answer(at, confirmed)
+      }
+
+      tender.expect_to_match(ann, line)
+    }
+
+    listed = ann.get("/awards")
+    for at, award in line.awards {
+      shown = ann.get("/awards/{listed.int_at("items.{at}.id")}")
+      expect described(shown, "passed_over", ["supplier", "constraint"]) == award.passed_over
+    }
   })
 }
