@@ -4,8 +4,9 @@ import keys { FakeKeys }
 import random
 import sql
 import tasks
+import server/access_test { Customer }
 import server/db { Schema }
-import server/scenarios { Reply, TestClient, anonymous, as_user, kill, start, wait }
+import server/scenarios { Reply, TestClient, anonymous, as_user, becomes_true, kill, start, wait }
 import server/test_db
 import server/two_worlds
 import ./model
@@ -644,4 +645,83 @@ test "the server awards a line as a plain model does" {
       expect described(shown, "passed_over", ["supplier", "constraint"]) == award.passed_over
     }
   })
+}
+
+// ## Races and failures
+
+test "a bid that races the deadline is either refused or ranked" {
+  with_server(() => {
+    ann = buyer("ann")
+    suppliers = List.filled_by(8, index => supplier("s{index}"))
+    closes = Clock.now() + 2s
+    tender = publish(ann, tender_body().replace(deadline, "{closes}"))
+    statuses = tasks.map_index(8, index => {
+      wait(closes - Clock.now() - 80ms + 20ms * index)
+      tender.bid(suppliers[index], bid_body("1.00", capacity: 10)).status()
+    })
+
+    wait(3s)
+    taken = statuses.count(status => status == 200)
+    expect 0 < taken < 8 and statuses.count(status => status == 409) == 8 - taken
+    expect ann.get("{tender.line}/ranking").int_at("items.size") == taken
+    expect awards_seen_by(ann).size == taken
+  })
+}
+
+test "whatever fails at the deadline, the awards are proposed once" {
+  set_time_limit(5m)
+  with_server(() => {
+    contest = bid_on_contest()
+    kill()
+    wait(1h)
+    simulate(() => {
+      start([])
+      wait(1s)
+    })
+
+    expect becomes_true(5m, () => not awards_seen_by(contest.ann).is_empty())
+    expect awards_seen_by(contest.ann) == ["sam 60", "uma 30", "vic 8"]
+  })
+}
+
+test "whatever fails during a decline, its quantity is passed on once" {
+  set_time_limit(5m)
+  with_server(() => {
+    contest = opened_contest()
+    (sam, path) = (contest.sam.with_header("idempotency-key", "k"), award_of(contest.sam))
+    _ = simulate(() => answer(sam, path, 0))
+    expect answer(sam, path, 0).text_at("status") == "declined"
+    expect contest.proposed() == ["uma 30", "vic 8", "tia 60"]
+  })
+}
+
+// ## Keeping parties apart
+
+// A buyer and a supplier, with an answered award, an unanswered one and a sealed bid.
+fn set_up_parties(name: Str) -> Customer {
+  (ann, sam) = (buyer("{name} buying"), supplier("{name} selling"))
+  body = tender_body(title: name).replace("M8", name)
+  soon = "{Clock.now() + 2s}"
+  for closes in [soon, soon, copy deadline] {
+    tender = publish(ann, body.replace(deadline, closes))
+    _ = tender.bid(sam, bid_body("2.00"))
+    _ = sam.delete("{tender.line}/bid")
+    _ = tender.bid(sam, bid_body("1.00"))
+  }
+
+  wait(4s)
+  _ = answer_latest(sam, 60)
+  Customer { people: [ann, sam], staff: [admin()], staff_only: ["/accounts/*"] }
+}
+
+// This finds each route by itself, including any that's added later.
+test "each route keeps parties apart" {
+  set_time_limit(5m)
+  access_test.run(with_server, set_up_parties, [
+    // Every supplier may read every tender, and have a bid of its own on it.
+    :shared_reply("GET /tenders"),
+    :shared_input("GET /tenders/:id", "id"),
+    :shared_input("GET /tenders/:id/bids", "id"),
+    :shared_input("PUT /lines/:id/bid", "id"),
+  ])
 }
