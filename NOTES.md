@@ -45,3 +45,4 @@ SPEC.md leaves these open. Each says what the program does today.
   bid whose minimum didn't fit before can win then. No award is ever taken back to make room.
 - A supplier whose award lapses is offered no more of that line either. The time to answer runs
   even while the service is down.
+- An idempotency key belongs to the token that sent it, and not to the account.

@@ -24,9 +24,10 @@ pub Role is Row
 const account_rank = 0
 pub const admin_rank = 1
 
-data TokenOwner is Row { id: Int }
+data TokenOwner is Row { id: Int, token_version: Int }
 
-// The admin's token is a setting. Every other is stored, as its hash.
+// The admin's token is a setting. Every other is stored, as its hash. A caller's id names the
+// account and which of its tokens was used, as in "7.2".
 pub fn sign_in(request: http.SignInRequest, admin_token: keys.Key) -> auth.SignIn<Text> {
   proof = auth.verify_key("ADMIN_TOKEN", request.bearer(), admin_token) catch e {
     return auth.key_unavailable(e)
@@ -38,19 +39,25 @@ pub fn sign_in(request: http.SignInRequest, admin_token: keys.Key) -> auth.SignI
 
   auth.by_hash(request.bearer(), hash => {
     owner = Accounts.whole().find_by_token<TokenOwner>("token_hash", hash) else return :unknown
-    :found("{owner.id}", account_rank)
+    :found("{owner.id}.{owner.token_version}", account_rank)
   })
 }
 
 // ## Callers
 
-data Standing is Row { id: Int, role: Role, is_invited: Bool }
+data Standing is Row { id: Int, role: Role, is_invited: Bool, token_version: Int }
 
 // This is read in the request's own transaction, so a new invitation shuts out a write that's
 // already under way.
 fn standing_of(caller: SignedIn<Text>, edit tx: Tx) -> Standing {
-  id = caller.id.to_int() else fail error.forbidden("the admin takes no part in tenders")
-  error.found(tx.find<Standing>(Accounts.rows(), id))
+  (account, token_version) = caller.id.cut('.')
+  id = account.to_int() else fail error.forbidden("the admin takes no part in tenders")
+  standing = error.found(tx.find<Standing>(Accounts.rows(), id))
+  if token_version?.to_int() != standing.token_version {
+    fail error.new(401, "the token has been replaced")
+  }
+
+  standing
 }
 
 // Whoever holds an account's token, or its invitation.

@@ -38,7 +38,8 @@ fn invite_again(admin: Staff<Text>, edit tx: Tx, id: Int) -> http.Response {
   tx.execute(access.withdraw_sealed_bids(admin, id, Clock.now()))
   invitation = auth.new_token()
   tx.must_change("""
-    update {access.all_accounts(admin)} set token_hash = {invitation.hash}, is_invited = true
+    update {access.all_accounts(admin)}
+    set token_hash = {invitation.hash}, token_version = token_version + 1, is_invited = true
     where id = {id}
     """)
   http.json_with_token(201, "invitation", invitation)
@@ -48,7 +49,8 @@ fn invite_again(admin: Staff<Text>, edit tx: Tx, id: Int) -> http.Response {
 fn replace_token(holder: Holder, edit tx: Tx) -> http.Response {
   token = auth.new_token()
   tx.must_change("""
-    update {access.held_account(holder)} set token_hash = {token.hash}, is_invited = false
+    update {access.held_account(holder)}
+    set token_hash = {token.hash}, token_version = token_version + 1, is_invited = false
     where id = {holder.id}
     """)
   http.json_with_token(201, "token", token)

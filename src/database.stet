@@ -187,5 +187,9 @@ pub Migrations is db.Schema {
         alter table award add column answer_by timestamptz not null
         """,
     ),
+    db.step(
+      "add_token_versions",
+      "alter table account add column token_version bigint not null default 1",
+    ),
   ]
 }

@@ -78,6 +78,23 @@ test "a new invitation ends the account's token" {
   })
 }
 
+// The request is quick enough that the library doesn't time it out.
+test "a slow request can't carry an old token past a new invitation" {
+  with_server(() => {
+    (sam, path) = (supplier("sam"), "/accounts/1/invitation")
+    statuses = tasks.map_index(2, index => {
+      if index == 0 {
+        return sam.with_slow_body(600ms).post("/token", "        ").status()
+      }
+
+      wait(200ms)
+      admin().post(path, "").status()
+    })
+
+    expect statuses == [401, 201]
+  })
+}
+
 // ## Tenders
 
 // A scene's clock starts an hour before this.
