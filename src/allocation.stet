@@ -82,6 +82,8 @@ pub fn allocate(ranked: [Bidder], share_limit: Quantity, open: Quantity) -> List
   var turns = List<Turn>(), left = open
   for at, bidder in ranked {
     invariant turns.size == at and left == open - total(turns)
+
+    // Each turn so far was fair, and what's left has only shrunk since.
     invariant every done in 0..at {
       is_fair(turns[done], ranked[done], share_limit, open - total(turns[..done]))
         and left + turns[done].awarded <= open - total(turns[..done])

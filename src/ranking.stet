@@ -44,9 +44,6 @@ proof fn scaling_keeps_order(price_a: Int, size_a: Int, price_b: Int, size_b: In
   claim if price_a * size_b <= price_b * size_a { key_a <= key_b }
   claim if price_a * size_b < price_b * size_a { key_a < key_b }
 
-  prove size_a * size_b <= key_scale
-  prove key_a * size_a <= price_a * key_scale
-  prove price_b * key_scale < (key_b + 1) * size_b
   prove key_a * (size_a * size_b) <= price_a * size_b * key_scale
   prove price_b * size_a * key_scale < (key_b + 1) * (size_a * size_b)
 }
