@@ -4,6 +4,7 @@ import keys { FakeKeys }
 import random
 import sql
 import tasks
+import time
 import server/access_test { Customer }
 import server/db { Schema }
 import server/scenarios { Reply, TestClient, anonymous, as_user, becomes_true, kill, start, wait }
@@ -260,9 +261,9 @@ test "the admin can't read a sealed bid by taking over its account" {
 // ## Opening
 
 // Time passes quickest while the server is off. It then catches up on what fell due.
-fn skip(time: Duration) {
+fn skip(period: Duration) {
   kill()
-  wait(time)
+  wait(period)
   start([])
   wait(3s)
 }
@@ -298,6 +299,54 @@ test "the buyer sees the bids ranked, but only after the deadline" {
       and ranked.text_at("items.1.supplier") == "sam"
     expect ranked.json_at("items.1.delivered_unit_cost") == "1.200000"
     expect sam.get(path).status() == 403 and bo.get(path).status() == 404
+  })
+}
+
+// Keeps the service from opening any line or lapsing any award, as a backlog of other lines would.
+fn hold_up_rounds() { expect refusal("update line set due_at = null") is none }
+
+test "bidding closes at the deadline, even if the line has yet to be opened" {
+  with_server(() => {
+    (ann, sam, tia) = (buyer("ann"), supplier("sam"), supplier("tia"))
+    closes = Clock.now() + 5s
+    tender = publish(ann, tender_body().replace(deadline, "{closes}"))
+    hold_up_rounds()
+    wait(closes - Clock.now() - 200ms)
+    placed = tender.bid(sam, bid_body("2.00"))
+
+    wait(closes - Clock.now())
+    for late in [
+      sam.delete("{tender.line}/bid"),
+      tender.bid(sam, bid_body("1.00")),
+      tender.bid(tia, bid_body("1.00")),
+    ] {
+      expect late.status() == 409 and late.text_at("code") == "bidding_closed"
+    }
+
+    expect tender.own_bids(sam).json_at("items.0") == placed.body
+    expect ann.get("{tender.line}/ranking").text_at("code") == "sealed"
+  })
+}
+
+test "a replaced bid keeps none of its old terms, and loses its place in a tie" {
+  with_server(() => {
+    (ann, sam, tia) = (buyer("ann"), supplier("sam"), supplier("tia"))
+    tender = publish(ann)
+    _ = tender.bid(
+      sam,
+      `{"pack_size": 4, "pack_price": 1, "delivery_per_pack": 2, "minimum": 8, "capacity": 90}`,
+    )
+    _ = tender.bid(tia, bid_body("1.00"))
+    replaced = tender.bid(sam, bid_body("7.00", pack_size: 7, minimum: 14, capacity: 30))
+    expect tender.own_bids(sam).json_at("items.0") == replaced.body
+
+    skip(1h)
+    fields: List<Str> = [
+      "supplier", "pack_size", "pack_price", "delivery_per_pack", "minimum", "capacity",
+    ]
+    expect described(ann.get("{tender.line}/ranking"), "items", fields)
+      == ["tia 1 1.00 0.00 0 1000", "sam 7 7.00 0.00 14 30"]
+    expect awards_seen_by(ann) == ["tia 60", "sam 28"]
   })
 }
 
@@ -395,6 +444,19 @@ test "awards are proposed at the deadline, and name what ruled out each cheaper 
       == ["sam share_limit", "tia minimum", "uma capacity"]
     costs = described(contest.ann.get("/awards"), "items", ["packs", "delivered_unit_cost", "cost"])
     expect costs == ["6 1.000000 60.00", "30 1.300000 39.00", "2 1.400000 11.20"]
+  })
+}
+
+test "an award lists only the bids that were passed over on its own line" {
+  with_server(() => {
+    contest = bid_on_contest()
+    other = publish(contest.ann)
+    _ = other.bid(contest.uma, bid_body("1.00", capacity: 5))
+    _ = other.bid(contest.tia, bid_body("2.00"))
+    skip(1h)
+    expect contest.passed_over_for(contest.tia) == ["uma capacity"]
+    expect contest.passed_over_for(contest.vic)
+      == ["sam share_limit", "tia minimum", "uma capacity"]
   })
 }
 
@@ -535,6 +597,26 @@ test "an award that isn't answered in time is passed on" {
   })
 }
 
+test "a late answer is refused, even if the award has yet to be marked as lapsed" {
+  with_server(() => {
+    contest = opened_contest()
+    (sam, path) = (contest.sam, award_of(contest.sam))
+    answer_by = time.parse(sam.get(path).text_at("answer_by")) else panic("it's a time")
+    hold_up_rounds()
+    skip(answer_by - Clock.now() - 10s)
+    wait(answer_by - Clock.now() - 200ms)
+    expect answer_latest(contest.uma, 30) == "confirmed"
+
+    wait(answer_by - Clock.now())
+    for confirmed in [60, 30, 0] {
+      late = answer(sam, path, confirmed)
+      expect late.status() == 409 and late.text_at("code") == "lapsed"
+    }
+
+    expect sam.get(path).text_at("status") == "proposed"
+  })
+}
+
 test "each award has the buyer's time to answer, from when it's proposed" {
   with_server(() => {
     (ann, sam, tia, uma) = (buyer("ann"), supplier("sam"), supplier("tia"), supplier("uma"))
@@ -590,6 +672,12 @@ test "each line is awarded by itself, and one with no bids is uncovered" {
     nuts = sam.get("/awards?line_id=1").int_at("items.0.id")
     expect answer(sam, "/awards/{nuts}", 50).status() == 200
     expect tender.coverage(ann) == ["covered 50 0 0", "short 0 0 7", "awaiting_answers 0 70 30"]
+
+    // The report isn't final until every line is.
+    expect ann.get("{tender.path}/report").json_at("is_final") == "false"
+    bolts = sam.get("/awards?line_id=3").int_at("items.0.id")
+    expect answer(sam, "/awards/{bolts}", 70).status() == 200
+    expect ann.get("{tender.path}/report").json_at("is_final") == "true"
   })
 }
 
