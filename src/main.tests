@@ -683,72 +683,146 @@ test "each line is awarded by itself, and one with no bids is uncovered" {
 
 // ## Against a plain model
 
+data ModelLine { id: Int, tender_id: Int, buyer: TestClient, model: model.Line }
+
+// The server's lines, each beside its model. The same suppliers bid on all of them.
+data Market { rng: random.Rng, suppliers: Map<Text, TestClient>, lines: List<ModelLine> = [] }
+
 // The numbers are small, so that ties and limits come up often.
-fn Published.place_random_bid(
-  self,
-  by: TestClient,
-  name: Str,
-  edit rng: random.Rng,
-) -> model.Offer {
-  (pack_size, price, delivery) = (1 + rng.below(5), rng.below(5), rng.below(3))
-  minimum = rng.below(2) * rng.below(12)
-  capacity = minimum + pack_size + rng.below(20)
+fn Market.publish(edit self, buyer: TestClient, closes_at: Int, line_count: Size) {
+  answer_hours = 1 + @rng.below(3)
+  models = List.filled_by(line_count, _ => model.Line {
+    quantity: 10 + @rng.below(30),
+    max_share_percent: 20 + @rng.below(81),
+    closes_at,
+    answer_hours,
+  })
+
+  lines = models.map(line => """
+    \{"item": "Bolt", "unit": "piece", "quantity": {line.quantity},
+      "max_share_percent": {line.max_share_percent}}
+    """)
+  reply = buyer.post(
+    "/tenders",
+    """
+      \{"title": "Stock", "currency": "EUR", "deadline": "2027-03-01T{9 + closes_at}:00:00Z",
+        "max_share_percent": 100, "answer_hours": {answer_hours}, "lines": [{lines.join(", ")}]}
+      """,
+  )
+
+  for at, line in models {
+    (id, tender_id) = (reply.int_at("lines.{at}.id"), reply.int_at("id"))
+    @lines.push(ModelLine { id, tender_id, buyer, model: line })
+  }
+}
+
+fn Market.place_bid(edit self, at: Int, name: Str) {
+  (pack_size, price, delivery) = (1 + @rng.below(5), @rng.below(5), @rng.below(3))
+  minimum = @rng.below(2) * @rng.below(12)
+  capacity = minimum + pack_size + @rng.below(20)
   body = json.object()
     .int("pack_size", pack_size)
     .int("pack_price", price)
     .int("delivery_per_pack", delivery)
     .int("minimum", minimum)
     .int("capacity", capacity)
-  expect @bid(by, body.finish()).status() == 200
-  model.Offer { name, pack_size, cents_per_pack: (price + delivery) * 100, minimum, capacity }
+  expect @suppliers[name].put("/lines/{@lines[at].id}/bid", body.finish()).status()
+    == @lines[at].model.place(model.Offer { name, pack_size, price, delivery, minimum, capacity })
 }
 
-fn Published.expect_to_match(self, by: TestClient, line: model.Line) {
-  expect described(by.get("/awards"), "items", ["supplier", "quantity", "status"])
-    == line.awards.map(award => "{award.offer.name} {award.quantity} {award.status}")
-  expect by.get("{@path}/report").int_at("lines.0.uncovered") == line.uncovered()
+// Places, replaces or withdraws a bid, whether or not it's too late to.
+fn Market.change_a_bid(edit self) {
+  (at, name) = (@rng.below(@lines.size), "s{@rng.below(@suppliers.size)}")
+  if @rng.below(3) > 0 { return @place_bid(at, name) }
+  expect @suppliers[name].delete("/lines/{@lines[at].id}/bid").status()
+    == @lines[at].model.withdraw(name)
+}
+
+fn ModelLine.awards(self) -> Reply { @buyer.get("/awards?line_id={@id}") }
+
+fn Market.answer_an_award(edit self) {
+  edit line = @lines[@rng.below(@lines.size)]
+  if line.model.awards.is_empty() { return }
+
+  at = @rng.below(line.model.awards.size)
+  award = copy line.model.awards[at]
+  confirmed = [0, award.quantity, @rng.below(award.quantity + 3)][@rng.below(3)]
+  path = "/awards/{line.awards().int_at("items.{at}.id")}"
+  expect answer(@suppliers[award.offer.name], path, confirmed).status()
+    == line.model.answer(at, confirmed)
+  line.expect_same_awards()
+}
+
+fn ModelLine.expect_same_awards(self) {
+  expect described(@awards(), "items", ["supplier", "quantity", "status", "cost"])
+    == @model.awards.map(award => {
+      cost = award.quantity / award.offer.pack_size * (award.offer.price + award.offer.delivery)
+      "{award.offer.name} {award.quantity} {award.status} {cost}.00"
+    })
+}
+
+fn Market.expect_same_reports(self) {
+  for lines in @lines.chunks_by(line => line.tender_id) {
+    report = lines[0].buyer.get("/tenders/{lines[0].tender_id}/report")
+    expect described(report, "lines", ["state", "confirmed", "awaiting", "uncovered"])
+      == lines.map(line => line.model.coverage())
+    expect report.json_at("is_final") == "{lines.all(line => line.model.is_final())}"
+  }
+}
+
+fn Market.pass_an_hour(edit self) {
+  skip(1h)
+  for edit line in @lines {
+    line.model.pass_an_hour()
+    line.expect_same_awards()
+  }
+
+  @expect_same_reports()
+}
+
+fn ModelLine.expect_same_ranking_and_reasons(self) {
+  fields: List<Str> = [
+    "supplier", "pack_size", "pack_price", "delivery_per_pack", "minimum", "capacity",
+  ]
+  expect described(@buyer.get("/lines/{@id}/ranking"), "items", fields)
+    == @model.ranked().map(bid => {
+      "{bid.name} {bid.pack_size} {bid.price}.00 {bid.delivery}.00 {bid.minimum} {bid.capacity}"
+    })
+
+  listed = @awards()
+  for at, award in @model.awards {
+    shown = @buyer.get("/awards/{listed.int_at("items.{at}.id")}")
+    expect described(shown, "passed_over", ["supplier", "constraint"]) == award.passed_over
+  }
 }
 
 // Generated parameters lean toward zero, and seldom led to a second round. So this draws evenly.
-test "the server awards a line as a plain model does" {
+test "the server runs several tenders as a plain model does" {
   set_time_limit(5m)
-  var rng = random.new(each(0..30))
+  seed = each(0..30)
   with_server(() => {
-    (ann, quantity, max_share_percent) = (buyer("ann"), 10 + rng.below(30), 20 + rng.below(81))
-    body = tender_body(max_share_percent).replace(`"quantity": 100`, "\"quantity\": {quantity}")
-    tender = publish(ann, body)
-    var line = model.Line { quantity, max_share_percent, offers: [] }
-    var suppliers = Map<Text, TestClient>()
-    for index in 0..6 {
-      name = "s{index}"
-      suppliers[name] = supplier(name)
-      line.offers.push(tender.place_random_bid(suppliers[name], name, edit rng))
+    names = List.filled_by(6, index => "s{index}")
+    var market = Market {
+      rng: random.new(seed),
+      suppliers: Map.of(names, name => (name, supplier(name))),
     }
 
-    skip(1h)
-    line.propose()
-    tender.expect_to_match(ann, line)
-    for _ in 0..8 {
-      if line.awards.is_empty() or rng.below(8) == 0 {
-        skip(73h)
-        line.lapse()
-      } else {
-        at = rng.below(line.awards.size)
-        award = copy line.awards[at]
-        confirmed = [0, award.quantity, rng.below(award.quantity + 3)][rng.below(3)]
-        path = "/awards/{ann.get("/awards").int_at("items.{at}.id")}"
-        expect answer(suppliers[award.offer.name], path, confirmed).status()
-          == line.answer(at, confirmed)
-      }
-
-      tender.expect_to_match(ann, line)
+    ann = buyer("ann")
+    market.publish(ann, closes_at: 1, line_count: 2)
+    market.publish(if seed % 2 == 0 { ann } else { buyer("bo") }, closes_at: 2, line_count: 1)
+    for at in 0..market.lines.size {
+      for name in names { market.place_bid(at, name) }
     }
 
-    listed = ann.get("/awards")
-    for at, award in line.awards {
-      shown = ann.get("/awards/{listed.int_at("items.{at}.id")}")
-      expect described(shown, "passed_over", ["supplier", "constraint"]) == award.passed_over
+    for _ in 0..8 { market.change_a_bid() }
+    for _ in 0..4 {
+      market.pass_an_hour()
+      for _ in 0..2 { market.change_a_bid() }
+      for _ in 0..6 { market.answer_an_award() }
+      market.expect_same_reports()
     }
+
+    for line in market.lines { line.expect_same_ranking_and_reasons() }
   })
 }
 

@@ -1,22 +1,69 @@
-// A slow, plain account of one line, written from SPEC.md and NOTES.md. It calls none of the
-// program's code, so that main.tests can compare the two.
+// A slow, plain account of a line, written from SPEC.md and NOTES.md. It calls none of the
+// program's code, so that main.tests can compare the two. Time is counted in whole hours.
 
-pub data Offer { name: Text, pack_size: Int, cents_per_pack: Int, minimum: Int, capacity: Int }
+pub data Offer {
+  name: Text,
+  pack_size: Int,
+  price: Int,
+  delivery: Int,
+  minimum: Int,
+  capacity: Int,
+}
 
-pub data Award { offer: Offer, quantity: Int, held: Int, status: Text, passed_over: List<Text> }
+pub data Award {
+  offer: Offer,
+  quantity: Int,
+  held: Int,
+  status: Text,
+  lapses_at: Int,
+  passed_over: List<Text>,
+}
 
-// The offers are in the order that they were placed.
 pub data Line {
   quantity: Int,
   max_share_percent: Int,
-  offers: List<Offer>,
+  closes_at: Int,
+  answer_hours: Int,
+  hour: Int = 0,
+  offers: List<Offer> = [],  // in the order that they were placed
   awards: List<Award> = [],
 }
 
-pub fn Line.uncovered(self) -> Int { @quantity - @awards.sum(award => award.held) }
+pub fn Line.is_sealed(self) -> Bool { @hour < @closes_at }
 
-fn Line.ranked(self) -> List<Offer> {
-  @offers.sorted_by(offer => F64(offer.cents_per_pack) / F64(offer.pack_size))
+// Each of a supplier's actions returns the HTTP status that it should get.
+pub fn Line.place(edit self, offer: Offer) -> Int {
+  if not @is_sealed() { return 409 }
+  @offers.retain(other => other.name != offer.name)
+  @offers.push(offer)
+  200
+}
+
+pub fn Line.withdraw(edit self, name: Str) -> Int {
+  if not @is_sealed() { return 409 }
+  at = @offers.find_where(offer => offer.name == name) else return 404
+  @offers.remove(at)
+  204
+}
+
+fn Line.awaiting(self) -> Int {
+  @awards.filter(award => award.status == "proposed").sum(award => award.quantity)
+}
+
+pub fn Line.is_final(self) -> Bool { not @is_sealed() and @awaiting() == 0 }
+
+// The line's state in the report, and what's confirmed, awaiting and uncovered.
+pub fn Line.coverage(self) -> Text {
+  var state = if @uncovered() == 0 { "covered" } else { "short" }
+  if @awaiting() > 0 { state = "awaiting_answers" }
+  if @is_sealed() { state = "sealed" }
+  "{state} {@quantity - @awaiting() - @uncovered()} {@awaiting()} {@uncovered()}"
+}
+
+fn Line.uncovered(self) -> Int { @quantity - @awards.sum(award => award.held) }
+
+pub fn Line.ranked(self) -> List<Offer> {
+  @offers.sorted_by(offer => F64(offer.price + offer.delivery) / F64(offer.pack_size))
 }
 
 // Returns what's in the way of awarding the supplier this many more units, if anything is.
@@ -35,7 +82,7 @@ fn Line.obstacle(self, offer: Offer, units: Int) -> Text? {
 }
 
 // Adds a unit at a time, until something is in the way.
-pub fn Line.propose(edit self) {
+fn Line.propose(edit self) {
   var passed_over = List<Text>()
   for offer in @ranked() {
     var units = 0, quantity = 0
@@ -46,7 +93,15 @@ pub fn Line.propose(edit self) {
 
     var reason = @obstacle(offer, units + 1) else panic("the loop ended at an obstacle")
     if quantity > 0 {
-      @awards.push(Award { offer, quantity, held: quantity, status: "proposed", passed_over })
+      lapses_at = @hour + @answer_hours
+      @awards.push(Award {
+        offer,
+        quantity,
+        held: quantity,
+        status: "proposed",
+        lapses_at,
+        passed_over,
+      })
     }
 
     if reason == "need" {
@@ -57,7 +112,6 @@ pub fn Line.propose(edit self) {
   }
 }
 
-// Returns the HTTP status that the answer should get.
 pub fn Line.answer(edit self, at: Int, confirmed: Int) -> Int {
   edit award = @awards[at]
   if award.status != "proposed" { return 409 }
@@ -72,13 +126,14 @@ pub fn Line.answer(edit self, at: Int, confirmed: Int) -> Int {
   200
 }
 
-pub fn Line.lapse(edit self) {
+pub fn Line.pass_an_hour(edit self) {
+  @hour += 1
   for edit award in @awards {
-    if award.status == "proposed" {
+    if award.status == "proposed" and award.lapses_at <= @hour {
       award.status = "lapsed"
       award.held = 0
     }
   }
 
-  @propose()
+  if not @is_sealed() { @propose() }
 }
