@@ -11,17 +11,23 @@ spec fn cost_gap(a: Terms, b: Terms) -> Int {
     - (b.pack_price.units + b.delivery_per_pack.units) * a.pack_size
 }
 
-// Returns the bids with the cheapest first. Of two that cost the same, the earlier comes first.
+// The cheaper bid comes first. Of two that cost the same, the earlier does, and then the older
+// account's.
+pub spec fn ranks_above(a: Bid, b: Bid) -> Bool {
+  gap = cost_gap(a.terms, b.terms)
+  if gap != 0 { return gap < 0 }
+  if a.placed_at != b.placed_at { a.placed_at < b.placed_at } else { a.supplier_id < b.supplier_id }
+}
+
+pub spec fn is_in_order(bids: [Bid]) -> Bool {
+  every later in 0..bids.size {
+    every earlier in 0..later { not ranks_above(bids[later], bids[earlier]) }
+  }
+}
+
 pub fn ranked(bids: [Bid]) -> List<Bid> {
   claim is_permutation(result, bids)
-
-  claim every later in 0..result.size {
-    every earlier in 0..later {
-      (first, second) = (result[earlier], result[later])
-      gap = cost_gap(first.terms, second.terms)
-      gap < 0 or (gap == 0 and first.placed_at <= second.placed_at)
-    }
-  }
+  claim is_in_order(result)
 
   proof keys_follow_costs(bids)
   bids.sorted_by(bid => (cost_key(bid.terms), bid.placed_at, bid.supplier_id))

@@ -29,20 +29,63 @@ pub fn status_after_answer(terms: Terms, offered: Quantity, confirmed: Quantity)
 pub data Holding { supplier_id: Int, status: Status, held: Quantity }
 pub Holding is Row
 
-// Returns the bidder behind each bid, with what the line's awards so far have left it.
+pub spec fn held_by(supplier_id: Int, awards: [Holding]) -> Int {
+  awards.sum(award => if award.supplier_id == supplier_id { award.held } else { 0 })
+}
+
+pub spec fn has_declined(supplier_id: Int, awards: [Holding]) -> Bool {
+  any award in awards {
+    award.supplier_id == supplier_id and award.status is :declined | :partly_confirmed
+  }
+}
+
+pub spec fn has_lapsed(supplier_id: Int, awards: [Holding]) -> Bool {
+  any award in awards { award.supplier_id == supplier_id and award.status == :lapsed }
+}
+
+// Whether the bidder has the bid's terms, and all of its supplier's awards and nobody else's.
+pub spec fn stands_for(bidder: Bidder, bid: Bid, awards: [Holding]) -> Bool {
+  bidder.terms == bid.terms
+    and bidder.held == held_by(bid.supplier_id, awards)
+    and bidder.has_declined == has_declined(bid.supplier_id, awards)
+    and bidder.has_lapsed == has_lapsed(bid.supplier_id, awards)
+}
+
+// What one supplier's awards on a line come to.
+data History { held: Quantity = 0, has_declined: Bool = false, has_lapsed: Bool = false }
+
+// Returns the bidder behind each bid, in the same order, with what the line's awards have left it.
 pub fn bidders(bids: [Bid], awards: [Holding]) -> List<Bidder> {
-  var by_supplier = Map.of(bids, bid => (bid.supplier_id, Bidder { terms: bid.terms }))
-  for award in awards {
-    edit bidder = by_supplier.get(award.supplier_id) else panic("an award has a bid")
-    bidder.held += award.held
+  claim result.size == bids.size
+  claim every at in 0..bids.size { stands_for(result[at], bids[at], awards) }
+
+  var histories = Map<Int, History>()
+  for at, award in awards {
+    invariant every supplier_id: Int {
+      so_far = histories.get(supplier_id) else History {}
+      so_far.held == held_by(supplier_id, awards[..at])
+        and so_far.has_declined == has_declined(supplier_id, awards[..at])
+        and so_far.has_lapsed == has_lapsed(supplier_id, awards[..at])
+    }
+
+    edit history = histories.get_or_insert(award.supplier_id, History {})
+    history.held += award.held
     match award.status {
       :proposed | :confirmed => {}
-      :partly_confirmed | :declined => bidder.has_declined = true
-      :lapsed => bidder.has_lapsed = true
+      :partly_confirmed | :declined => history.has_declined = true
+      :lapsed => history.has_lapsed = true
     }
   }
 
-  by_supplier.values()
+  bids.map(bid => {
+    history = histories.get(bid.supplier_id) else History {}
+    Bidder {
+      terms: bid.terms,
+      held: history.held,
+      has_declined: history.has_declined,
+      has_lapsed: history.has_lapsed,
+    }
+  })
 }
 
 test "a winner confirms whole packs, from its minimum up to the award" {
