@@ -48,7 +48,7 @@ spec fn has_no_order(terms: Terms, room: Int) -> Bool {
 }
 
 // The bidder gets the most that it may of what's open, and the turn says why that's no more.
-spec fn is_fair(turn: Turn, bidder: Bidder, share_limit: Int, open: Int) -> Bool {
+pub spec fn is_fair(turn: Turn, bidder: Bidder, share_limit: Int, open: Int) -> Bool {
   turn.awarded <= open
     and (turn.awarded == 0 or may_take(bidder, turn.awarded, share_limit))
     and (every more: Int {
@@ -57,7 +57,7 @@ spec fn is_fair(turn: Turn, bidder: Bidder, share_limit: Int, open: Int) -> Bool
     and is_true_reason(turn, bidder, share_limit, open - turn.awarded)
 }
 
-spec fn total(turns: [Turn]) -> Int { turns.sum(turn => turn.awarded) }
+pub spec fn total(turns: [Turn]) -> Int { turns.sum(turn => turn.awarded) }
 
 // Returns a turn for each of the bidders, which have to be in the order of their ranking.
 pub fn allocate(ranked: [Bidder], share_limit: Quantity, open: Quantity) -> List<Turn> {

@@ -1,11 +1,10 @@
 // The service's own work on a line: at the deadline it opens the bids, and proposes awards. It
 // does so again for whatever a winner turns down, or leaves unanswered for too long.
-import sql { Row }
+import sql
 import server/db { Tx }
 import server/row
 import ./access
-import ./allocation { Constraint, Turn }
-import ./amounts { Hours, Percent, Quantity }
+import ./plan
 import ./ranking { Bid }
 import ./standing { Holding }
 
@@ -44,53 +43,38 @@ pub fn run_round(edit tx: Tx, line_id: Int) {
   )
 }
 
-data Line is Row {
-  quantity: Quantity,
-  max_share_percent: Percent,
-  rounds: Int,
-  answer_hours: Hours,
-}
-
 fn propose_awards(edit tx: Tx, line_id: Int, now: Moment) {
-  line = row.required(tx.one<Line>("""
-    select quantity, max_share_percent, rounds, answer_hours
-    from {access.lines_for_rounds()} join {access.tenders_for_rounds()} on tender.id = tender_id
-    where line.id = {line_id}
-    """))
-  bids = ranking.ranked(
-    tx.all<Bid>("select * from {access.bids_for_rounds()} where line_id = {line_id}")
-  )
-  earlier = tx.all<Holding>("select * from {access.awards_for_rounds()} where line_id = {line_id}")
-  turns = allocation.allocate(
-    standing.bidders(bids, earlier),
-    amounts.share_limit(line.quantity, line.max_share_percent),
-    line.quantity - earlier.sum(award => Int(award.held)),
-  )
+  // A round is planned from all that was read, and all of it is saved if anyone won.
+  claim before plan.next_round(line, bids, earlier, time) {
+    time == now
+      and (last Tx.one<plan.Line>(_, _) returned found and found == line)
+      and (last Tx.all<Bid>(_, _) returned read_bids and read_bids == bids)
+      and (last Tx.all<Holding>(_, _) returned read_awards and read_awards == earlier)
+  }
 
-  // No award passed over anyone below the last winner, and a round with no winner isn't kept.
-  last_winner = turns.find_last_where(turn => turn.awarded > 0) else return
-  round = Round { line_id, round: line.rounds + 1 }
-  save_round(edit tx, round, bids, turns[..last_winner + 1], now + 1h * line.answer_hours)
-}
-
-data Round is Row { line_id: Int, round: Int }
-data Place is Row { of: Round, rank: Int, supplier_id: Int }
-data NewAward is Row { place: Place, quantity: Int, held: Int, answer_by: Moment }
-data StoppedBid is Row { place: Place, stopped_by: Constraint }
-
-fn save_round(edit tx: Tx, round: Round, ranked: [Bid], turns: [Turn], answer_by: Moment) {
-  var awards = List<NewAward>(), stopped = List<StoppedBid>()
-  for index, turn in turns {
-    place = Place { of: round, rank: index + 1, supplier_id: ranked[index].supplier_id }
-    stopped.push(StoppedBid { place, stopped_by: turn.stopped_by })
-    if turn.awarded > 0 {
-      awards.push(NewAward { place, quantity: turn.awarded, held: turn.awarded, answer_by })
+  claim if succeeds {
+    any plan.next_round(_, _, _, _) returned round {
+      round.awards.is_empty()
+        or ((any Tx.insert_all<access.Awards, sql.Everyone, plan.NewAward>(
+          _, _, saved, _,
+        ) returned _ { saved == round.awards })
+          and (any Tx.insert_all<access.StoppedBids, sql.Everyone, plan.StoppedBid>(
+            _, _, saved, _,
+          ) returned _ { saved == round.stopped }))
     }
   }
 
-  _ = tx.insert_all(access.awards_for_rounds(), awards)
-  _ = tx.insert_all(access.stopped_bids_for_rounds(), stopped)
-  tx.must_change(
-    "update {access.lines_for_rounds()} set rounds = {round.round} where id = {round.line_id}"
-  )
+  line = row.required(tx.one<plan.Line>("""
+    select line.id, quantity, max_share_percent, rounds, answer_hours
+    from {access.lines_for_rounds()} join {access.tenders_for_rounds()} on tender.id = tender_id
+    where line.id = {line_id}
+    """))
+  bids = tx.all<Bid>("select * from {access.bids_for_rounds()} where line_id = {line_id}")
+  earlier = tx.all<Holding>("select * from {access.awards_for_rounds()} where line_id = {line_id}")
+  round = plan.next_round(line, bids, earlier, now)
+  if round.awards.is_empty() { return }  // A round with no winner isn't kept.
+
+  _ = tx.insert_all(access.awards_for_rounds(), round.awards)
+  _ = tx.insert_all(access.stopped_bids_for_rounds(), round.stopped)
+  tx.must_change("update {access.lines_for_rounds()} set rounds = rounds + 1 where id = {line_id}")
 }
