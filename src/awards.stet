@@ -149,6 +149,22 @@ fn passed_over(buyer: Buyer, edit tx: Tx, award: StoredAward) -> List<PassedOver
 data Answer is Json { confirmed: Quantity }
 
 fn answer(winner: Supplier, edit tx: Tx, id: Id<Awards>, given: Answer) -> Award {
+  // An answer is only taken once, and in time. A change that fails saves nothing.
+  claim if succeeds {
+    any Tx.find<StoredAward>(_, _, _) returned some(asked) {
+      asked.id == result.id
+        and asked.status == :proposed
+        and any Clock.now() returned now { now < asked.answer_by }
+    }
+  }
+
+  claim if succeeds { result.confirmed == given.confirmed }
+
+  // Whatever is turned down is offered again before the answer is saved.
+  claim if succeeds and result.confirmed < result.quantity {
+    any rounds.run_round(_, line_id) returned _ { line_id == result.line_id }
+  }
+
   award = error.found(tx.find<StoredAward>(stored_awards(winner.party), id))
   if award.status is not (:proposed | :lapsed) {
     fail error.conflict("the award has been answered", code: "already_answered")

@@ -41,6 +41,8 @@ fn Tally.coverage(self) -> Coverage {
   claim result.confirmed + result.awaiting + result.uncovered == @quantity
   claim result.confirmed == @confirmed and result.awaiting == @awaiting
   claim (result.state == :covered) == (@is_opened and @confirmed == @quantity)
+  claim (result.state == :short) == (@is_opened and @awaiting == 0 and @confirmed < @quantity)
+  claim (result.state == :sealed) == not @is_opened
 
   uncovered = @quantity - @confirmed - @awaiting
   Coverage {
@@ -64,7 +66,21 @@ table state_of(is_opened: Bool, is_awaiting: Bool, has_gap: Bool) -> State {
 
 data Report is Json { tender_id: Int, is_final: Bool, lines: List<Coverage> }
 
+fn report_of(tender_id: Int, tallies: [Tally]) -> Report {
+  claim result.lines == tallies.map(tally => tally.coverage())
+
+  // The buyer is never told that it's final while an award could still be made or turned down.
+  claim result.is_final == every tally in tallies { tally.is_opened and tally.awaiting == 0 }
+
+  lines = tallies.map(tally => tally.coverage())
+  Report { tender_id, is_final: lines.all(line => line.state is :covered | :short), lines }
+}
+
 fn show_report(buyer: Buyer, edit tx: Tx, id: Int) -> Report {
+  claim if succeeds {
+    any Tx.all<Tally>(_, _) returned found { result == report_of(id, found) }
+  }
+
   tallies = tx.all<Tally>("""
     select line.id, item, unit, line.quantity, opened_at is not null as is_opened,
       coalesce(sum(case when status <> 'proposed' then held else 0 end), 0)::bigint as confirmed,
@@ -76,7 +92,5 @@ fn show_report(buyer: Buyer, edit tx: Tx, id: Int) -> Report {
     order by line.id
     """)
   if tallies.is_empty() { fail error.not_found() }  // Every tender has a line.
-
-  lines = tallies.map(tally => tally.coverage())
-  Report { tender_id: id, is_final: lines.all(line => line.state is :covered | :short), lines }
+  report_of(id, tallies)
 }

@@ -23,6 +23,8 @@ fn attend_to_line(_: Text, edit tx: Tx, key: Str) {
 
 // Offers whatever is open on the line to its bidders, cheapest first.
 pub fn run_round(edit tx: Tx, line_id: Int) {
+  claim if succeeds { propose_awards(line_id: line_id) returned _ }
+
   now = Clock.now()
   awards = access.awards_for_rounds()
 
