@@ -5,9 +5,10 @@ limits src/main.stet
   may listen on ($HOST or 127.0.0.1):($PORT or 8080)
   may connect to $DATABASE_URL
 
-  // One file says which rows a statement can reach. Plain SQL can reach any (stet doc POSTGRES).
-  only src/access may use server/tables
+  // Two files say which rows a statement can reach. Plain SQL can reach any (stet doc POSTGRES).
+  only src/access, src/tender_box may use server/tables
+  only src/tender_box may use src/access.lines_for_tender_box
   only src/rounds may use src/access.due_lines, src/access.tenders_for_rounds
-  only src/rounds may use src/access.lines_for_rounds, src/access.bids_for_rounds
+  only src/rounds may use src/access.lines_for_rounds, src/tender_box.read_for_rounds
   only src/rounds may use src/access.awards_for_rounds, src/access.stopped_bids_for_rounds
   nobody may use db.unchecked

@@ -181,42 +181,21 @@ pub data Named is Row { id: Int, name: Text }
 pub fn account_names() -> sql.Rows<Named> { "select id, name from {Accounts.rows()}" }
 
 // ## Bids
+// tender_box.stet keeps their table.
 
-pub type Bids {}
-
-Bids is tables.Shared {
-  name = "bid"
-  fixed = ["line_id", "supplier_id"]
+pub data LineFacts is Row {
+  id: Int,
+  tender_id: Int,
+  buyer_id: Int,
+  deadline: Moment,
+  is_opened: Bool,
 }
 
-pub fn own_bids(supplier: Supplier) -> sql.Writable<Bids, sql.Everyone> {
-  Bids.rows().restrict_to("supplier_id = {supplier.party.id}")
-}
-
-// This is the only way to another's bid, so that nothing can read one while it's sealed.
-fn opened_bids() -> sql.Rows<Bids> {
-  Bids.rows()
-    .where(
-      "exists (select 1 from {Lines.rows()} where line.id = bid.line_id and opened_at is not null)"
-    )
-    .read_only()
-}
-
-// After the deadline a buyer sees the bids on their lines, and a supplier still only its own.
-pub fn visible_opened_bids(party: Party) -> sql.Rows<Bids> {
-  match party.role {
-    :supplier => opened_bids().where("supplier_id = {party.id}")
-    :buyer => opened_bids().where("line_id in (select id from {visible_lines(party)})")
-  }
-}
-
-// This returns a statement and not the rows, so that the admin can't read them.
-pub fn withdraw_sealed_bids(_: Staff<Text>, supplier_id: Int, now: Moment) -> sql.Statement {
+// What decides who may read and write each line's bids. package.stet lets no other module use it.
+pub fn lines_for_tender_box() -> sql.Rows<LineFacts> {
   """
-    delete from {Bids.rows()}
-    where supplier_id = {supplier_id} and exists (
-      select 1 from {Lines.rows()} join {Tenders.rows()} on tender.id = line.tender_id
-      where line.id = bid.line_id and tender.deadline > {now})
+    select line.id, tender_id, buyer_id, deadline, opened_at is not null as is_opened
+    from {Lines.rows()} join {Tenders.rows()} on tender.id = line.tender_id
     """
 }
 
@@ -263,8 +242,6 @@ pub fn due_lines() -> jobs_sql.Times<Lines, tables.Nobody> {
 pub fn tenders_for_rounds() -> sql.Rows<Tenders> { Tenders.rows().read_only() }
 
 pub fn lines_for_rounds() -> sql.Writable<Lines, sql.Everyone> { Lines.rows() }
-
-pub fn bids_for_rounds() -> sql.Rows<Bids> { opened_bids() }
 
 pub fn awards_for_rounds() -> sql.Writable<Awards, sql.Everyone> { Awards.rows() }
 

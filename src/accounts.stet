@@ -9,6 +9,7 @@ import server/http { Staff }
 import server/row
 import server/verbs { Verbs }
 import ./access { Holder, Party, Role }
+import ./tender_box
 
 pub fn add_routes(edit router: http.Router<Text>) {
   // A token is never stored, so a retry can't be sent the same one.
@@ -35,7 +36,7 @@ fn add_account(admin: Staff<Text>, edit tx: Tx, new: NewAccount) -> http.Respons
 // For a token that was lost or stolen, which stops working. The admin could use the new invitation
 // itself, so the account's sealed bids are withdrawn first.
 fn invite_again(admin: Staff<Text>, edit tx: Tx, id: Int) -> http.Response {
-  tx.execute(access.withdraw_sealed_bids(admin, id, Clock.now()))
+  tender_box.withdraw_before_deadlines(admin, edit tx, id)
   invitation = auth.new_token()
   tx.must_change("""
     update {access.all_accounts(admin)}

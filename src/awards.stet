@@ -12,6 +12,7 @@ import ./allocation { Constraint }
 import ./amounts { Money, Quantity, UnitCost }
 import ./rounds
 import ./standing { Status }
+import ./tender_box
 import ./terms { Terms }
 
 pub fn add_routes(edit router: http.Router<Text>) {
@@ -32,19 +33,30 @@ data StoredAward is Row {
   status: Status,
   held: Quantity,
   answer_by: Moment,
-  terms: Terms,
 }
 
 fn stored_awards(party: Party) -> sql.Rows<StoredAward> {
   """
-    select award.*, tender_id, winner.name as supplier,
-      pack_size, pack_price, delivery_per_pack, minimum, capacity
+    select award.*, tender_id, winner.name as supplier
     from {access.visible_awards(party)}
     join {access.visible_lines(party)} on line.id = award.line_id
-    join {access.visible_opened_bids(party)}
-      on bid.line_id = award.line_id and bid.supplier_id = award.supplier_id
     join {access.account_names()} winner on winner.id = award.supplier_id
     """
+}
+
+data BidKey is Row { line_id: Int, supplier_id: Int }
+
+fn StoredAward.bid_key(self) -> BidKey { BidKey { line_id: @line_id, supplier_id: @supplier_id } }
+
+// Returns the terms of each of these bids, in the same order.
+fn terms_of(party: Party, edit tx: Tx, keys: [BidKey]) -> List<Terms> {
+  line_ids = Set.of(keys.map(key => key.line_id)).keys()
+  supplier_ids = Set.of(keys.map(key => key.supplier_id)).keys()
+  by_key = Map.of(tender_box.read(party, edit tx, :among(line_ids, supplier_ids)), found => {
+    (BidKey { line_id: found.line_id, supplier_id: found.bid.supplier_id }, found.bid.terms)
+  })
+
+  keys.map(key => by_key.get(key) else panic("whoever sees an award may read the bids behind it"))
 }
 
 data Award is Json {
@@ -75,8 +87,8 @@ data PassedOver is Json {
 
 Award is row_ids.Searchable { skip passed_over }
 
-fn StoredAward.shown(self) -> Award {
-  packs = @quantity / @terms.pack_size
+fn StoredAward.shown(self, terms: Terms) -> Award {
+  packs = @quantity / terms.pack_size
   Award {
     id: @id,
     tender_id: @tender_id,
@@ -86,8 +98,8 @@ fn StoredAward.shown(self) -> Award {
     round: @round,
     quantity: @quantity,
     packs,
-    delivered_unit_cost: @terms.delivered_unit_cost(),
-    cost: @terms.delivered_pack_price() * packs,
+    delivered_unit_cost: terms.delivered_unit_cost(),
+    cost: terms.delivered_pack_price() * packs,
     status: @status,
     confirmed: if @status == :proposed { 0 } else { @held },
     answer_by: @answer_by,
@@ -107,41 +119,35 @@ fn list_awards(
   if filter.line_id is some(id) { rows = rows.where("line_id = {id}") }
   if filter.status is some(status) { rows = rows.where("status = {status}") }
   page = tx.page<StoredAward>(rows, "id", paging.page())
-  Page { items: page.items.map(award => award.shown()), next: page.next }
+  terms = terms_of(party, edit tx, page.items.map(award => award.bid_key()))
+  Page { items: List.filled_by(terms.size, at => page.items[at].shown(terms[at])), next: page.next }
 }
 
 // Only the buyer is told which bids were passed over, since they're the winner's rivals'.
 fn show_award(party: Party, edit tx: Tx, id: Id<Awards>) -> Award {
   award = error.found(tx.find<StoredAward>(stored_awards(party), id))
-  buyer = party.as_buyer() else return award.shown()
-  Award { ..award.shown(), passed_over: passed_over(buyer, edit tx, award) }
+  shown = award.shown(terms_of(party, edit tx, [award.bid_key()])[0])
+  buyer = party.as_buyer() else return shown
+  Award { ..shown, passed_over: passed_over(buyer, edit tx, award) }
 }
 
-data StoppedBid is Row {
-  rank: Int,
-  supplier_id: Int,
-  name: Text,
-  terms: Terms,
-  stopped_by: Constraint,
-}
+data StoppedBid is Row { rank: Int, key: BidKey, name: Text, stopped_by: Constraint }
 
 fn passed_over(buyer: Buyer, edit tx: Tx, award: StoredAward) -> List<PassedOver> {
   stopped = tx.all<StoppedBid>("""
-    select rank, stopped_by, name, bid.*
-    from {access.stopped_bids(buyer)}
-    join {access.visible_opened_bids(buyer.party)}
-      on bid.line_id = stopped_bid.line_id and bid.supplier_id = stopped_bid.supplier_id
-    join {access.account_names()} rival on rival.id = bid.supplier_id
-    where stopped_bid.line_id = {award.line_id} and round = {award.round} and rank < {award.rank}
+    select rank, line_id, supplier_id, name, stopped_by
+    from {access.stopped_bids(buyer)} join {access.account_names()} rival on rival.id = supplier_id
+    where line_id = {award.line_id} and round = {award.round} and rank < {award.rank}
     order by rank
     """)
+  terms = terms_of(buyer.party, edit tx, stopped.map(bid => bid.key))
 
-  stopped.map(bid => PassedOver {
-    rank: bid.rank,
-    supplier_id: bid.supplier_id,
-    supplier: bid.name,
-    delivered_unit_cost: bid.terms.delivered_unit_cost(),
-    constraint: bid.stopped_by,
+  List.filled_by(stopped.size, at => PassedOver {
+    rank: stopped[at].rank,
+    supplier_id: stopped[at].key.supplier_id,
+    supplier: stopped[at].name,
+    delivered_unit_cost: terms[at].delivered_unit_cost(),
+    constraint: stopped[at].stopped_by,
   })
 }
 
@@ -174,11 +180,12 @@ fn answer(winner: Supplier, edit tx: Tx, id: Id<Awards>, given: Answer) -> Award
     fail error.conflict("the time to answer has passed", code: "lapsed")
   }
 
-  status = standing.status_after_answer(award.terms, award.quantity, given.confirmed)
+  terms = terms_of(winner.party, edit tx, [award.bid_key()])[0]
+  status = standing.status_after_answer(terms, award.quantity, given.confirmed)
     else fail error.bad_request("confirm 0, or whole packs from the bid's minimum up to the award")
   tx.must_change("""
     update {access.won_awards(winner)} set status = {status}, held = {given.confirmed} where id = {id}
     """)
   if status != :confirmed { rounds.run_round(edit tx, award.line_id) }
-  StoredAward { ..award, status, held: given.confirmed }.shown()
+  StoredAward { ..award, status, held: given.confirmed }.shown(terms)
 }

@@ -7,7 +7,8 @@ import server/http
 import server/verbs { Verbs }
 import ./access { Buyer }
 import ./amounts { UnitCost }
-import ./ranking { Bid }
+import ./ranking
+import ./tender_box
 import ./terms { Terms }
 
 pub fn add_routes(edit router: http.Router<Text>) {
@@ -33,11 +34,10 @@ fn show_ranking(buyer: Buyer, edit tx: Tx, id: Int) -> Ranking {
     fail error.conflict("the bids are still sealed", code: "sealed")
   }
 
-  received = access.visible_opened_bids(buyer.party).where("line_id = {id}")
-  bids = tx.all<Bid>("select * from {received}")
-  bidders = tx.all<access.Named>(
-    "select * from {access.account_names()} where id in (select supplier_id from {received})"
-  )
+  bids = tender_box.read(buyer.party, edit tx, :on_line(id)).map(envelope => envelope.bid)
+  supplier_ids = bids.map(bid => bid.supplier_id)
+  bidders =
+    tx.all<access.Named>("select * from {access.account_names()} where id = any({supplier_ids})")
   names = Map.of(bidders, bidder => (bidder.id, bidder.name))
 
   var items = List<RankedBid>()

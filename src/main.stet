@@ -17,7 +17,17 @@ import ./comparison
 import ./database
 import ./report
 import ./rounds
+import ./tender_box
 import ./tenders
+
+// These are the only ways to the bids' table. Two read it, and have claims about who gets what.
+claim never uses tender_box.all_bids except [
+  tender_box.read,
+  tender_box.read_for_rounds,
+  tender_box.place,
+  tender_box.withdraw,
+  tender_box.withdraw_before_deadlines,
+]
 
 fn add_routes(edit router: http.Router<Text>) {
   accounts.add_routes(edit router)

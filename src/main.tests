@@ -241,6 +241,29 @@ test "before the deadline, nobody but its author can tell that a bid exists" {
   })
 }
 
+test "a sealed bid leaves no trace in the awards and reports of a tender that has been opened" {
+  set_time_limit(5m)
+  two_worlds.run(with_server, worlds => {
+    (ann, sam, tia) = (buyer("ann"), supplier("sam"), supplier("tia"))
+    opened = publish(ann, tender_body().replace(deadline, "{Clock.now() + 2s}"))
+    sealed = publish(ann)
+    _ = opened.bid(sam, bid_body("1.00"))
+    _ = opened.bid(tia, bid_body("2.00"))
+    _ = sealed.bid(tia, bid_body("2.00"))
+    _ = sealed.bid(sam, bid_body("3.00"))
+    wait(4s)
+    _ = worlds.secretly_either(
+      owner: sam,
+      outsiders: [ann, tia, admin()],
+      () => sealed.bid(sam, bid_body("1.50", pack_size: 2)),
+      () => sam.delete("{sealed.line}/bid"),
+    )
+    expect awards_seen_by(ann) == ["sam 60", "tia 40"]
+    expect tia.delete("{sealed.line}/bid").status() == 204
+    expect tia.delete("{sealed.line}/bid").status() == 404
+  })
+}
+
 test "the admin can't read a sealed bid by taking over its account" {
   with_server(() => {
     (ann, sam, tia) = (buyer("ann"), supplier("sam"), supplier("tia"))
@@ -323,7 +346,9 @@ test "bidding closes at the deadline, even if the line has yet to be opened" {
       expect late.status() == 409 and late.text_at("code") == "bidding_closed"
     }
 
-    expect tender.own_bids(sam).json_at("items.0") == placed.body
+    // Nor does a new invitation withdraw it any more.
+    sam_again = accept("sam", admin().post("/accounts/{id_of(sam)}/invitation", ""))
+    expect tender.own_bids(sam_again).json_at("items.0") == placed.body
     expect ann.get("{tender.line}/ranking").text_at("code") == "sealed"
   })
 }
@@ -844,6 +869,19 @@ test "a bid that races the deadline is either refused or ranked" {
     expect 0 < taken < 8 and statuses.count(status => status == 409) == 8 - taken
     expect ann.get("{tender.line}/ranking").int_at("items.size") == taken
     expect awards_seen_by(ann).size == taken
+  })
+}
+
+test "a bid that races a new invitation is never left for the admin to read" {
+  with_server(() => {
+    (ann, sam) = (buyer("ann"), supplier("sam"))
+    (tender, path) = (publish(ann), "/accounts/{id_of(sam)}/invitation")
+    replies = simulate(only: [], () => tasks.map_index(2, index => {
+      if index == 0 { tender.bid(sam, bid_body("2.00")) } else { admin().post(path, "") }
+    }))
+
+    expect replies[0].status() is 200 | 401
+    expect tender.own_bids(accept("impostor", replies[1])).int_at("items.size") == 0
   })
 }
 

@@ -5,8 +5,8 @@ import server/db { Tx }
 import server/row
 import ./access
 import ./plan
-import ./ranking { Bid }
 import ./standing { Holding }
+import ./tender_box
 
 // Each line is a transaction of its own, which one copy of the server takes.
 pub fn run_when_due() { access.due_lines().when_due(attend_to_line) }
@@ -50,7 +50,8 @@ fn propose_awards(edit tx: Tx, line_id: Int, now: Moment) {
   claim before plan.next_round(line, bids, earlier, time) {
     time == now
       and (last Tx.one<plan.Line>(_, _) returned found and found == line)
-      and (last Tx.all<Bid>(_, _) returned read_bids and read_bids == bids)
+      and (last tender_box.read_for_rounds(line_id: line_id) returned read_bids
+        and read_bids == bids)
       and (last Tx.all<Holding>(_, _) returned read_awards and read_awards == earlier)
   }
 
@@ -71,7 +72,7 @@ fn propose_awards(edit tx: Tx, line_id: Int, now: Moment) {
     from {access.lines_for_rounds()} join {access.tenders_for_rounds()} on tender.id = tender_id
     where line.id = {line_id}
     """))
-  bids = tx.all<Bid>("select * from {access.bids_for_rounds()} where line_id = {line_id}")
+  bids = tender_box.read_for_rounds(edit tx, line_id)
   earlier = tx.all<Holding>("select * from {access.awards_for_rounds()} where line_id = {line_id}")
   round = plan.next_round(line, bids, earlier, now)
   if round.awards.is_empty() { return }  // A round with no winner isn't kept.
