@@ -191,5 +191,87 @@ pub Migrations is db.Schema {
       "add_token_versions",
       "alter table account add column token_version bigint not null default 1",
     ),
+    db_rules.on_insert("line_starts_sealed", "line", "new.opened_at is null"),
+    db_rules.on_insert(
+      "award_follows_opening",
+      "award",
+      "exists (select 1 from line where line.id = new.line_id and opened_at is not null)",
+    ),
+
+    // Each winner has its true rank, and no bid above a winner could have taken more. `more` is the
+    // least that could have been added to what a bid won, and `taken` is how much of the line was
+    // held after its turn.
+    //
+    // Every mention of a table in a rule adds work for each row that's written to it. So this one
+    // leaves the recorded reasons to the proof in plan.stet. It has a full join because that's
+    // never planned as a nested loop, however stale the statistics are.
+    db_rules.on_insert(
+      "round_follows_ranking",
+      "award",
+      """
+        not exists (
+          select 1 from (
+            select offer.rank, offer.capacity, own.winning_rank,
+              coalesce(own.holds, 0) as holds, coalesce(own.turned_down, 0) as turned_down,
+              max(own.winning_rank) over () as last_winning_rank,
+              case when own.won > 0 then offer.pack_size else offer.smallest_order end as more,
+              sum(own.holds) over () - sum(coalesce(own.won, 0)) over (order by offer.rank desc)
+                + coalesce(own.won, 0) as taken
+            from (
+              select supplier_id, pack_size, capacity,
+                pack_size * greatest(1, (minimum + pack_size - 1) / pack_size) as smallest_order,
+                row_number() over (
+                  order by div((pack_price + delivery_per_pack) * 1e20, pack_size), placed_at,
+                    supplier_id) as rank
+              from bid where bid.line_id = new.line_id) offer
+            full join (
+              select supplier_id, sum(held) as holds, sum(quantity - held) as turned_down,
+                sum(case when round = new.round then quantity end) as won,
+                max(case when round = new.round then rank end) as winning_rank
+              from award where award.line_id = new.line_id group by supplier_id) own
+              on own.supplier_id = offer.supplier_id) turn
+          join line on line.id = new.line_id
+          where turn.winning_rank <> turn.rank
+            or (turn.rank < turn.last_winning_rank
+              and turn.turned_down = 0
+              and turn.taken + turn.more <= line.quantity
+              and turn.holds + turn.more <= turn.capacity
+              and (turn.holds + turn.more) * 100 <= line.quantity * line.max_share_percent))
+        """,
+    ),
+    db_rules.on_update("reason_is_final", "stopped_bid", "false"),
+    db_rules.on_delete("reason_is_kept", "stopped_bid", "false"),
+    db_rules.on_update(
+      "award_changes_only_by_answer",
+      "award",
+      """
+        (new.line_id, new.supplier_id, new.round, new.rank, new.quantity, new.answer_by)
+        = (old.line_id, old.supplier_id, old.round, old.rank, old.quantity, old.answer_by)
+        """,
+    ),
+
+    // So a line can't be opened, or an award turned down, without the round that has to follow.
+    db_rules.always(
+      "what_is_open_is_offered",
+      "line",
+      """
+        opened_at is null or not exists (
+          select 1 from (
+            select offer.capacity, offer.smallest_order, own.turned_down,
+              coalesce(own.holds, 0) as holds, coalesce(sum(own.holds) over (), 0) as taken
+            from (
+              select supplier_id, capacity,
+                pack_size * greatest(1, (minimum + pack_size - 1) / pack_size) as smallest_order
+              from bid where bid.line_id = line.id) offer
+            full join (
+              select supplier_id, sum(held) as holds, sum(award.quantity - held) as turned_down
+              from award where award.line_id = line.id group by supplier_id) own
+              on own.supplier_id = offer.supplier_id) bidder
+          where coalesce(bidder.turned_down, 0) = 0
+            and bidder.taken + bidder.smallest_order <= line.quantity
+            and bidder.holds + bidder.smallest_order <= bidder.capacity
+            and (bidder.holds + bidder.smallest_order) * 100 <= line.quantity * line.max_share_percent)
+        """,
+    ),
   ]
 }

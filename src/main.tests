@@ -293,9 +293,13 @@ fn skip(period: Duration) {
 
 // Sends a statement of the test's own, as a faulty route would. Returns why it was refused, if it
 // was.
-fn refusal(statement: Sql) -> Text? {
+fn refusal(statement: Sql) -> Text? { refusal_of_all([statement]) }
+
+fn refusal_of_all(statements: [Sql]) -> Text? {
   with db.Pool = db.new_pool(), db.Db = test_db.of_scene() {
-    _ = db.transaction(tx => tx.execute(db.unchecked(statement))) catch e {
+    _ = db.transaction(tx => {
+      for statement in statements { tx.execute(db.unchecked(statement)) }
+    }) catch e {
       return e.operator_message().trim_prefix("it broke the rule ")
     }
   }
@@ -382,6 +386,8 @@ test "the database opens no line early, and freezes the bids on one that's open"
     // This wins nothing, so no award's foreign key holds it in place.
     _ = tender.bid(supplier("sam"), bid_body("1.00", minimum: 61))
     expect refusal("update line set opened_at = now()") == "line_opens_once_after_deadline"
+    expect refusal("insert into line values (2, 1, 'Nut', 'piece', 1, 100, now())")
+      == "line_starts_sealed"
     expect refusal("update bid set pack_price = 2") is none
 
     skip(1h)
@@ -520,6 +526,90 @@ test "the database refuses an award that breaks a constraint" {
       == "awards_fit_capacity"
     expect refusal("update award set quantity = 12, held = 12 where rank = 4") == "awards_fit_need"
     expect refusal("update line set max_share_percent = 59") == "awards_fit_share_limit"
+  })
+}
+
+// Returns the statements that open the contest's line and save a first round, as a faulty service
+// might. It gives each supplier so many units, and ranks them in this order.
+fn forged_round(turns: [(Str, Int)]) -> List<Sql> {
+  var statements: List<Sql> = ["update line set opened_at = now(), rounds = 1"]
+  for index, (name, won) in turns {
+    statements.push("""
+      insert into award (line_id, supplier_id, round, rank, quantity, held, answer_by)
+      select 1, id, 1, {index + 1}, {won}, {won}, now() from account
+      where name = {name} and {won} > 0
+      """)
+  }
+
+  statements
+}
+
+const true_turns: [(Str, Int)] = [("sam", 60), ("tia", 0), ("uma", 30), ("vic", 8)]
+
+// The deadline has passed, and the service has yet to open the line.
+fn set_up_overdue_contest() {
+  _ = bid_on_contest()
+  hold_up_rounds()
+  skip(1h)
+}
+
+test "the database refuses a round that passes over a bid which could have had more" {
+  with_server(() => {
+    set_up_overdue_contest()
+    for turns in [
+      [("sam", 60), ("uma", 30), ("tia", 0), ("vic", 8)],  // Uma's bid is third.
+      [("sam", 0), ("tia", 60), ("uma", 30), ("vic", 8)],
+      [("sam", 50), ("tia", 50), ("uma", 0), ("vic", 0)],
+      [("sam", 60), ("tia", 0), ("uma", 0), ("vic", 40)],
+      [("sam", 60), ("tia", 0), ("uma", 28), ("vic", 12)],
+    ] {
+      expect refusal_of_all(forged_round(turns)) == "round_follows_ranking"
+    }
+
+    expect refusal_of_all(forged_round(true_turns)[1..]) == "award_follows_opening"
+    expect refusal_of_all(forged_round(true_turns)) is none
+  })
+}
+
+test "the database keeps a round as it was recorded" {
+  with_server(() => {
+    _ = opened_contest()
+    expect refusal("update stopped_bid set stopped_by = 'capacity'") == "reason_is_final"
+    expect refusal("delete from stopped_bid where rank = 2") == "reason_is_kept"
+    expect refusal("update award set rank = 2 where rank = 3") == "award_changes_only_by_answer"
+  })
+}
+
+// If the two disagreed, the line could never be opened.
+test "the database ranks as the service does, even at the least difference in cost" {
+  with_server(() => {
+    (ann, sam, tia, uma) = (buyer("ann"), supplier("sam"), supplier("tia"), supplier("uma"))
+    most = 1_000_000_000
+    tender = publish(ann, tender_body(100).replace(`"quantity": 100`, "\"quantity\": {most}"))
+    _ = tender.bid(uma, bid_body("9999999.98", pack_size: most - 1, capacity: most))
+    _ = tender.bid(tia, bid_body("9999999.99", pack_size: most, capacity: most))
+    _ = tender.bid(sam, bid_body("9999999.98", pack_size: most - 1, capacity: most))
+    expect refusal("update bid set placed_at = now()") is none
+    skip(1h)
+    for winner in [sam, uma] { expect answer_latest(winner, 0) == "declined" }
+    expect awards_seen_by(ann) == ["sam {most - 1}", "uma {most - 1}", "tia {most}"]
+  })
+}
+
+test "the database refuses to leave open what a bidder could take" {
+  with_server(() => {
+    set_up_overdue_contest()
+    expect refusal_of_all(forged_round([])) == "what_is_open_is_offered"
+    expect refusal_of_all(forged_round(true_turns[..3])) == "what_is_open_is_offered"
+    expect refusal_of_all(forged_round(true_turns)) is none
+
+    for (status, held) in [("declined", 0), ("lapsed", 0), ("partly_confirmed", 28)] {
+      expect refusal("update award set status = {status}, held = {held} where rank = 3")
+        == "what_is_open_is_offered"
+    }
+
+    // That leaves three, and Vic's packs are of four.
+    expect refusal("update award set status = 'partly_confirmed', held = 29 where rank = 3") is none
   })
 }
 
