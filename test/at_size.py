@@ -97,8 +97,9 @@ def largest_tender(buyer):
     with timed("publishing 1000 lines"):
         tender = publish(buyer, [line] * 1000, 100, closes_at)
     with timed("bidding on each"):
-        at_once(lambda each: call(supplier, "PUT", f"/lines/{each['id']}/bid", bid), tender["lines"])
-    assert len(call(supplier, "GET", f"/tenders/{tender['id']}/bids")["items"]) == 1000
+        placed = at_once(lambda each: call(supplier, "PUT", f"/lines/{each['id']}/bid", bid), tender["lines"])
+    assert len(placed) == 1000
+    assert call(supplier, "GET", f"/tenders/{tender['id']}/bids")["items"] == placed
 
     wait_for_awards(buyer, tender, closes_at)
     with timed("reading the report and the awards"):
