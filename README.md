@@ -74,24 +74,26 @@ answer safely, send an `Idempotency-Key` header.
 
 ## What's proved, and what's tested
 
-**Proved,** for every input to these calculations:
-- The ranking keeps every bid, and orders them by exact delivered unit cost, with the earlier of two
-  equal bids first.
-- A round awards only whole packs, at least the bidder's minimum, and within its capacity and the
-  share limit, counting what it already holds. It never awards more than is open.
-- Each bidder in turn gets the most that it may, and the constraint that's named for it really keeps
-  it from the rest. Nothing is left open that a willing bidder could have taken on top of its award.
-- A quantity can be confirmed if, and only if, it's nothing or whole packs from the minimum up to
-  the award.
-- A line's confirmed, awaiting and uncovered quantities in the report add up to its need.
+A proof covers every input, but it can't see which rows a SQL statement finds or changes. So each
+proof here stops at the statements, and the last column says what's left to tests. The numbers are
+those of the rules in NOTES.md.
 
-Loading what these are given (the bids, who holds what, who has declined and what's open), saving
-their results and showing them are only tested, against examples and a plain model.
+| Rule | Proved | Checked by the database at each commit | Only tested |
+|-|-|-|-|
+| 1. Sealed bids | Whatever rows are found, a party is handed only its own bids, and the opened ones on its own tenders. Another's sealed bid makes no difference to what it's handed, and isn't a cause of refusal. A round is handed only opened bids | A line starts sealed, isn't opened before its deadline, and has no award until it is | That a caller is who its token says, that each bid is loaded with its own line's buyer and state, and that no write or whole reply gives a bid away |
+| 2. The deadline | A supplier places, replaces or withdraws a bid only after the clock was read as before the deadline | A line's bids can't change once it's opened | That the deadline is the right line's, that a bid in time is taken and replaces all of the old one, and that a new invitation withdraws bids only before their deadlines |
+| 3. Packs, minimum and capacity | Each award that a round saves fits its own supplier's bid, counting what that supplier holds. A quantity can be confirmed if, and only if, it's nothing or whole packs from the minimum up to the award | Awards and confirmations fit all three | That an answer is judged by its own bid's terms, and saved as it was given |
+| 4. Need and share | A round awards no more than is open, and takes no supplier over the share limit | Both limits | |
+| 5. Order and reasons | Bids are ranked by exact delivered unit cost, then by time and then by account. Each in turn gets the most that it may. Every bid above a winner is saved with a constraint that really kept it from more | Each winner has its true rank, and no bid above it could have had more. A saved reason never changes | That the constraint is the tightest, and that an award shows those of its own line and round |
+| 6. Passing on | An answer is taken only for a proposed award, before its `answer_by`. One that turns anything down succeeds only after a new round on its line. A round gives nothing to a supplier that has declined or lapsed, and leaves nothing open that another could have taken on top of its award | An opened line has nothing uncovered that a willing bidder could take. An answer is final, and no award is deleted | That lines are opened, and awards lapse, when they're due |
+| 7. The report | Each line's confirmed, awaiting and uncovered quantities add up to its need, and its state agrees with them. It `is_final` if, and only if, every line is opened and awaits no answer | | The sums that it's made from |
 
-**Checked by the database on every write:** awards and confirmations fit the packs, the minimum, the
-capacity, the share limit and the need. An answer is final. A line isn't opened before its deadline,
-and its bids can't change once it is.
+Only src/tender_box.stet can name the bids' table, and src/main.stet lists the five functions there
+that use it. The compiler checks both, but code that's added to that one file could go around the
+list. The proofs of rule 1 are about what that file hands out, and say nothing of timing. Bids are
+sealed from the service's users, and not from someone who can read its database.
 
-**Only tested:** that nobody but its author can see or detect a bid before the deadline, who may call
-each route, the refusal of late bids and answers, lapses, and what happens in races, crashes and
-retries. Bids are sealed from the service's users, and not from someone who can read its database.
+A round is proved for the line, the bids and the awards that it reads. That those are the right rows
+is only tested, as are who may call each route, the prices in a reply, and what happens in races,
+crashes and retries. The tests compare the whole server with a plain model, over several tenders
+and lines, and compare what outsiders are sent with and without a sealed bid.
