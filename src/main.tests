@@ -1002,6 +1002,17 @@ test "whatever fails during a decline, its quantity is passed on once" {
   })
 }
 
+// ## Clocks that disagree
+
+test "a stolen token is ended, even by a copy whose clock has yet to reach an opened line's deadline" {
+  with_server(() => {
+    contest = opened_contest()
+    scenarios.move_clock(-1m)
+    expect admin().post("/accounts/{id_of(contest.sam)}/invitation", "").status() == 201
+    expect contest.sam.get("/me").status() == 401
+  })
+}
+
 // ## Keeping parties apart
 
 // A buyer and a supplier, with an answered award, an unanswered one and a sealed bid.
