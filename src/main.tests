@@ -1013,6 +1013,27 @@ test "a stolen token is ended, even by a copy whose clock has yet to reach an op
   })
 }
 
+test "once a line is opened, its bids are closed by any clock" {
+  (is_clock_slow, at) = (each(false, true), each(0..3))
+  with_server(() => {
+    contest = opened_contest()
+    (ann, tender) = (contest.ann, contest.tender)
+
+    // A winner, a loser, and a supplier that didn't bid.
+    bidder = [contest.sam, contest.tia, supplier("wyn")][at]
+    ranked = ann.get("{tender.line}/ranking").body
+    if is_clock_slow { scenarios.move_clock(-1m) }
+
+    for late in [tender.bid(bidder, bid_body("0.01")), bidder.delete("{tender.line}/bid")] {
+      expect late.status() == 409 and late.text_at("code") == "bidding_closed"
+    }
+
+    expect admin().post("/accounts/{id_of(bidder)}/invitation", "").status() == 201
+    expect bidder.get("/me").status() == 401
+    expect ann.get("{tender.line}/ranking").body == ranked
+  })
+}
+
 // ## Keeping parties apart
 
 // A buyer and a supplier, with an answered award, an unanswered one and a sealed bid.

@@ -122,6 +122,11 @@ pub fn check_bidding_is_open(supplier: Supplier, edit tx: Tx, line_id: Int) -> B
       and (last Tx.one<Moment>(_, _) returned found and found == result.deadline)
   }
 
+  // Another copy of the server may have opened the line, if this one's clock is slow.
+  claim if succeeds {
+    last Tx.one<access.LineFacts>(_, _) returned some(line) and not line.is_opened
+  }
+
   deadline = error.found(
     tx.one<Moment>("select deadline from {access.lines_for_tender_box()} where id = {line_id}")
   )
