@@ -81,7 +81,7 @@ those of the rules in NOTES.md.
 | Rule | Proved | Checked by the database at each commit | Only tested |
 |-|-|-|-|
 | 1. Sealed bids | Whatever rows are found, a party is handed only its own bids, and the opened ones on its own tenders. Another's sealed bid makes no difference to what it's handed, and isn't a cause of refusal. A round is handed only opened bids | A line starts sealed, isn't opened before its deadline, and has no award until it is | That a caller is who its token says, that each bid is loaded with its own line's buyer and state, and that no write or whole reply gives a bid away |
-| 2. The deadline | A supplier places, replaces or withdraws a bid only after the clock was read as before the deadline | A line's bids can't change once it's opened | That the deadline is the right line's, that a bid in time is taken and replaces all of the old one, and that a new invitation withdraws bids only before their deadlines |
+| 2. The deadline | A supplier places, replaces or withdraws a bid only after the clock was read as before the deadline, and the line as unopened | A line's bids can't change once it's opened | That the deadline is the right line's, that a bid in time is taken and replaces all of the old one, and that a new invitation withdraws bids only before their deadlines |
 | 3. Packs, minimum and capacity | Each award that a round saves fits its own supplier's bid, counting what that supplier holds. A quantity can be confirmed if, and only if, it's nothing or whole packs from the minimum up to the award | Awards and confirmations fit all three | That an answer is judged by its own bid's terms, and saved as it was given |
 | 4. Need and share | A round awards no more than is open, and takes no supplier over the share limit | Both limits | |
 | 5. Order and reasons | Bids are ranked by exact delivered unit cost, then by time and then by account. Each in turn gets the most that it may. Every bid above a winner is saved with a constraint that really kept it from more | Each winner has its true rank, and no bid above it could have had more. A saved reason never changes | That the constraint is the tightest, and that an award shows those of its own line and round |

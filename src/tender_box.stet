@@ -4,7 +4,7 @@ import sql { Row }
 import server/db { Tx }
 import server/http { Staff }
 import server/tables
-import ./access { Party, Supplier }
+import ./access { LineFacts, Party, Supplier }
 import ./ranking { Bid }
 import ./terms { Terms }
 
@@ -119,23 +119,23 @@ pub fn check_bidding_is_open(supplier: Supplier, edit tx: Tx, line_id: Int) -> B
     result.supplier_id == supplier.party.id
       and result.line_id == line_id
       and (last Clock.now() returned now and now == result.now)
-      and (last Tx.one<Moment>(_, _) returned found and found == result.deadline)
+      and (last Tx.one<LineFacts>(_, _) returned some(line) and line.deadline == result.deadline)
   }
 
   // Another copy of the server may have opened the line, if this one's clock is slow.
   claim if succeeds {
-    last Tx.one<access.LineFacts>(_, _) returned some(line) and not line.is_opened
+    last Tx.one<LineFacts>(_, _) returned some(line) and not line.is_opened
   }
 
-  deadline = error.found(
-    tx.one<Moment>("select deadline from {access.lines_for_tender_box()} where id = {line_id}")
+  facts = error.found(
+    tx.one<LineFacts>("select * from {access.lines_for_tender_box()} where id = {line_id}")
   )
   now = Clock.now()
-  if now >= deadline {
+  if facts.is_opened or now >= facts.deadline {
     fail error.conflict("the deadline has passed", code: "bidding_closed")
   }
 
-  Bidding { supplier_id: supplier.party.id, line_id, now, deadline }
+  Bidding { supplier_id: supplier.party.id, line_id, now, deadline: facts.deadline }
 }
 
 fn Bidding.own_bid(self) -> sql.Writable<Bids, sql.Everyone> {
@@ -166,6 +166,6 @@ pub fn withdraw_before_deadlines(_: Staff<Text>, edit tx: Tx, supplier_id: Int) 
     delete from {all_bids()}
     where supplier_id = {supplier_id} and exists (
       select 1 from {access.lines_for_tender_box()} line
-      where line.id = bid.line_id and line.deadline > {Clock.now()})
+      where line.id = bid.line_id and not line.is_opened and line.deadline > {Clock.now()})
     """)
 }
