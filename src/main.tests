@@ -1034,6 +1034,35 @@ test "once a line is opened, its bids are closed by any clock" {
   })
 }
 
+// The server's clock is ten minutes ahead of the database's, whose own now() is hidden by this one.
+fn with_fast_server(scene: fn()) {
+  slow_now: Sql = """
+    create or replace function public.now() returns timestamptz language sql stable
+    as $$ select pg_catalog.now() - interval '10 minutes' $$
+    """
+  url = "{test_db.url}&options=-c%20search_path%3Dpublic,pg_catalog"
+  test_db.run(
+    main,
+    database.Migrations.steps,
+    settings: ["DATABASE_URL={url}"],
+    inserts: [slow_now],
+    scene,
+  )
+}
+
+test "a copy with a fast clock doesn't let the admin read a sealed bid" {
+  with_fast_server(() => {
+    (ann, sam) = (buyer("ann"), supplier("sam"))
+    tender = publish(ann)
+    expect tender.bid(sam, bid_body("2.00")).status() == 200
+
+    skip(65m)
+    expect ann.get("{tender.line}/ranking").text_at("code") == "sealed"
+    impostor = accept("impostor", admin().post("/accounts/{id_of(sam)}/invitation", ""))
+    expect tender.own_bids(impostor).int_at("items.size") == 0
+  })
+}
+
 // ## Keeping parties apart
 
 // A buyer and a supplier, with an answered award, an unanswered one and a sealed bid.
