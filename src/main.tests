@@ -1034,8 +1034,10 @@ test "once a line is opened, its bids are closed by any clock" {
   })
 }
 
-// The server's clock is ten minutes ahead of the database's, whose own now() is hidden by this one.
-fn with_fast_server(scene: fn()) {
+// A fast server is ten minutes ahead of the database, whose own now() is hidden by this one.
+fn with_clocks(is_server_fast: Bool, scene: fn()) {
+  if not is_server_fast { return with_server(scene) }
+
   slow_now: Sql = """
     create or replace function public.now() returns timestamptz language sql stable
     as $$ select pg_catalog.now() - interval '10 minutes' $$
@@ -1051,7 +1053,7 @@ fn with_fast_server(scene: fn()) {
 }
 
 test "a copy with a fast clock doesn't let the admin read a sealed bid" {
-  with_fast_server(() => {
+  with_clocks(is_server_fast: true, () => {
     (ann, sam) = (buyer("ann"), supplier("sam"))
     tender = publish(ann)
     expect tender.bid(sam, bid_body("2.00")).status() == 200
@@ -1060,6 +1062,30 @@ test "a copy with a fast clock doesn't let the admin read a sealed bid" {
     expect ann.get("{tender.line}/ranking").text_at("code") == "sealed"
     impostor = accept("impostor", admin().post("/accounts/{id_of(sam)}/invitation", ""))
     expect tender.own_bids(impostor).int_at("items.size") == 0
+  })
+}
+
+test "a bid reaches anyone but its author only once both clocks have passed the deadline" {
+  (is_server_fast, elapsed) = (each(false, true), each(59m, 61m, 69m, 71m))
+  is_over = elapsed > if is_server_fast { 70m } else { 60m }
+  with_clocks(is_server_fast, () => {
+    (ann, sam) = (buyer("ann"), supplier("sam"))
+    tender = publish(ann)
+    _ = tender.bid(sam, bid_body("7654.32"))
+    skip(elapsed)
+
+    impostor = accept("impostor", admin().post("/accounts/{id_of(sam)}/invitation", ""))
+    for reply in [
+      ann.get("{tender.line}/ranking"),
+      ann.get("/awards"),
+      tender.own_bids(impostor),
+      impostor.get("/awards"),
+    ] {
+      expect reply.contains("7654.32") == is_over
+    }
+
+    expect tender.coverage(ann)
+      == [if is_over { "awaiting_answers 0 60 40" } else { "sealed 0 0 100" }]
   })
 }
 
