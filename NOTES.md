@@ -32,6 +32,8 @@ SPEC.md leaves these open. Each says what the program does today.
 - A line whose share limit is less than one unit is refused, since nobody could ever win it.
 - Bidding is closed from the very moment of the deadline, by the server's clock. A line that has been
   opened is closed, whatever that clock says.
+- A bid stays sealed until the database's clock has passed the deadline too. Until then its line isn't
+  opened, and a new invitation withdraws it.
 - A bid is refused if no whole number of packs lies between its minimum and its capacity.
 - Of two bids with exactly the same delivered unit cost, the one placed earlier ranks first, and then
   the older account's. A bid that's replaced counts as placed anew.
