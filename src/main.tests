@@ -165,6 +165,19 @@ test "a tender that could never be awarded is refused" {
   })
 }
 
+test "a deadline after the year 9999 is refused" {
+  with_server(() => {
+    ann = buyer("ann")
+    for far in ["9999-12-31T23:00:00-05:00", "9999-12-31T23:59:60Z", "+012000-01-01T00:00:00Z"] {
+      expect ann.post("/tenders", tender_body().replace(deadline, far)).status() == 400
+    }
+
+    last_moment = "9999-12-31T23:59:59.999999Z"
+    published = ann.post("/tenders", tender_body().replace(deadline, last_moment))
+    expect published.text_at("deadline") == last_moment
+  })
+}
+
 test "a retry doesn't publish twice, even if a reply is lost" {
   with_server(() => {
     ann = buyer("ann").with_header("idempotency-key", "k")
