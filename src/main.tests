@@ -178,6 +178,21 @@ test "a deadline after the year 9999 is refused" {
   })
 }
 
+test "suppliers can read back every deadline that's accepted" (times: [Moment; 8]) {
+  with_server(() => {
+    (ann, sam) = (buyer("ann"), supplier("sam"))
+    for closes in times {
+      // time.format clamps a time that RFC 3339 can't write.
+      is_writable = time.parse(time.format(closes)) == closes
+      reply = ann.post("/tenders", tender_body().replace("\"{deadline}\"", json.encode(closes)))
+      expect reply.status() == if is_writable and closes > Clock.now() { 201 } else { 400 }
+      if reply.status() == 201 {
+        expect time.parse(sam.get("/tenders/{reply.int_at("id")}").text_at("deadline")) == closes
+      }
+    }
+  })
+}
+
 test "a retry doesn't publish twice, even if a reply is lost" {
   with_server(() => {
     ann = buyer("ann").with_header("idempotency-key", "k")
