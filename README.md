@@ -60,9 +60,9 @@ Send a token as `Authorization: Bearer …`. A failure is `{"error": …}`, and 
 | `GET /healthz` | Anyone | Whether the server is ready |
 
 Every quantity, pack size, minimum and capacity counts the line's units, up to 1,000,000,000. A price
-has two decimal places, up to 10,000,000. A tender has up to 1,000 lines. `GET /tenders` and
-`GET /awards` return 100 `items` at a time, so pass their `next` as `?after=`. To retry a tender or an
-answer safely, send an `Idempotency-Key` header.
+has two decimal places, up to 10,000,000. A tender has up to 1,000 lines, and a deadline before the
+year 10000. `GET /tenders` and `GET /awards` return 100 `items` at a time, so pass their `next` as
+`?after=`. To retry a tender or an answer safely, send an `Idempotency-Key` header.
 
 | A `constraint` of | Means that the bid got no more because |
 |-|-|

@@ -26,6 +26,10 @@ type Currency = Text
   where it.size == 3 and it.bytes.all(letter => letter is 'A'..='Z'),
     "must be three capital letters"
 
+// Every supplier is sent it as RFC 3339, whose years have four digits.
+type Deadline = Moment
+  where it < Moment.from_seconds(253_402_300_800), "must be before the year 10000"
+
 data NewLine is Json {
   item: Words,
   unit: Unit,
@@ -38,7 +42,7 @@ type NewLines = List<NewLine> where 1 <= it.size <= 1000
 data NewTender is Json {
   title: Words,
   currency: Currency,
-  deadline: Moment,
+  deadline: Deadline,
   max_share_percent: Percent,
   answer_hours: Hours = 72,
   lines: NewLines,
