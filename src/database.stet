@@ -273,5 +273,12 @@ pub Migrations is db.Schema {
             and (bidder.holds + bidder.smallest_order) * 100 <= line.quantity * line.max_share_percent)
         """,
     ),
+
+    // no_bid_changed_once_opened only looks at the line that a bid was on.
+    db_rules.on_update(
+      "bid_keeps_its_line_and_author",
+      "bid",
+      "(new.line_id, new.supplier_id) = (old.line_id, old.supplier_id)",
+    ),
   ]
 }

@@ -427,6 +427,18 @@ test "the database opens no line early, and freezes the bids on one that's open"
   })
 }
 
+test "the database lets no bid be moved onto a line that's open" {
+  with_server(() => {
+    ann = buyer("ann")
+    _ = publish(ann)
+    later = publish(ann, tender_body().replace(deadline, "2027-03-02T10:00:00Z"))
+    _ = later.bid(supplier("sam"), bid_body("1.00", minimum: 61))
+    skip(1h)
+    expect refusal("update bid set line_id = 1") == "bid_keeps_its_line_and_author"
+    expect refusal("update bid set supplier_id = 1") == "bid_keeps_its_line_and_author"
+  })
+}
+
 // ## Awards
 
 data Contest {
