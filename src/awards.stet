@@ -13,7 +13,7 @@ import ./amounts { Money, Quantity, UnitCost }
 import ./rounds
 import ./standing { Status }
 import ./tender_box
-import ./terms { Terms }
+import ./terms { Terms, is_order }
 
 pub fn add_routes(edit router: http.Router<Text>) {
   router.query("GET /awards", list_awards)
@@ -165,6 +165,14 @@ fn answer(winner: Supplier, edit tx: Tx, id: Id<Awards>, given: Answer) -> Award
   }
 
   claim if succeeds { result.confirmed == given.confirmed }
+
+  // What's confirmed can be delivered on the terms that were looked up for the award's own bid.
+  claim if succeeds and given.confirmed > 0 {
+    given.confirmed <= result.quantity and any terms_of(_, _, keys) returned found {
+      keys == [BidKey { line_id: result.line_id, supplier_id: result.supplier_id }]
+        and is_order(found[0], given.confirmed)
+    }
+  }
 
   // Whatever is turned down is offered again before the answer is saved.
   claim if succeeds and result.confirmed < result.quantity {

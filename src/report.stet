@@ -38,6 +38,7 @@ data Coverage is Json {
 
 fn Tally.coverage(self) -> Coverage {
   require @confirmed + @awaiting <= @quantity  // The database refuses anything else.
+  claim result.line_id == @id and result.quantity == @quantity
   claim result.confirmed + result.awaiting + result.uncovered == @quantity
   claim result.confirmed == @confirmed and result.awaiting == @awaiting
   claim (result.state == :covered) == (@is_opened and @confirmed == @quantity)

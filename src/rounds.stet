@@ -55,6 +55,13 @@ fn propose_awards(edit tx: Tx, line_id: Int, now: Moment) {
       and (last Tx.all<Holding>(_, _) returned read_awards and read_awards == earlier)
   }
 
+  // No other awards are added, and these aren't added twice.
+  claim before Tx.insert_all<access.Awards, sql.Everyone, plan.NewAward>(_, _, saved, _) {
+    last plan.next_round(_, _, _, _) returned round and saved == round.awards
+  }
+
+  claim Tx.insert_all<access.Awards, sql.Everyone, plan.NewAward>.calls.size <= 1
+
   claim if succeeds {
     any plan.next_round(_, _, _, _) returned round {
       round.awards.is_empty()
