@@ -518,6 +518,31 @@ test "awards are proposed at the deadline, and name what ruled out each cheaper 
   })
 }
 
+test "an award, a ranking and a report say who and what each of their rows is about" {
+  with_server(() => {
+    // This keeps the ids of the contest's tender and line apart.
+    _ = publish(
+      buyer("bo"),
+      tender_body().replace("[", `[{"item": "Oil", "unit": "l", "quantity": 7}, `),
+    )
+    contest = opened_contest()
+    (ann, tender) = (contest.ann, contest.tender)
+    award = ann.get(award_of(contest.vic))
+    expect ["tender_id", "line_id", "supplier_id", "round"].map(field => award.int_at(field))
+      == [2, 3, 6, 1]
+
+    fields: List<Str> = ["rank", "supplier_id", "delivered_unit_cost"]
+    ranked = described(ann.get("{tender.line}/ranking"), "items", fields)
+    expect ranked == ["1 3 1.000000", "2 4 1.200000", "3 5 1.300000", "4 6 1.400000"]
+    expect described(award, "passed_over", fields) == ranked[..3]
+
+    report = ann.get("{tender.path}/report")
+    expect report.int_at("tender_id") == 2
+    expect described(report, "lines", ["line_id", "item", "unit", "quantity"])
+      == ["3 M8 bolt piece 100"]
+  })
+}
+
 test "an award lists only the bids that were passed over on its own line" {
   with_server(() => {
     contest = bid_on_contest()
