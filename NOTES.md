@@ -13,7 +13,19 @@ SPEC.md leaves these open. Each says what the program does today.
 - **May the last pack overshoot the need?** No. What no whole pack fits into stays uncovered.
 - **What if a winner never answers?** The award lapses after a time that the buyer sets, and its
   quantity is passed on as if it had been declined.
+- **Should an outage count against a winner?** It does. The time to answer runs while the service is
+  down, so a winner can lose the line with no chance to answer. The buyer could be let extend it.
 - **Who sees a bid after the deadline?** Its author and the tender's buyer. Rivals never do.
+- **How far is the admin trusted?** By a new invitation it can take over any account. That withdraws
+  the account's sealed bids, but the admin can then read those whose deadlines have passed, and bid
+  or answer awards in the account's name. To stop that, accounts need a way back in without the admin.
+- **What if the reply to `POST /token` is lost?** The old token has ended, so the account needs a new
+  invitation, and loses its sealed bids. The old token could last until the new one is first used,
+  but so would a stolen one.
+- **Should a retry be recognized after the token has changed?** It isn't, so it can publish a tender
+  twice. An idempotency key belongs to the token that sent it. If it were the account's, an admin who
+  took that over could repeat a withdrawal, and so learn that there had been a bid.
+- **How much may one account store?** There's no limit on tenders, and none is ever removed.
 - **May a buyer change or cancel a tender, or veto an award?** No.
 
 ## Rules that must always hold
@@ -46,6 +58,4 @@ SPEC.md leaves these open. Each says what the program does today.
   line, but keeps its other awards.
 - Each reopening starts from the top of the ranking, and offers all that's uncovered. So a cheaper
   bid whose minimum didn't fit before can win then. No award is ever taken back to make room.
-- A supplier whose award lapses is offered no more of that line either. The time to answer runs
-  even while the service is down.
-- An idempotency key belongs to the token that sent it, and not to the account.
+- A supplier whose award lapses is offered no more of that line either.

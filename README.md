@@ -9,7 +9,8 @@ passes down the ranking, and a report shows what remains uncovered. NOTES.md has
 
 `stet release` writes the program to out/. It needs `DATABASE_URL` (Postgres 14 or later) and an
 `ADMIN_TOKEN` of at least 16 bytes, and it listens on `HOST` and `PORT` (127.0.0.1:8080). Any number
-of copies can share the database. To try it on a development database:
+of copies can share the database. Keep their clocks in step with its clock, since each copy takes bids
+and answers by its own. To try it on a development database:
 
     export ADMIN_TOKEN=$(openssl rand -hex 16)
     stet run
@@ -45,7 +46,7 @@ Send a token as `Authorization: Bearer …`. A failure is `{"error": …}`, and 
 |-|-|-|
 | `POST /accounts` | Admin | Takes `name` and `role` (`buyer` or `supplier`), and returns an `invitation` |
 | `POST /accounts/:id/invitation` | Admin | Replaces a lost token with an invitation. This withdraws the account's sealed bids, so that the admin can't read them |
-| `POST /token` | Any account | Exchanges the invitation or token that it's sent with for a new `token` |
+| `POST /token` | Any account | Exchanges the invitation or token that it's sent with for a new `token`. The old one ends at once, so if the reply is lost, the account needs a new invitation |
 | `GET /me` | Any account | The caller's id, name and role |
 | `POST /tenders` | Buyer | Takes `title`, `currency`, `deadline`, `max_share_percent`, `answer_hours` (72) and `lines`. A line has `item`, `unit` and `quantity`, and may have its own `max_share_percent` |
 | `GET /tenders`, `GET /tenders/:id` | Supplier, or its buyer | The list takes `?open=true` or `false` |
@@ -57,7 +58,7 @@ Send a token as `Authorization: Bearer …`. A failure is `{"error": …}`, and 
 | `GET /awards/:id` | Winner or buyer | The buyer also gets `passed_over`: each bid that ranks higher, with its `constraint` |
 | `POST /awards/:id/answer` | Winner | Takes the quantity that's `confirmed`, and declines the rest. It's due before the award's `answer_by` |
 | `GET /tenders/:id/report` | Its buyer | What's `confirmed`, `awaiting` and `uncovered` on each line, and whether that `is_final` |
-| `GET /healthz` | Anyone | Whether the server is ready |
+| `GET /healthz` | Anyone | Whether this copy of the server is running. It doesn't ask the database |
 
 Every quantity, pack size, minimum and capacity counts the line's units, up to 1,000,000,000. A price
 has two decimal places, up to 10,000,000. A tender has up to 1,000 lines, and a deadline before the
@@ -80,9 +81,9 @@ those of the rules in NOTES.md.
 
 | Rule | Proved | Checked by the database at each commit | Only tested |
 |-|-|-|-|
-| 1. Sealed bids | Whatever rows are found, a party is handed only its own bids, and the opened ones on its own tenders. Another's sealed bid makes no difference to what it's handed, and isn't a cause of refusal. A round is handed only opened bids | A line starts sealed, isn't opened before its deadline, and has no award until it is | That a caller is who its token says, that each bid is loaded with its own line's buyer and state, and that no write or whole reply gives a bid away |
+| 1. Sealed bids | Whatever rows are found, a party is handed only its own bids, and the opened ones on its own tenders. Another's sealed bid makes no difference to what it's handed, and isn't a cause of refusal. A round is handed only opened bids | A line starts sealed, is opened once, and has no award until it is. The time that's recorded for that isn't before its deadline | That the deadline has really passed by then, that a caller is who its token says, that each bid is loaded with its own line's buyer and state, and that no write or whole reply gives a bid away |
 | 2. The deadline | A supplier places, replaces or withdraws a bid only after the clock was read as before the deadline, and the line as unopened | A line's bids can't change once it's opened | That the deadline is the right line's, that a bid in time is taken and replaces all of the old one, and that a new invitation withdraws bids only before their deadlines |
-| 3. Packs, minimum and capacity | Each award that a round saves fits its own supplier's bid, counting what that supplier holds. A quantity can be confirmed if, and only if, it's nothing or whole packs from the minimum up to the award | Awards and confirmations fit all three | That an answer is judged by its own bid's terms, and saved as it was given |
+| 3. Packs, minimum and capacity | A round inserts just the awards that it planned, and each fits its own supplier's bid, counting what that supplier holds. An answer is only taken if it confirms nothing, or whole packs from the minimum up to the award | Awards and confirmations fit all three | That the terms which are looked up for an answer are its own bid's, and that a fitting answer is taken and saved as it was given |
 | 4. Need and share | A round awards no more than is open, and takes no supplier over the share limit | Both limits | |
 | 5. Order and reasons | Bids are ranked by exact delivered unit cost, then by time and then by account. Each in turn gets the most that it may. Every bid above a winner is saved with a constraint that really kept it from more | Each winner has its true rank, and no bid above it could have had more. A saved reason never changes | That the constraint is the tightest, and that an award shows those of its own line and round |
 | 6. Passing on | An answer is taken only for a proposed award, before its `answer_by`. One that turns anything down succeeds only after a new round on its line. A round gives nothing to a supplier that has declined or lapsed, and leaves nothing open that another could have taken on top of its award | An opened line has nothing uncovered that a willing bidder could take. An answer is final, and no award is deleted | That lines are opened, and awards lapse, when they're due |
@@ -91,7 +92,8 @@ those of the rules in NOTES.md.
 Only src/tender_box.stet can name the bids' table, and src/main.stet lists the five functions there
 that use it. The compiler checks both, but code that's added to that one file could go around the
 list. The proofs of rule 1 are about what that file hands out, and say nothing of timing. Bids are
-sealed from the service's users, and not from someone who can read its database.
+sealed from the service's users, and not from someone who can read its database. Its log shows when
+a bid was sent, under a code for the sender, but not its line or its terms.
 
 A round is proved for the line, the bids and the awards that it reads. That those are the right rows
 is only tested, as are who may call each route, the prices in a reply, and what happens in races,
