@@ -1,8 +1,9 @@
-// Shares out what's open on a line. The bidders take turns, cheapest first, and each gets as much
-// as it can. The same walk makes the first awards, and passes on whatever is turned down.
+// Shares out what's open on a line. The bidders take turns, cheapest first, and each covers as
+// much as it can. The same walk makes the first awards, and passes on whatever is turned down.
 import json { Json }
 import sql { Row }
 import ./amounts { Quantity }
+import ./limits { Limits }
 import ./terms { Terms, is_order }
 
 // Why a bidder got no more.
@@ -17,25 +18,30 @@ pub data Bidder {
   has_lapsed: Bool = false,
 }
 
-pub data Turn { awarded: Quantity, stopped_by: Constraint }
+// What a line allows its bidders.
+pub data Bounds { share_limit: Quantity?, limits: Limits }
+
+// A turn has no constraint if nothing is uncovered after it.
+pub data Turn { awarded: Quantity, stopped_by: Constraint? }
 
 // Whether the bidder may be awarded this quantity, on top of what it holds.
-spec fn may_take(bidder: Bidder, quantity: Int, share_limit: Int) -> Bool {
+spec fn may_take(bidder: Bidder, quantity: Int, bounds: Bounds) -> Bool {
   not bidder.has_declined
     and not bidder.has_lapsed
     and is_order(bidder.terms, quantity)
     and bidder.held + quantity <= bidder.terms.capacity
-    and bidder.held + quantity <= share_limit
+    and if bounds.share_limit is some(most) { bidder.held + quantity <= most }
 }
 
 // Whether the turn's constraint really keeps the bidder from all that's `left` after its turn.
-spec fn is_true_reason(turn: Turn, bidder: Bidder, share_limit: Int, left: Int) -> Bool {
+spec fn is_true_reason(turn: Turn, bidder: Bidder, bounds: Bounds, left: Int) -> Bool {
   (terms, holds) = (bidder.terms, bidder.held + turn.awarded)
-  match turn.stopped_by {
+  constraint = turn.stopped_by else return false
+  match constraint {
     :declined => bidder.has_declined
     :lapsed => bidder.has_lapsed
     :capacity => has_no_order(terms, terms.capacity - holds)
-    :share_limit => has_no_order(terms, share_limit - holds)
+    :share_limit => bounds.share_limit is some(most) and has_no_order(terms, most - holds)
     :minimum => terms.pack_size <= left and left / terms.pack_size * terms.pack_size < terms.minimum
     :whole_packs => left < terms.pack_size
   }
@@ -47,34 +53,52 @@ spec fn has_no_order(terms: Terms, room: Int) -> Bool {
   }
 }
 
-// The bidder gets the most that it may of what's open, and the turn says why that's no more.
-pub spec fn is_fair(turn: Turn, bidder: Bidder, share_limit: Int, open: Int) -> Bool {
-  turn.awarded <= open
-    and (turn.awarded == 0 or may_take(bidder, turn.awarded, share_limit))
-    and (every more: Int {
-      if turn.awarded < more <= open { not may_take(bidder, more, share_limit) }
-    })
-    and is_true_reason(turn, bidder, share_limit, open - turn.awarded)
+// Whether no smaller order would have covered what's open.
+pub spec fn is_no_more_than_needed(terms: Terms, quantity: Int, open: Int) -> Bool {
+  open > 0 and every less: Int {
+    if open <= less < quantity { not is_order(terms, less) }
+  }
+}
+
+// The bidder gets its smallest order that covers what's open. Failing that, it gets the most that
+// it may, and the turn says why that's no more.
+pub spec fn is_fair(turn: Turn, bidder: Bidder, bounds: Bounds, open: Int) -> Bool {
+  if open <= 0 { return turn.awarded == 0 and turn.stopped_by is none }
+
+  room = open + bounds.limits.max_surplus
+  turn.awarded <= room
+    and (turn.awarded == 0 or may_take(bidder, turn.awarded, bounds))
+    and if turn.awarded >= open {
+      is_no_more_than_needed(bidder.terms, turn.awarded, open) and turn.stopped_by is none
+    } else {
+      is_true_reason(turn, bidder, bounds, room - turn.awarded) and every more: Int {
+        if turn.awarded < more <= room { not may_take(bidder, more, bounds) }
+      }
+    }
 }
 
 pub spec fn total(turns: [Turn]) -> Int { turns.sum(turn => turn.awarded) }
 
-// Returns a turn for each of the bidders, which have to be in the order of their ranking.
-pub fn allocate(ranked: [Bidder], share_limit: Quantity, open: Quantity) -> List<Turn> {
+// Returns a turn for each of the bidders, which have to be in the order of their ranking. `open` is
+// the line's quantity less what it holds, so it's negative if there's a surplus.
+pub fn allocate(ranked: [Bidder], bounds: Bounds, open: Int) -> List<Turn> {
+  spec room = open + bounds.limits.max_surplus
   claim result.size == ranked.size
 
   claim every at in 0..ranked.size {
-    is_fair(result[at], ranked[at], share_limit, open - total(result[..at]))
+    is_fair(result[at], ranked[at], bounds, open - total(result[..at]))
   }
 
-  // The buyer isn't sold more than is needed.
-  claim total(result) <= open
+  // The buyer isn't sold more than it accepts, or anything once it has enough.
+  claim total(result) <= if open > 0 { room } else { 0 }
 
-  // Nor is the buyer left short of something that a willing bidder could deliver.
+  // Nor is the buyer left short while a willing bidder could deliver something that it accepts.
   claim every at in 0..ranked.size {
     every extra: Int {
-      if is_order(ranked[at].terms, extra) and extra <= open - total(result) {
-        not may_take(ranked[at], result[at].awarded + extra, share_limit)
+      if total(result) < open
+          and is_order(ranked[at].terms, extra)
+          and extra <= room - total(result) {
+        not may_take(ranked[at], result[at].awarded + extra, bounds)
       }
     }
   }
@@ -82,14 +106,15 @@ pub fn allocate(ranked: [Bidder], share_limit: Quantity, open: Quantity) -> List
   var turns = List<Turn>(), left = open
   for at, bidder in ranked {
     invariant turns.size == at and left == open - total(turns)
+    invariant total(turns) <= if open > 0 { room } else { 0 }
 
     // Each turn so far was fair, and what's left has only shrunk since.
     invariant every done in 0..at {
-      is_fair(turns[done], ranked[done], share_limit, open - total(turns[..done]))
+      is_fair(turns[done], ranked[done], bounds, open - total(turns[..done]))
         and left + turns[done].awarded <= open - total(turns[..done])
     }
 
-    turn = take_turn(bidder, share_limit, left)
+    turn = take_turn(bidder, bounds, left)
     left -= turn.awarded
     turns.push(turn)
   }
@@ -97,24 +122,30 @@ pub fn allocate(ranked: [Bidder], share_limit: Quantity, open: Quantity) -> List
   turns
 }
 
-fn take_turn(bidder: Bidder, share_limit: Quantity, open: Quantity) -> Turn {
-  require bidder.held <= bidder.terms.capacity, bidder.held <= share_limit
-  claim is_fair(result, bidder, share_limit, open)
+fn take_turn(bidder: Bidder, bounds: Bounds, open: Int) -> Turn {
+  require bidder.held <= bidder.terms.capacity
+  require if bounds.share_limit is some(most) { bidder.held <= most }
+  claim is_fair(result, bidder, bounds, open)
 
+  if open <= 0 { return Turn { awarded: 0, stopped_by: none } }
   if bidder.has_declined { return Turn { awarded: 0, stopped_by: :declined } }
   if bidder.has_lapsed { return Turn { awarded: 0, stopped_by: :lapsed } }
 
   spare_capacity = bidder.terms.capacity - bidder.held
-  spare_share = share_limit - bidder.held
-  room = min(min(spare_capacity, spare_share), open)
+  spare_share = bounds.share_limit.map(most => most - bidder.held)
+  left = open + bounds.limits.max_surplus
+  room = min(min(spare_capacity, left), spare_share else left)
+
+  covering = bidder.terms.smallest_order(open)
+  if covering <= room { return Turn { awarded: covering, stopped_by: none } }
   awarded = bidder.terms.largest_order(room)
 
   // Several constraints may apply, so this names the tightest.
   stopped_by: Constraint = if room == spare_capacity {
     :capacity
-  } else if room == spare_share {
+  } else if spare_share == room {
     :share_limit
-  } else if open - awarded < bidder.terms.pack_size {
+  } else if left - awarded < bidder.terms.pack_size {
     :whole_packs
   } else {
     :minimum

@@ -2,14 +2,20 @@ fn bidder(pack_size: Quantity = 1, minimum: Quantity = 0, capacity: Quantity = 1
   Bidder { terms: Terms { pack_size, pack_price: 1, minimum, capacity } }
 }
 
-fn outcome(ranked: [Bidder], share_limit: Quantity, open: Quantity) -> List<(Int, Constraint)> {
-  allocate(ranked, share_limit, open).map(turn => (Int(turn.awarded), turn.stopped_by))
+fn outcome(
+  ranked: [Bidder],
+  share_limit: Quantity?,
+  open: Int,
+  limits: Limits = Limits {},
+) -> List<(Int, Constraint?)> {
+  allocate(ranked, Bounds { share_limit, limits }, open)
+    .map(turn => (Int(turn.awarded), turn.stopped_by))
 }
 
 test "each bidder is stopped by its tightest constraint" {
   ranked = [bidder(capacity: 15), bidder(), bidder(minimum: 26), bidder(pack_size: 10), bidder()]
   expect outcome(ranked, 60, 100)
-    == [(15, :capacity), (60, :share_limit), (0, :minimum), (20, :whole_packs), (5, :whole_packs)]
+    == [(15, :capacity), (60, :share_limit), (0, :minimum), (20, :whole_packs), (5, none)]
 }
 
 test "a minimum over the share limit rules a bid out" {
@@ -18,7 +24,7 @@ test "a minimum over the share limit rules a bid out" {
 
 test "a minimum that isn't whole packs is rounded up to them" {
   expect outcome([bidder(pack_size: 10, minimum: 25)], 100, 29) == [(0, :minimum)]
-  expect outcome([bidder(pack_size: 10, minimum: 25)], 100, 30) == [(30, :whole_packs)]
+  expect outcome([bidder(pack_size: 10, minimum: 25)], 100, 30) == [(30, none)]
 }
 
 test "what a bidder already holds counts toward its capacity and its share" {
@@ -31,4 +37,15 @@ test "a bidder that turned an award down gets no more" {
   expect outcome(ranked, 100, 100) == [(0, :declined), (0, :lapsed)]
 }
 
+test "a bidder covers what's open with its smallest order, if the surplus allows that" {
+  ranked = [bidder(pack_size: 30), bidder(minimum: 40)]
+  expect outcome(ranked, none, 100, Limits { max_surplus: 19 })
+    == [(90, :whole_packs), (0, :minimum)]
+  expect outcome(ranked, none, 100, Limits { max_surplus: each(20, 50) })
+    == [(120, none), (0, none)]
+  expect outcome(ranked, none, 10, Limits { max_surplus: 19 }) == [(0, :whole_packs), (0, :minimum)]
+  expect outcome(ranked[1..], none, 10, Limits { max_surplus: 50 }) == [(40, none)]
+}
+
+expect outcome([bidder()], none, each(0, -5), Limits { max_surplus: 50 }) == [(0, none)]
 expect outcome([], 100, 100) == []

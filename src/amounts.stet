@@ -14,12 +14,14 @@ pub type Money = Decimal(2)
 pub type Price = Money where 0 <= it <= 10_000_000
 pub type UnitCost = Decimal(6)
 
-// The most of a line that one supplier may hold.
-pub fn share_limit(needed: Quantity, max_share: Percent) -> Quantity {
-  claim result * 100 <= needed * max_share < (result + 1) * 100
+// The most of a line that one supplier may hold, or none if there's no limit.
+pub fn share_limit(needed: Quantity, max_share: Percent) -> Quantity? {
+  claim (result is none) == (max_share == 100)
+  claim if result is some(most) { most * 100 <= needed * max_share < (most + 1) * 100 }
 
-  needed * max_share / 100
+  if max_share == 100 { none } else { needed * max_share / 100 }
 }
 
 expect share_limit(999, 50) == 499
 expect share_limit(1, 99) == 0
+expect share_limit(1, 100) is none

@@ -280,5 +280,102 @@ pub Migrations is db.Schema {
       "bid",
       "(new.line_id, new.supplier_id) = (old.line_id, old.supplier_id)",
     ),
+    db.step(
+      "add_surplus",
+      """
+        alter table line
+          add column max_surplus bigint not null default 0,
+          add constraint surplus_fits check (max_surplus between 0 and 1000000000 - quantity)
+        """,
+    ),
+
+    // The next four rules allow for a line's limits. Each is added before the one that it replaces
+    // is dropped.
+    db_rules.always(
+      "awards_fit_need_and_surplus",
+      "line",
+      """
+        quantity + max_surplus
+        >= (select coalesce(sum(held), 0) from award where award.line_id = line.id)
+        """,
+    ),
+    db_rules.drop("awards_fit_need"),
+    db_rules.always(
+      "awards_fit_share_if_limited",
+      "line",
+      """
+        max_share_percent = 100 or not exists (
+          select 1 from award where award.line_id = line.id
+          group by supplier_id having sum(held) * 100 > line.quantity * line.max_share_percent)
+        """,
+    ),
+    db_rules.drop("awards_fit_share_limit"),
+
+    // As round_follows_ranking, and also: each winner's turn began with something uncovered, and no
+    // smaller order would have covered that.
+    db_rules.on_insert(
+      "round_follows_ranking_and_need",
+      "award",
+      """
+        not exists (
+          select 1 from (
+            select offer.rank, offer.pack_size, offer.smallest_order, offer.capacity,
+              own.won, own.winning_rank,
+              coalesce(own.holds, 0) as holds, coalesce(own.turned_down, 0) as turned_down,
+              max(own.winning_rank) over () as last_winning_rank,
+              case when own.won > 0 then offer.pack_size else offer.smallest_order end as more,
+              sum(own.holds) over () - sum(coalesce(own.won, 0)) over (order by offer.rank desc)
+                + coalesce(own.won, 0) as taken
+            from (
+              select supplier_id, pack_size, capacity,
+                pack_size * greatest(1, (minimum + pack_size - 1) / pack_size) as smallest_order,
+                row_number() over (
+                  order by div((pack_price + delivery_per_pack) * 1e20, pack_size), placed_at,
+                    supplier_id) as rank
+              from bid where bid.line_id = new.line_id) offer
+            full join (
+              select supplier_id, sum(held) as holds, sum(quantity - held) as turned_down,
+                sum(case when round = new.round then quantity end) as won,
+                max(case when round = new.round then rank end) as winning_rank
+              from award where award.line_id = new.line_id group by supplier_id) own
+              on own.supplier_id = offer.supplier_id) turn
+          join line on line.id = new.line_id
+          where turn.winning_rank <> turn.rank
+            or turn.taken - turn.won >= line.quantity
+            or (turn.won > turn.smallest_order and turn.taken - turn.pack_size >= line.quantity)
+            or (turn.rank < turn.last_winning_rank
+              and turn.turned_down = 0
+              and turn.taken + turn.more <= line.quantity + line.max_surplus
+              and turn.holds + turn.more <= turn.capacity
+              and (line.max_share_percent = 100
+                or (turn.holds + turn.more) * 100 <= line.quantity * line.max_share_percent)))
+        """,
+    ),
+    db_rules.drop("round_follows_ranking"),
+    db_rules.always(
+      "what_is_uncovered_is_offered",
+      "line",
+      """
+        opened_at is null or not exists (
+          select 1 from (
+            select offer.capacity, offer.smallest_order, own.turned_down,
+              coalesce(own.holds, 0) as holds, coalesce(sum(own.holds) over (), 0) as taken
+            from (
+              select supplier_id, capacity,
+                pack_size * greatest(1, (minimum + pack_size - 1) / pack_size) as smallest_order
+              from bid where bid.line_id = line.id) offer
+            full join (
+              select supplier_id, sum(held) as holds, sum(award.quantity - held) as turned_down
+              from award where award.line_id = line.id group by supplier_id) own
+              on own.supplier_id = offer.supplier_id) bidder
+          where coalesce(bidder.turned_down, 0) = 0
+            and bidder.taken < line.quantity
+            and bidder.taken + bidder.smallest_order <= line.quantity + line.max_surplus
+            and bidder.holds + bidder.smallest_order <= bidder.capacity
+            and (line.max_share_percent = 100
+              or (bidder.holds + bidder.smallest_order) * 100 <= line.quantity * line.max_share_percent))
+        """,
+    ),
+    db_rules.drop("what_is_open_is_offered"),
   ]
 }

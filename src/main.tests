@@ -124,7 +124,7 @@ test "a tender is seen by its buyer and every supplier" {
     tender = publish(ann)
     shown = sam.get(tender.path)
     expect shown.text_at("buyer") == "ann" and shown.text_at("lines.0.item") == "M8 bolt"
-    expect ann.get(tender.path).body == shown.body
+    expect ann.get(tender.path).body.replace(`,"max_surplus":0`, "") == shown.body
     expect bo.get(tender.path).status() == 404 and bo.get("/tenders").int_at("items.size") == 0
     expect admin().get(tender.path).status() == 403
     expect sam.post("/tenders", tender_body()).status() == 403
@@ -589,8 +589,11 @@ test "the database refuses an award that breaks a constraint" {
       == "award_is_an_order"
     expect refusal("update award set quantity = 31, held = 31 where rank = 3")
       == "awards_fit_capacity"
-    expect refusal("update award set quantity = 12, held = 12 where rank = 4") == "awards_fit_need"
-    expect refusal("update line set max_share_percent = 59") == "awards_fit_share_limit"
+    expect refusal("update award set quantity = 12, held = 12 where rank = 4")
+      == "award_changes_only_by_answer"
+    expect refusal("update line set quantity = 96, max_surplus = 1, max_share_percent = 100")
+      == "awards_fit_need_and_surplus"
+    expect refusal("update line set max_share_percent = 59") == "awards_fit_share_if_limited"
   })
 }
 
@@ -628,7 +631,7 @@ test "the database refuses a round that passes over a bid which could have had m
       [("sam", 60), ("tia", 0), ("uma", 0), ("vic", 40)],
       [("sam", 60), ("tia", 0), ("uma", 28), ("vic", 12)],
     ] {
-      expect refusal_of_all(forged_round(turns)) == "round_follows_ranking"
+      expect refusal_of_all(forged_round(turns)) == "round_follows_ranking_and_need"
     }
 
     expect refusal_of_all(forged_round(true_turns)[1..]) == "award_follows_opening"
@@ -664,13 +667,13 @@ test "the database ranks as the service does, even at the least difference in co
 test "the database refuses to leave open what a bidder could take" {
   with_server(() => {
     set_up_overdue_contest()
-    expect refusal_of_all(forged_round([])) == "what_is_open_is_offered"
-    expect refusal_of_all(forged_round(true_turns[..3])) == "what_is_open_is_offered"
+    expect refusal_of_all(forged_round([])) == "what_is_uncovered_is_offered"
+    expect refusal_of_all(forged_round(true_turns[..3])) == "what_is_uncovered_is_offered"
     expect refusal_of_all(forged_round(true_turns)) is none
 
     for (status, held) in [("declined", 0), ("lapsed", 0), ("partly_confirmed", 28)] {
       expect refusal("update award set status = {status}, held = {held} where rank = 3")
-        == "what_is_open_is_offered"
+        == "what_is_uncovered_is_offered"
     }
 
     // That leaves three, and Vic's packs are of four.
@@ -861,6 +864,131 @@ test "each line is awarded by itself, and one with no bids is uncovered" {
   })
 }
 
+// ## A line's limits
+
+// One line of bolts, with these members added to it.
+fn limited_body(limits: Str, max_share: Int = 100, quantity: Int = 100) -> Text {
+  members = if limits.is_empty() { "{quantity}" } else { "{quantity}, {limits}" }
+  tender_body(max_share).replace(`"quantity": 100`, "\"quantity\": {members}")
+}
+
+// Ann's line, and its bidders, who are named a, b, c and d.
+data Sale { tender: Published, ann: TestClient, bidders: List<TestClient> }
+
+fn bid_on_sale(body: Str, bids: [Text]) -> Sale {
+  ann = buyer("ann")
+  var sale = Sale { tender: publish(ann, body), ann, bidders: [] }
+  for at, bid in bids {
+    sale.bidders.push(supplier(["a", "b", "c", "d"][at]))
+    expect sale.tender.bid(sale.bidders[at], bid).status() == 200
+  }
+
+  sale
+}
+
+fn opened_sale(body: Str, bids: [Text]) -> Sale {
+  sale = bid_on_sale(body, bids)
+  skip(1h)
+  sale
+}
+
+// Each award's supplier, quantity and round.
+fn Sale.awards(self) -> List<Text> {
+  described(@ann.get("/awards"), "items", ["supplier", "quantity", "round"])
+}
+
+fn Sale.passed_over_for(self, winner: Int) -> List<Text> {
+  described(@ann.get(award_of(@bidders[winner])), "passed_over", ["supplier", "constraint"])
+}
+
+fn Sale.report(self) -> Reply { @ann.get("{@tender.path}/report") }
+
+fn Sale.coverage(self) -> Text {
+  described(@report(), "lines", ["state", "confirmed", "awaiting", "uncovered", "surplus"])[0]
+}
+
+test "the last pack may go over, by no more than the surplus" {
+  max_surplus = each(0, 19, 20, 50)
+  with_server(() => {
+    sale = opened_sale(limited_body("\"max_surplus\": {max_surplus}"), [
+      bid_body("30.00", pack_size: 30),
+      bid_body("2.00"),
+    ])
+    expect sale.ann.get(sale.tender.path).int_at("lines.0.max_surplus") == max_surplus
+    if max_surplus >= 20 {
+      expect sale.awards() == ["a 120 1"] and sale.coverage() == "awaiting_answers 0 120 0 20"
+    } else {
+      expect sale.awards() == ["a 90 1", "b 10 1"]
+      expect sale.passed_over_for(1) == ["a whole_packs"]
+    }
+  })
+}
+
+test "surplus units count toward a capacity and a share" {
+  (capacity, max_surplus, max_share, constraint) =
+    each((110, 20, 100, "capacity"), (1000, 50, 99, "share_limit"))
+  with_server(() => {
+    sale = opened_sale(limited_body("\"max_surplus\": {max_surplus}", max_share), [
+      bid_body("30.00", pack_size: 30, capacity: capacity),
+      bid_body("2.00"),
+    ])
+    expect sale.awards() == ["a 90 1", "b 10 1"] and sale.passed_over_for(1) == ["a {constraint}"]
+  })
+}
+
+test "only the shortfall below the quantity is passed on" {
+  with_server(() => {
+    sale = opened_sale(limited_body(`"max_surplus": 20`), [
+      bid_body("0.50", capacity: 15),
+      bid_body("50.00", pack_size: 50),
+      bid_body("2.00"),
+    ])
+    expect sale.awards() == ["a 15 1", "b 100 1"]
+    expect sale.coverage() == "awaiting_answers 0 115 0 15"
+
+    expect answer_latest(sale.bidders[0], 0) == "declined"
+    expect sale.awards().size == 2 and sale.coverage() == "awaiting_answers 0 100 0 0"
+    expect answer_latest(sale.bidders[1], 50) == "partly_confirmed"
+    expect sale.awards()[2..] == ["c 50 2"] and sale.coverage() == "awaiting_answers 50 50 0 0"
+  })
+}
+
+const limits_out_of_range: [Str] = [
+  `"max_surplus": -1`,
+  `"max_surplus": 999999901`,
+  `"max_surplus": 1.5`,
+  `"max_surplus": null`,
+  `"max_surplas": 1`,
+]
+
+test "a limit that's out of range isn't published" {
+  with_server(() => {
+    ann = buyer("ann")
+    for bad in limits_out_of_range {
+      expect ann.post("/tenders", limited_body(bad)).status() == 400
+    }
+
+    expect ann.get("/tenders").int_at("items.size") == 0
+    expect ann.post("/tenders", limited_body(`"max_surplus": 999999900`)).status() == 201
+  })
+}
+
+test "the database refuses a round that misuses the surplus" {
+  with_server(() => {
+    _ = bid_on_sale(limited_body(`"max_surplus": 50`), [
+      bid_body("30.00", pack_size: 30),
+      bid_body("2.00"),
+    ])
+    hold_up_rounds()
+    skip(1h)
+    for turns in [[("a", 150), ("b", 0)], [("a", 120), ("b", 1)], [("a", 90), ("b", 10)]] {
+      expect refusal_of_all(forged_round(turns)) == "round_follows_ranking_and_need"
+    }
+
+    expect refusal_of_all(forged_round([("a", 120)])) is none
+  })
+}
+
 // ## Against a plain model
 
 data ModelLine { id: Int, tender_id: Int, buyer: TestClient, model: model.Line }
@@ -873,14 +1001,15 @@ fn Market.publish(edit self, buyer: TestClient, closes_at: Int, line_count: Size
   answer_hours = 1 + @rng.below(3)
   models = List.filled_by(line_count, _ => model.Line {
     quantity: 10 + @rng.below(30),
-    max_share_percent: 20 + @rng.below(81),
+    max_share_percent: if @rng.below(4) == 0 { 100 } else { 20 + @rng.below(81) },
     closes_at,
     answer_hours,
+    max_surplus: @rng.below(2) * @rng.below(10),
   })
 
   lines = models.map(line => """
     \{"item": "Bolt", "unit": "piece", "quantity": {line.quantity},
-      "max_share_percent": {line.max_share_percent}}
+      "max_share_percent": {line.max_share_percent}, "max_surplus": {line.max_surplus}}
     """)
   reply = buyer.post(
     "/tenders",
@@ -944,7 +1073,7 @@ fn ModelLine.expect_same_awards(self) {
 fn Market.expect_same_reports(self) {
   for lines in @lines.chunks_by(line => line.tender_id) {
     report = lines[0].buyer.get("/tenders/{lines[0].tender_id}/report")
-    expect described(report, "lines", ["state", "confirmed", "awaiting", "uncovered"])
+    expect described(report, "lines", ["state", "confirmed", "awaiting", "uncovered", "surplus"])
       == lines.map(line => line.model.coverage())
     expect report.json_at("is_final") == "{lines.all(line => line.model.is_final())}"
   }

@@ -24,6 +24,7 @@ pub data Line {
   max_share_percent: Int,
   closes_at: Int,
   answer_hours: Int,
+  max_surplus: Int,
   hour: Int = 0,
   offers: List<Offer> = [],  // in the order that they were placed
   awards: List<Award> = [],
@@ -52,15 +53,19 @@ fn Line.awaiting(self) -> Int {
 
 pub fn Line.is_final(self) -> Bool { not @is_sealed() and @awaiting() == 0 }
 
-// The line's state in the report, and what's confirmed, awaiting and uncovered.
+// The line's state in the report, and what's confirmed, awaiting, uncovered and surplus.
 pub fn Line.coverage(self) -> Text {
   var state = if @uncovered() == 0 { "covered" } else { "short" }
   if @awaiting() > 0 { state = "awaiting_answers" }
   if @is_sealed() { state = "sealed" }
-  "{state} {@quantity - @awaiting() - @uncovered()} {@awaiting()} {@uncovered()}"
+  "{state} {@held() - @awaiting()} {@awaiting()} {@uncovered()} {max(0, @held() - @quantity)}"
 }
 
-fn Line.uncovered(self) -> Int { @quantity - @awards.sum(award => award.held) }
+fn Line.held(self) -> Int { @awards.sum(award => award.held) }
+
+fn Line.uncovered(self) -> Int { max(0, @quantity - @held()) }
+
+fn Line.left(self) -> Int { @quantity + @max_surplus - @held() }
 
 pub fn Line.ranked(self) -> List<Offer> {
   @offers.sorted_by(offer => F64(offer.price + offer.delivery) / F64(offer.pack_size))
@@ -76,22 +81,25 @@ fn Line.obstacle(self, offer: Offer, units: Int) -> Text? {
 
   if own.any(award => award.status == "lapsed") { return "lapsed" }
   if holds > offer.capacity { return "capacity" }
-  if holds * 100 > @quantity * @max_share_percent { return "share_limit" }
-  if units > @uncovered() { return "need" }
+  if @max_share_percent < 100 and holds * 100 > @quantity * @max_share_percent {
+    return "share_limit"
+  }
+
+  if units > @left() { return "need" }
   none
 }
 
-// Adds a unit at a time, until something is in the way.
+// Adds a unit at a time, until the line is covered or something is in the way.
 fn Line.propose(edit self) {
   var passed_over = List<Text>()
   for offer in @ranked() {
     var units = 0, quantity = 0
-    while @obstacle(offer, units + 1) is none {
+    while quantity < @uncovered() and @obstacle(offer, units + 1) is none {
       units += 1
       if units % offer.pack_size == 0 and units >= offer.minimum { quantity = units }
     }
 
-    var reason = @obstacle(offer, units + 1) else panic("the loop ended at an obstacle")
+    obstacle = @obstacle(offer, units + 1)
     if quantity > 0 {
       lapses_at = @hour + @answer_hours
       @awards.push(Award {
@@ -104,8 +112,10 @@ fn Line.propose(edit self) {
       })
     }
 
+    if @uncovered() == 0 { return }
+    var reason = obstacle else panic("the loop ended at an obstacle")
     if reason == "need" {
-      reason = if @uncovered() < offer.pack_size { "whole_packs" } else { "minimum" }
+      reason = if @left() < offer.pack_size { "whole_packs" } else { "minimum" }
     }
 
     passed_over.push("{offer.name} {reason}")

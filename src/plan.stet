@@ -1,8 +1,9 @@
 // Works out a round from what's stored about a line, and returns the rows that record it. A round
 // is one walk down the line's ranking.
 import sql { Row }
-import ./allocation { Constraint, Turn, is_fair, total }
+import ./allocation { Bounds, Constraint, Turn, is_fair, total }
 import ./amounts { Hours, Percent, Quantity }
+import ./limits { Limits }
 import ./ranking { Bid, ranks_above }
 import ./standing { Holding, has_declined, has_lapsed, held_by }
 import ./terms { is_order }
@@ -11,11 +12,20 @@ pub data Line {
   id: Int,
   quantity: Quantity,
   max_share_percent: Percent,
+  limits: Limits,
   rounds: Int,
   answer_hours: Hours,
 }
 
 pub Line is Row
+
+fn Line.bounds(self) -> Bounds {
+  claim result.limits == @limits
+  claim result.share_limit
+    == if @max_share_percent == 100 { none } else { some(@quantity * @max_share_percent / 100) }
+
+  Bounds { share_limit: amounts.share_limit(@quantity, @max_share_percent), limits: @limits }
+}
 
 pub data Place is Row { line_id: Int, round: Int, rank: Int, supplier_id: Int }
 pub data NewAward is Row { place: Place, quantity: Int, held: Int, answer_by: Moment }
@@ -27,7 +37,7 @@ spec fn may_win(bid: Bid, quantity: Int, line: Line, earlier: [Holding]) -> Bool
   holds = held_by(bid.supplier_id, earlier) + quantity
   is_order(bid.terms, quantity)
     and holds <= bid.terms.capacity
-    and holds * 100 <= line.quantity * line.max_share_percent
+    and (line.max_share_percent == 100 or holds * 100 <= line.quantity * line.max_share_percent)
     and not has_declined(bid.supplier_id, earlier)
     and not has_lapsed(bid.supplier_id, earlier)
 }
@@ -37,6 +47,7 @@ spec fn awarded(awards: [NewAward]) -> Int { awards.sum(award => award.quantity)
 // The bids may be in any order.
 pub fn next_round(line: Line, bids: [Bid], earlier: [Holding], now: Moment) -> Round {
   spec open = line.quantity - earlier.sum(award => award.held)
+  spec room = open + line.limits.max_surplus
   spec in_order = ranking.ranked(bids)
 
   // Each bid in the ranking has a fair turn, given its supplier's own earlier awards.
@@ -47,7 +58,7 @@ pub fn next_round(line: Line, bids: [Bid], earlier: [Holding], now: Moment) -> R
         is_fair(
           turns[at],
           standing.bidders(in_order, earlier)[at],
-          line.quantity * line.max_share_percent / 100,
+          line.bounds(),
           open - total(turns[..at]),
         )
       }
@@ -60,8 +71,8 @@ pub fn next_round(line: Line, bids: [Bid], earlier: [Holding], now: Moment) -> R
     }
   }
 
-  // The buyer isn't sold more than is needed.
-  claim awarded(result.awards) <= open
+  // The buyer isn't sold more than it accepts, or anything once it has enough.
+  claim awarded(result.awards) <= if open > 0 { room } else { 0 }
 
   // No cheaper bid is passed over in silence.
   claim every award in result.awards {
@@ -78,7 +89,9 @@ pub fn next_round(line: Line, bids: [Bid], earlier: [Holding], now: Moment) -> R
   // Nothing is left uncovered that a bidder who won nothing here could have delivered.
   claim every bid in bids {
     every quantity: Int {
-      if may_win(bid, quantity, line, earlier) and quantity <= open - awarded(result.awards) {
+      if awarded(result.awards) < open
+          and may_win(bid, quantity, line, earlier)
+          and quantity <= room - awarded(result.awards) {
         any award in result.awards { award.place.supplier_id == bid.supplier_id }
       }
     }
@@ -89,7 +102,7 @@ pub fn next_round(line: Line, bids: [Bid], earlier: [Holding], now: Moment) -> R
   ranked = ranking.ranked(bids)
   turns = allocation.allocate(
     standing.bidders(ranked, earlier),
-    amounts.share_limit(line.quantity, line.max_share_percent),
+    line.bounds(),
     line.quantity - earlier.sum(award => Int(award.held)),
   )
   record(line, ranked, turns, now + 1h * line.answer_hours)
@@ -104,18 +117,19 @@ spec fn is_place_of(place: Place, line: Line, ranked: [Bid], at: Int) -> Bool {
 }
 
 // Each turn goes to the supplier whose turn it was. One that won something has an award, and every
-// turn down to the last of those has its constraint.
+// turn above the last of those has its constraint.
 spec fn is_record_of(round: Round, line: Line, ranked: [Bid], turns: [Turn]) -> Bool {
   round.stopped.size <= turns.size
     and awarded(round.awards) == total(turns)
     and (every at in 0..round.stopped.size {
       is_place_of(round.stopped[at].place, line, ranked, at)
-        and round.stopped[at].stopped_by == turns[at].stopped_by
+        and turns[at].stopped_by == round.stopped[at].stopped_by
     })
     and (every award in round.awards {
       at = award.place.rank - 1
       is_place_of(award.place, line, ranked, at)
-        and at < round.stopped.size
+        and at <= round.stopped.size
+        and at < turns.size
         and award.quantity > 0
         and award.quantity == turns[at].awarded
         and award.held == award.quantity
@@ -129,15 +143,21 @@ spec fn is_record_of(round: Round, line: Line, ranked: [Bid], turns: [Turn]) -> 
 
 fn record(line: Line, ranked: [Bid], turns: [Turn], answer_by: Moment) -> Round {
   require turns.size == ranked.size
+  proved require every later in 0..turns.size {
+    every at in 0..later {
+      if turns[at].stopped_by is none { turns[later].awarded == 0 }
+    }
+  }
+
   claim is_record_of(result, line, ranked, turns)
   claim every award in result.awards { award.answer_by == answer_by }
 
-  var awards = List<NewAward>(), stopped = List<StoppedBid>(), last_winning_rank = 0
+  var awards = List<NewAward>(), stopped = List<StoppedBid>(), passed_over = 0
   for at, turn in turns {
-    invariant stopped.size == at and 0 <= last_winning_rank <= at
+    invariant stopped.size == at and 0 <= passed_over <= at
     invariant is_record_of(Round { awards, stopped }, line, ranked, turns[..at])
     invariant every award in awards {
-      award.answer_by == answer_by and award.place.rank <= last_winning_rank
+      award.answer_by == answer_by and award.place.rank <= passed_over + 1
     }
 
     place = Place {
@@ -147,14 +167,16 @@ fn record(line: Line, ranked: [Bid], turns: [Turn], answer_by: Moment) -> Round 
       supplier_id: ranked[at].supplier_id,
     }
 
-    stopped.push(StoppedBid { place, stopped_by: turn.stopped_by })
     if turn.awarded > 0 {
       awards.push(NewAward { place, quantity: turn.awarded, held: turn.awarded, answer_by })
-      last_winning_rank = place.rank
+      passed_over = at
     }
+
+    stopped_by = turn.stopped_by else break  // The line is covered.
+    stopped.push(StoppedBid { place, stopped_by })
   }
 
-  // No award passed over anyone below the last winner.
-  stopped.truncate(last_winning_rank)
+  // No award passed over the last winner, or anyone below it.
+  stopped.truncate(passed_over)
   Round { awards, stopped }
 }

@@ -34,18 +34,20 @@ data Coverage is Json {
   confirmed: Quantity,
   awaiting: Quantity,
   uncovered: Quantity,
+  surplus: Quantity,
 }
 
 fn Tally.coverage(self) -> Coverage {
-  require @confirmed + @awaiting <= @quantity  // The database refuses anything else.
   claim result.line_id == @id and result.quantity == @quantity
-  claim result.confirmed + result.awaiting + result.uncovered == @quantity
+  claim result.confirmed + result.awaiting + result.uncovered == @quantity + result.surplus
+  claim result.uncovered == 0 or result.surplus == 0
   claim result.confirmed == @confirmed and result.awaiting == @awaiting
-  claim (result.state == :covered) == (@is_opened and @confirmed == @quantity)
+  claim (result.state == :covered) == (@is_opened and @awaiting == 0 and @confirmed >= @quantity)
   claim (result.state == :short) == (@is_opened and @awaiting == 0 and @confirmed < @quantity)
   claim (result.state == :sealed) == not @is_opened
 
-  uncovered = @quantity - @confirmed - @awaiting
+  held = @confirmed + @awaiting
+  uncovered = max(@quantity - held, 0)
   Coverage {
     line_id: @id,
     item: @item,
@@ -55,6 +57,7 @@ fn Tally.coverage(self) -> Coverage {
     confirmed: @confirmed,
     awaiting: @awaiting,
     uncovered,
+    surplus: max(held - @quantity, 0),
   }
 }
 

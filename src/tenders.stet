@@ -11,6 +11,7 @@ import server/row_ids { Id }
 import server/verbs { Verbs }
 import ./access { Buyer, Party, Tenders }
 import ./amounts { Hours, Percent, PositiveQuantity }
+import ./limits { Limits }
 
 pub fn add_routes(edit router: http.Router<Text>) {
   // This fits the most lines, each with the longest texts.
@@ -35,6 +36,7 @@ data NewLine is Json {
   unit: Unit,
   quantity: PositiveQuantity,
   max_share_percent: Percent? = none,  // in place of the tender's
+  limits: format.Flat<Limits>,
 }
 
 type NewLines = List<NewLine> where 1 <= it.size <= 1000
@@ -64,10 +66,46 @@ data AddedLine is Row {
   unit: Text,
   quantity: Int,
   max_share_percent: Int,
+  limits: Limits,
   due_at: Moment,
 }
 
-data Line is Json, Row { id: Int, item: Text, unit: Text, quantity: Int, max_share_percent: Int }
+data StoredLine is Row {
+  id: Int,
+  item: Text,
+  unit: Text,
+  quantity: PositiveQuantity,
+  max_share_percent: Int,
+  limits: Limits,
+}
+
+// A limit that's none is left out.
+data Line is Json {
+  id: Int,
+  item: Text,
+  unit: Text,
+  quantity: Int,
+  max_share_percent: Int,
+  max_surplus: Int? = none,
+}
+
+fn StoredLine.shown_to(self, party: Party) -> Line {
+  claim if party.role == :supplier { result.max_surplus is none }
+  claim if party.role == :buyer { result.max_surplus == @limits.max_surplus }
+
+  public = Line {
+    id: @id,
+    item: @item,
+    unit: @unit,
+    quantity: @quantity,
+    max_share_percent: @max_share_percent,
+  }
+
+  match party.role {
+    :supplier => public
+    :buyer => Line { ..public, max_surplus: @limits.max_surplus }
+  }
+}
 
 data Tender is Json { heading: format.Flat<Heading>, lines: List<Line> }
 Tender is row_ids.Searchable { skip lines }  // They last as long as the tender does.
@@ -90,12 +128,17 @@ fn publish(buyer: Buyer, edit tx: Tx, new: NewTender) -> Created<Tender> {
       fail error.bad_request("the share limit of lines[{index}] is less than one unit")
     }
 
+    if not line.limits.value.suit(line.quantity) {
+      fail error.bad_request("the quantity and max_surplus of lines[{index}] are over 1000000000")
+    }
+
     lines.push(AddedLine {
       tender_id: id,
       item: line.item,
       unit: line.unit,
       quantity: line.quantity,
       max_share_percent,
+      limits: line.limits.value,
       due_at: new.deadline,
     })
   }
@@ -126,7 +169,8 @@ fn list_tenders(
 
 fn show_tender(party: Party, edit tx: Tx, id: Id<Tenders>) -> Tender {
   heading = error.found(tx.find<Heading>(headings(party), id))
-  lines =
-    tx.all<Line>("select * from {access.visible_lines(party)} where tender_id = {id} order by id")
-  Tender { heading: format.Flat(heading), lines }
+  lines = tx.all<StoredLine>(
+    "select * from {access.visible_lines(party)} where tender_id = {id} order by id"
+  )
+  Tender { heading: format.Flat(heading), lines: lines.map(line => line.shown_to(party)) }
 }

@@ -40,9 +40,20 @@ pub fn Terms.largest_order(self, room: Quantity) -> Quantity {
   if whole_packs >= @minimum { whole_packs } else { 0 }
 }
 
+// Returns the smallest order of at least `wanted` units, leaving the capacity aside.
+pub fn Terms.smallest_order(self, wanted: PositiveQuantity) -> Int {
+  claim result >= wanted and is_order(self, result)
+  claim every quantity: Int {
+    if wanted <= quantity < result { not is_order(self, quantity) }
+  }
+
+  max(wanted, @minimum).round_up(@pack_size)
+}
+
 test "an order is whole packs, and at least the minimum" {
   terms = Terms { pack_size: 10, pack_price: 1, minimum: 25, capacity: 100 }
   expect [9, 29, 30, 39].map(room => terms.largest_order(room)) == [0, 0, 30, 30]
+  expect [1, 30, 31, 101].map(wanted => terms.smallest_order(wanted)) == [30, 30, 40, 110]
 }
 
 test "the unit cost includes delivery" {
