@@ -3,11 +3,19 @@
 import json { Json }
 import sql { Row }
 import ./amounts { Quantity }
-import ./limits { Limits }
+import ./limits { Limits, is_too_dear }
 import ./terms { Terms, is_order }
 
 // Why a bidder got no more.
-pub type Constraint = declined | lapsed | capacity | share_limit | minimum | whole_packs
+pub type Constraint =
+  | declined
+  | lapsed
+  | price_ceiling
+  | capacity
+  | share_limit
+  | minimum
+  | whole_packs
+
 pub Constraint is Json
 pub Constraint is Row
 
@@ -28,6 +36,7 @@ pub data Turn { awarded: Quantity, stopped_by: Constraint? }
 spec fn may_take(bidder: Bidder, quantity: Int, bounds: Bounds) -> Bool {
   not bidder.has_declined
     and not bidder.has_lapsed
+    and not is_too_dear(bidder.terms, bounds.limits)
     and is_order(bidder.terms, quantity)
     and bidder.held + quantity <= bidder.terms.capacity
     and if bounds.share_limit is some(most) { bidder.held + quantity <= most }
@@ -40,6 +49,7 @@ spec fn is_true_reason(turn: Turn, bidder: Bidder, bounds: Bounds, left: Int) ->
   match constraint {
     :declined => bidder.has_declined
     :lapsed => bidder.has_lapsed
+    :price_ceiling => is_too_dear(terms, bounds.limits)
     :capacity => has_no_order(terms, terms.capacity - holds)
     :share_limit => bounds.share_limit is some(most) and has_no_order(terms, most - holds)
     :minimum => terms.pack_size <= left and left / terms.pack_size * terms.pack_size < terms.minimum
@@ -130,6 +140,7 @@ fn take_turn(bidder: Bidder, bounds: Bounds, open: Int) -> Turn {
   if open <= 0 { return Turn { awarded: 0, stopped_by: none } }
   if bidder.has_declined { return Turn { awarded: 0, stopped_by: :declined } }
   if bidder.has_lapsed { return Turn { awarded: 0, stopped_by: :lapsed } }
+  if bounds.limits.rule_out(bidder.terms) { return Turn { awarded: 0, stopped_by: :price_ceiling } }
 
   spare_capacity = bidder.terms.capacity - bidder.held
   spare_share = bounds.share_limit.map(most => most - bidder.held)

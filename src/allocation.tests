@@ -47,5 +47,13 @@ test "a bidder covers what's open with its smallest order, if the surplus allows
   expect outcome(ranked[1..], none, 10, Limits { max_surplus: 50 }) == [(40, none)]
 }
 
+test "the ceiling is named after a decline or a lapse, and before the rest" {
+  full = Bidder { ..bidder(capacity: 5), held: 5 }
+  ranked = [Bidder { ..full, has_declined: true }, Bidder { ..full, has_lapsed: true }, full]
+  expect outcome(ranked, 5, 10, Limits { max_unit_cost: 0.999999 })
+    == [(0, :declined), (0, :lapsed), (0, :price_ceiling)]
+  expect outcome([bidder()], none, 10, Limits { max_unit_cost: 1 }) == [(10, none)]
+}
+
 expect outcome([bidder()], none, each(0, -5), Limits { max_surplus: 50 }) == [(0, none)]
 expect outcome([], 100, 100) == []

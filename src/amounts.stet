@@ -13,6 +13,7 @@ pub type Hours = Int where 1 <= it <= 8760
 pub type Money = Decimal(2)
 pub type Price = Money where 0 <= it <= 10_000_000
 pub type UnitCost = Decimal(6)
+pub type Ceiling = UnitCost where 0 <= it <= 20_000_000
 
 // The most of a line that one supplier may hold, or none if there's no limit.
 pub fn share_limit(needed: Quantity, max_share: Percent) -> Quantity? {

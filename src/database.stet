@@ -288,6 +288,28 @@ pub Migrations is db.Schema {
           add constraint surplus_fits check (max_surplus between 0 and 1000000000 - quantity)
         """,
     ),
+    db.step(
+      "add_ceiling",
+      """
+        alter table line
+          add column max_unit_cost numeric(14, 6) check (max_unit_cost between 0 and 20000000)
+        """,
+    ),
+
+    // A unit cost counts as it's shown, and Postgres can't round a half to the even digit. So this
+    // compares it with the ceiling plus half a millionth, which it may equal if the ceiling is
+    // even.
+    db_rules.on_insert(
+      "award_is_within_ceiling",
+      "award",
+      """
+        not exists (
+          select 1 from bid join line on line.id = new.line_id
+          where bid.line_id = new.line_id and bid.supplier_id = new.supplier_id
+            and (bid.pack_price + bid.delivery_per_pack) * 2e6 + mod(line.max_unit_cost * 1e6, 2)
+              > (line.max_unit_cost * 2e6 + 1) * bid.pack_size)
+        """,
+    ),
 
     // The next four rules allow for a line's limits. Each is added before the one that it replaces
     // is dropped.
@@ -363,7 +385,9 @@ pub Migrations is db.Schema {
             from (
               select supplier_id, capacity,
                 pack_size * greatest(1, (minimum + pack_size - 1) / pack_size) as smallest_order
-              from bid where bid.line_id = line.id) offer
+              from bid where bid.line_id = line.id and (line.max_unit_cost is null
+                or (pack_price + delivery_per_pack) * 2e6 + mod(line.max_unit_cost * 1e6, 2)
+                  <= (line.max_unit_cost * 2e6 + 1) * pack_size)) offer
             full join (
               select supplier_id, sum(held) as holds, sum(award.quantity - held) as turned_down
               from award where award.line_id = line.id group by supplier_id) own

@@ -124,7 +124,8 @@ test "a tender is seen by its buyer and every supplier" {
     tender = publish(ann)
     shown = sam.get(tender.path)
     expect shown.text_at("buyer") == "ann" and shown.text_at("lines.0.item") == "M8 bolt"
-    expect ann.get(tender.path).body.replace(`,"max_surplus":0`, "") == shown.body
+    expect ann.get(tender.path).body.replace(`,"max_unit_cost":null,"max_surplus":0`, "")
+      == shown.body
     expect bo.get(tender.path).status() == 404 and bo.get("/tenders").int_at("items.size") == 0
     expect admin().get(tender.path).status() == 403
     expect sam.post("/tenders", tender_body()).status() == 403
@@ -953,12 +954,95 @@ test "only the shortfall below the quantity is passed on" {
   })
 }
 
+// Only A's and B's bids are within the ceiling, and B's is just at it.
+fn capped_sale() -> Sale {
+  opened_sale(limited_body(`"max_unit_cost": 4.10`), [
+    bid_body("4.00", capacity: 20),
+    `{"pack_size": 10, "pack_price": 40.00, "delivery_per_pack": 1.00, "capacity": 10}`,
+    bid_body("4.50", capacity: 50),
+    bid_body("4000"),
+  ])
+}
+
+test "a bid above the ceiling is ranked, but wins nothing" {
+  with_server(() => {
+    sale = capped_sale()
+    expect sale.awards() == ["a 20 1", "b 10 1"] and sale.coverage() == "awaiting_answers 0 30 70 0"
+    expect sale.ann.get("{sale.tender.line}/ranking").int_at("items.size") == 4
+    expect sale.ann.get(sale.tender.path).json_at("lines.0.max_unit_cost") == "4.100000"
+
+    for bidder in sale.bidders {
+      for path in [
+        "/tenders", "/tenders/1", "/tenders/1/bids", "/awards", "/awards/1", "/awards/2",
+      ] {
+        reply = bidder.get(path)
+        expect not reply.contains("max_unit_cost") and not reply.contains("max_surplus")
+      }
+    }
+  })
+}
+
+// If the database disagreed, the line could never be opened.
+test "the ceiling goes by the cost as it's shown, in the service and in the database" {
+  (price, pack_size, ceiling, wins) = each(
+    ("1.00", 3, "0.333333", true),
+    ("2.00", 3, "0.666666", false),
+    ("0.01", 32, "0.000312", true),  // 0.0003125 is rounded down,
+    ("0.01", 32, "0.000311", false),
+    ("0.03", 32, "0.000937", false),  // and 0.0009375 is rounded up.
+    ("0.03", 32, "0.000938", true),
+    ("0.00", 3, "0", true),
+  )
+  with_server(() => {
+    sale = bid_on_sale(limited_body("\"max_unit_cost\": {ceiling}", quantity: 96), [
+      bid_body(price, pack_size: pack_size),
+    ])
+    hold_up_rounds()
+    skip(1h)
+    expect refusal_of_all(forged_round([("a", if wins { 0 } else { 96 })]))
+      == if wins { "what_is_uncovered_is_offered" } else { "award_is_within_ceiling" }
+
+    expect refusal("update line set due_at = now()") is none
+    skip(1s)
+    expect sale.coverage() == if wins { "awaiting_answers 0 96 0 0" } else { "short 0 0 96 0" }
+  })
+}
+
+test "a supplier can't tell what a line's limits are" {
+  set_time_limit(5m)
+  two_worlds.run(with_server, worlds => {
+    (ann, sam, tia) = (buyer("ann"), supplier("sam"), supplier("tia"))
+    soon = "{Clock.now() + 2s}"
+    publish_with = [`"max_unit_cost": 1.50, "max_surplus": 7`, `"max_unit_cost": 1.75`].map(
+      limits => limited_body(limits).replace(deadline, soon)
+    )
+    _ = worlds.secretly_either(
+      owner: ann,
+      outsiders: [sam, tia],
+      () => ann.post("/tenders", publish_with[0]),
+      () => ann.post("/tenders", publish_with[1]),
+    )
+    for bidder in [sam, tia] {
+      expect bidder.put("/lines/1/bid", bid_body("1.60")).status() == 200
+      expect bidder.delete("/lines/1/bid").status() == 204
+    }
+
+    expect sam.put("/lines/1/bid", bid_body("1.00", capacity: 40)).status() == 200
+    expect tia.put("/lines/1/bid", bid_body("2.00")).status() == 200
+    wait(4s)
+    expect awards_seen_by(sam) == ["sam 40"] and awards_seen_by(tia).is_empty()
+  })
+}
+
 const limits_out_of_range: [Str] = [
   `"max_surplus": -1`,
   `"max_surplus": 999999901`,
   `"max_surplus": 1.5`,
   `"max_surplus": null`,
   `"max_surplas": 1`,
+  `"max_unit_cost": 0.1234567`,
+  `"max_unit_cost": -0.000001`,
+  `"max_unit_cost": 20000000.000001`,
 ]
 
 test "a limit that's out of range isn't published" {
@@ -969,7 +1053,9 @@ test "a limit that's out of range isn't published" {
     }
 
     expect ann.get("/tenders").int_at("items.size") == 0
-    expect ann.post("/tenders", limited_body(`"max_surplus": 999999900`)).status() == 201
+    most = ann.post("/tenders", limited_body(`"max_unit_cost": 20000000, "max_surplus": 999999900`))
+    expect described(most, "lines", ["max_unit_cost", "max_surplus"])
+      == ["20000000.000000 999999900"]
   })
 }
 
@@ -996,6 +1082,16 @@ data ModelLine { id: Int, tender_id: Int, buyer: TestClient, model: model.Line }
 // The server's lines, each beside its model. The same suppliers bid on all of them.
 data Market { rng: random.Rng, suppliers: Map<Text, TestClient>, lines: List<ModelLine> = [] }
 
+// A ceiling is often just what a bid costs.
+fn Market.draw_ceiling(edit self) -> Int? {
+  if @rng.below(2) == 0 { none } else { @rng.below(9) * 1_000_000 / (2 + @rng.below(3)) }
+}
+
+fn ceiling_json(millionths: Int?) -> Text {
+  ceiling = millionths else return "null"
+  "{ceiling / 1_000_000}.{(ceiling % 1_000_000).zero_pad(6)}"
+}
+
 // The numbers are small, so that ties and limits come up often.
 fn Market.publish(edit self, buyer: TestClient, closes_at: Int, line_count: Size) {
   answer_hours = 1 + @rng.below(3)
@@ -1004,12 +1100,14 @@ fn Market.publish(edit self, buyer: TestClient, closes_at: Int, line_count: Size
     max_share_percent: if @rng.below(4) == 0 { 100 } else { 20 + @rng.below(81) },
     closes_at,
     answer_hours,
+    ceiling: @draw_ceiling(),
     max_surplus: @rng.below(2) * @rng.below(10),
   })
 
   lines = models.map(line => """
     \{"item": "Bolt", "unit": "piece", "quantity": {line.quantity},
-      "max_share_percent": {line.max_share_percent}, "max_surplus": {line.max_surplus}}
+      "max_share_percent": {line.max_share_percent},
+      "max_unit_cost": {ceiling_json(line.ceiling)}, "max_surplus": {line.max_surplus}}
     """)
   reply = buyer.post(
     "/tenders",

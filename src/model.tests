@@ -10,6 +10,11 @@ pub data Offer {
   capacity: Int,
 }
 
+// The delivered unit cost in millionths. The model's packs are too small to leave half of one.
+pub fn Offer.shown_cost(self) -> Int {
+  ((@price + @delivery) * 2_000_000 + @pack_size) / (2 * @pack_size)
+}
+
 pub data Award {
   offer: Offer,
   quantity: Int,
@@ -24,6 +29,7 @@ pub data Line {
   max_share_percent: Int,
   closes_at: Int,
   answer_hours: Int,
+  ceiling: Int?,  // in millionths
   max_surplus: Int,
   hour: Int = 0,
   offers: List<Offer> = [],  // in the order that they were placed
@@ -80,6 +86,7 @@ fn Line.obstacle(self, offer: Offer, units: Int) -> Text? {
   }
 
   if own.any(award => award.status == "lapsed") { return "lapsed" }
+  if @ceiling is some(most) and offer.shown_cost() > most { return "price_ceiling" }
   if holds > offer.capacity { return "capacity" }
   if @max_share_percent < 100 and holds * 100 > @quantity * @max_share_percent {
     return "share_limit"

@@ -3,7 +3,7 @@
 import sql { Row }
 import ./allocation { Bounds, Constraint, Turn, is_fair, total }
 import ./amounts { Hours, Percent, Quantity }
-import ./limits { Limits }
+import ./limits { Limits, is_too_dear }
 import ./ranking { Bid, ranks_above }
 import ./standing { Holding, has_declined, has_lapsed, held_by }
 import ./terms { is_order }
@@ -36,6 +36,7 @@ pub data Round { awards: List<NewAward>, stopped: List<StoppedBid> }
 spec fn may_win(bid: Bid, quantity: Int, line: Line, earlier: [Holding]) -> Bool {
   holds = held_by(bid.supplier_id, earlier) + quantity
   is_order(bid.terms, quantity)
+    and not is_too_dear(bid.terms, line.limits)
     and holds <= bid.terms.capacity
     and (line.max_share_percent == 100 or holds * 100 <= line.quantity * line.max_share_percent)
     and not has_declined(bid.supplier_id, earlier)

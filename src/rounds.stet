@@ -75,7 +75,7 @@ fn propose_awards(edit tx: Tx, line_id: Int, now: Moment) {
   }
 
   line = row.required(tx.one<plan.Line>("""
-    select line.id, quantity, max_share_percent, max_surplus, rounds, answer_hours
+    select line.id, quantity, max_share_percent, max_unit_cost, max_surplus, rounds, answer_hours
     from {access.lines_for_rounds()} join {access.tenders_for_rounds()} on tender.id = tender_id
     where line.id = {line_id}
     """))

@@ -10,7 +10,7 @@ import server/row
 import server/row_ids { Id }
 import server/verbs { Verbs }
 import ./access { Buyer, Party, Tenders }
-import ./amounts { Hours, Percent, PositiveQuantity }
+import ./amounts { Ceiling, Hours, Percent, PositiveQuantity }
 import ./limits { Limits }
 
 pub fn add_routes(edit router: http.Router<Text>) {
@@ -79,19 +79,25 @@ data StoredLine is Row {
   limits: Limits,
 }
 
-// A limit that's none is left out.
-data Line is Json {
+data Line {
   id: Int,
   item: Text,
   unit: Text,
   quantity: Int,
   max_share_percent: Int,
+  max_unit_cost: Ceiling?? = none,
   max_surplus: Int? = none,
 }
 
+// A limit that's none is left out, and a ceiling of some(none) is null.
+Line is Json
+
 fn StoredLine.shown_to(self, party: Party) -> Line {
-  claim if party.role == :supplier { result.max_surplus is none }
-  claim if party.role == :buyer { result.max_surplus == @limits.max_surplus }
+  claim if party.role == :supplier { result.max_unit_cost is none and result.max_surplus is none }
+  claim if party.role == :buyer {
+    result.max_unit_cost == some(@limits.max_unit_cost)
+      and result.max_surplus == @limits.max_surplus
+  }
 
   public = Line {
     id: @id,
@@ -103,7 +109,11 @@ fn StoredLine.shown_to(self, party: Party) -> Line {
 
   match party.role {
     :supplier => public
-    :buyer => Line { ..public, max_surplus: @limits.max_surplus }
+    :buyer => Line {
+      ..public,
+      max_unit_cost: some(@limits.max_unit_cost),
+      max_surplus: @limits.max_surplus,
+    }
   }
 }
 
