@@ -132,7 +132,7 @@ pub fn allocate(ranked: [Bidder], bounds: Bounds, open: Int) -> List<Turn> {
   turns
 }
 
-fn take_turn(bidder: Bidder, bounds: Bounds, open: Int) -> Turn {
+pub fn take_turn(bidder: Bidder, bounds: Bounds, open: Int) -> Turn {
   require bidder.held <= bidder.terms.capacity
   require if bounds.share_limit is some(most) { bidder.held <= most }
   claim is_fair(result, bidder, bounds, open)

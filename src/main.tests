@@ -902,6 +902,14 @@ fn Sale.passed_over_for(self, winner: Int) -> List<Text> {
   described(@ann.get(award_of(@bidders[winner])), "passed_over", ["supplier", "constraint"])
 }
 
+fn constraints_in(ranking: Reply) -> List<Text> {
+  List.filled_by(ranking.int_at("items.size"), at => {
+    ranking.json_at("items.{at}.constraint").replace("\"", "")
+  })
+}
+
+fn Sale.constraints(self) -> List<Text> { constraints_in(@ann.get("{@tender.line}/ranking")) }
+
 fn Sale.report(self) -> Reply { @ann.get("{@tender.path}/report") }
 
 fn Sale.coverage(self) -> Text {
@@ -918,6 +926,7 @@ test "the last pack may go over, by no more than the surplus" {
     expect sale.ann.get(sale.tender.path).int_at("lines.0.max_surplus") == max_surplus
     if max_surplus >= 20 {
       expect sale.awards() == ["a 120 1"] and sale.coverage() == "awaiting_answers 0 120 0 20"
+      expect sale.constraints() == ["null", "null"]
     } else {
       expect sale.awards() == ["a 90 1", "b 10 1"]
       expect sale.passed_over_for(1) == ["a whole_packs"]
@@ -968,7 +977,7 @@ test "a bid above the ceiling is ranked, but wins nothing" {
   with_server(() => {
     sale = capped_sale()
     expect sale.awards() == ["a 20 1", "b 10 1"] and sale.coverage() == "awaiting_answers 0 30 70 0"
-    expect sale.ann.get("{sale.tender.line}/ranking").int_at("items.size") == 4
+    expect sale.constraints() == ["capacity", "capacity", "price_ceiling", "price_ceiling"]
     expect sale.ann.get(sale.tender.path).json_at("lines.0.max_unit_cost") == "4.100000"
 
     for bidder in sale.bidders {
@@ -1031,6 +1040,27 @@ test "a supplier can't tell what a line's limits are" {
     expect tia.put("/lines/1/bid", bid_body("2.00")).status() == 200
     wait(4s)
     expect awards_seen_by(sam) == ["sam 40"] and awards_seen_by(tia).is_empty()
+  })
+}
+
+test "the ranking says what stops each bid now, and an award what did then" {
+  with_server(() => {
+    contest = opened_contest()
+    path = "{contest.tender.line}/ranking"
+    expect constraints_in(contest.ann.get(path))
+      == ["share_limit", "whole_packs", "capacity", "whole_packs"]
+    expect contest.passed_over_for(contest.uma) == ["sam share_limit", "tia minimum"]
+
+    expect answer_latest(contest.vic, 0) == "declined"
+    skip(73h)
+    expect constraints_in(contest.ann.get(path)) == ["lapsed", "share_limit", "lapsed", "declined"]
+  })
+}
+
+test "a share of 100 percent is never named as a constraint" {
+  with_server(() => {
+    sale = opened_sale(limited_body(""), [bid_body("30.00", pack_size: 30)])
+    expect sale.awards() == ["a 90 1"] and sale.constraints() == ["whole_packs"]
   })
 }
 
@@ -1195,6 +1225,9 @@ fn ModelLine.expect_same_ranking_and_reasons(self) {
     == @model.ranked().map(bid => {
       "{bid.name} {bid.pack_size} {bid.price}.00 {bid.delivery}.00 {bid.minimum} {bid.capacity}"
     })
+
+  expect constraints_in(@buyer.get("/lines/{@id}/ranking"))
+    == @model.ranked().map(bid => @model.constraint(bid))
 
   listed = @awards()
   for at, award in @model.awards {

@@ -96,6 +96,19 @@ fn Line.obstacle(self, offer: Offer, units: Int) -> Text? {
   none
 }
 
+// What the ranking shows as keeping the offer from what's uncovered.
+pub fn Line.constraint(self, offer: Offer) -> Text {
+  if @uncovered() == 0 { return "null" }
+  var units = 1
+  while @obstacle(offer, units) is none { units += 1 }
+  @reason(@obstacle(offer, units), offer)
+}
+
+fn Line.reason(self, obstacle: Text?, offer: Offer) -> Text {
+  name = obstacle else panic("something stopped the offer")
+  if name != "need" { name } else if @left() < offer.pack_size { "whole_packs" } else { "minimum" }
+}
+
 // Adds a unit at a time, until the line is covered or something is in the way.
 fn Line.propose(edit self) {
   var passed_over = List<Text>()
@@ -120,12 +133,7 @@ fn Line.propose(edit self) {
     }
 
     if @uncovered() == 0 { return }
-    var reason = obstacle else panic("the loop ended at an obstacle")
-    if reason == "need" {
-      reason = if @left() < offer.pack_size { "whole_packs" } else { "minimum" }
-    }
-
-    passed_over.push("{offer.name} {reason}")
+    passed_over.push("{offer.name} {@reason(obstacle, offer)}")
   }
 }
 

@@ -27,6 +27,11 @@ fn Line.bounds(self) -> Bounds {
   Bounds { share_limit: amounts.share_limit(@quantity, @max_share_percent), limits: @limits }
 }
 
+// This is negative if the line has a surplus.
+fn Line.open_after(self, awards: [Holding]) -> Int {
+  @quantity - awards.sum(award => Int(award.held))
+}
+
 pub data Place is Row { line_id: Int, round: Int, rank: Int, supplier_id: Int }
 pub data NewAward is Row { place: Place, quantity: Int, held: Int, answer_by: Moment }
 pub data StoppedBid is Row { place: Place, stopped_by: Constraint }
@@ -101,12 +106,27 @@ pub fn next_round(line: Line, bids: [Bid], earlier: [Holding], now: Moment) -> R
   claim every award in result.awards { award.answer_by == now + 1h * line.answer_hours }
 
   ranked = ranking.ranked(bids)
-  turns = allocation.allocate(
-    standing.bidders(ranked, earlier),
-    line.bounds(),
-    line.quantity - earlier.sum(award => Int(award.held)),
-  )
+  turns =
+    allocation.allocate(standing.bidders(ranked, earlier), line.bounds(), line.open_after(earlier))
   record(line, ranked, turns, now + 1h * line.answer_hours)
+}
+
+// Returns what keeps each of the bids from what's uncovered now, in the same order.
+pub fn constraints(line: Line, bids: [Bid], awards: [Holding]) -> List<Constraint?> {
+  spec open = line.quantity - awards.sum(award => award.held)
+  claim result.size == bids.size
+
+  // It's what would stop the bid if it had the next turn.
+  claim every at in 0..bids.size {
+    any turn: Turn {
+      result[at] == turn.stopped_by
+        and is_fair(turn, standing.bidders(bids, awards)[at], line.bounds(), open)
+    }
+  }
+
+  (bounds, left) = (line.bounds(), line.open_after(awards))
+  standing.bidders(bids, awards)
+    .map(bidder => allocation.take_turn(bidder, bounds, left).stopped_by)
 }
 
 spec fn is_place_of(place: Place, line: Line, ranked: [Bid], at: Int) -> Bool {
