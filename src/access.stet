@@ -155,6 +155,11 @@ Lines is tables.Shared {
   fixed = ["tender_id", "quantity", "max_share_percent"]
 }
 
+pub Lines is row_ids.Table {
+  Key = Int
+  fn column() -> row_ids.Column { Lines.whole().ids_in("id") }
+}
+
 pub fn own_tenders(buyer: Buyer) -> sql.Writable<Tenders, sql.Everyone> {
   Tenders.rows().restrict_to("buyer_id = {buyer.party.id}")
 }

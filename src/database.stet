@@ -401,5 +401,16 @@ pub Migrations is db.Schema {
         """,
     ),
     db_rules.drop("what_is_open_is_offered"),
+
+    // So an award stays within the ceiling that it was made under.
+    db_rules.on_update(
+      "opened_line_only_loosens",
+      "line",
+      """
+        old.opened_at is null
+        or (new.max_surplus >= old.max_surplus
+          and (new.max_unit_cost is null or new.max_unit_cost >= old.max_unit_cost))
+        """,
+    ),
   ]
 }

@@ -28,3 +28,22 @@ pub fn Limits.rule_out(self, terms: Terms) -> Bool {
   ceiling = @max_unit_cost else return false
   terms.delivered_unit_cost() > ceiling
 }
+
+pub fn Limits.are_as_loose_as(self, before: Limits) -> Bool {
+  // Whatever the earlier limits let a line hold, these do too.
+  claim if result {
+    @max_surplus >= before.max_surplus and every terms: Terms {
+      if is_too_dear(terms, self) { is_too_dear(terms, before) }
+    }
+  }
+
+  // Only a lower surplus, or a new or a lower ceiling, is a tightening.
+  claim if not result {
+    @max_surplus < before.max_surplus
+      or (@max_unit_cost is some(now) and if before.max_unit_cost is some(was) { now < was })
+  }
+
+  if @max_surplus < before.max_surplus { return false }
+  ceiling = @max_unit_cost else return true
+  before.max_unit_cost is some(earlier) and ceiling >= earlier
+}

@@ -1105,6 +1105,134 @@ test "the database refuses a round that misuses the surplus" {
   })
 }
 
+// ## Changing a line's limits
+
+fn Sale.change(self, body: Str) -> Reply { @ann.patch(@tender.line, body) }
+
+// The ceiling and the surplus, as the tender shows them.
+fn Sale.limits(self) -> Text {
+  shown = @ann.get(@tender.path)
+  "{shown.json_at("lines.0.max_unit_cost")} {shown.int_at("lines.0.max_surplus")}"
+}
+
+test "a loosening reopens a short line, and a tightening changes nothing" {
+  with_server(() => {
+    sale = capped_sale()
+    for at, all in [20, 10] { expect answer_latest(sale.bidders[at], all) == "confirmed" }
+    expect sale.coverage() == "short 30 0 70 0" and sale.report().json_at("is_final") == "true"
+    earlier = sale.ann.get(award_of(sale.bidders[1])).body
+
+    raised = sale.change(`{"max_unit_cost": 4.50}`)
+    expect raised.body == sale.ann.get(sale.tender.path).json_at("lines.0")
+    expect sale.awards()[2..] == ["c 50 2"]
+      and sale.passed_over_for(2) == ["a capacity", "b capacity"]
+    expect sale.coverage() == "awaiting_answers 30 50 20 0"
+    expect sale.report().json_at("is_final") == "false"
+
+    refused = sale.change(`{"max_unit_cost": 4.10, "max_surplus": 5}`)
+    expect refused.status() == 409 and refused.text_at("code") == "cannot_tighten"
+    expect sale.limits() == "4.500000 0"
+    expect sale.change(`{"max_surplus": 5}`).status() == 200
+    expect sale.limits() == "4.500000 5" and sale.awards().size == 3
+
+    expect sale.change(`{"max_unit_cost": null}`).json_at("max_unit_cost") == "null"
+    expect sale.awards()[3..] == ["d 20 3"]
+    for tighter in [`{"max_unit_cost": 20000000}`, `{"max_surplus": 4}`] {
+      expect sale.change(tighter).text_at("code") == "cannot_tighten"
+    }
+
+    expect sale.change(`{}`).status() == 200 and sale.limits() == "null 5"
+    expect sale.ann.get(award_of(sale.bidders[1])).body == earlier
+  })
+}
+
+test "until a line is opened, its limits may be lowered" {
+  is_lowered = each(false, true)
+  with_server(() => {
+    sale = bid_on_sale(limited_body(`"max_unit_cost": 0.333333, "max_surplus": 9`, quantity: 99), [
+      bid_body("1.00", pack_size: 3),
+    ])
+    if is_lowered {
+      expect sale.change(`{"max_unit_cost": 0.333332, "max_surplus": 0}`).status() == 200
+    }
+
+    skip(1h)
+    if is_lowered {
+      expect sale.awards().is_empty() and sale.constraints() == ["price_ceiling"]
+    } else {
+      expect sale.awards() == ["a 99 1"]
+    }
+  })
+}
+
+test "a surplus makes room for a minimum, and the line is then covered" {
+  with_server(() => {
+    sale = opened_sale(limited_body(""), [
+      bid_body("1.00", capacity: 90),
+      bid_body("10.00", pack_size: 5, minimum: 22),
+    ])
+    expect sale.awards() == ["a 90 1"] and sale.constraints() == ["capacity", "minimum"]
+    expect sale.change(`{"max_surplus": 14}`).status() == 200 and sale.awards() == ["a 90 1"]
+    expect sale.change(`{"max_surplus": 15}`).status() == 200
+    expect sale.awards() == ["a 90 1", "b 25 2"]
+    for at, all in [90, 25] { expect answer_latest(sale.bidders[at], all) == "confirmed" }
+    expect sale.coverage() == "covered 115 0 0 15"
+  })
+}
+
+test "only its buyer changes a line, and only its limits, within their ranges" {
+  with_server(() => {
+    sale = bid_on_sale(limited_body(`"max_surplus": 3`), [bid_body("1.00")])
+    (line, body) = (sale.tender.line, `{"max_surplus": 5}`)
+    expect sale.bidders[0].patch(line, body).status() == 403
+    expect buyer("bo").patch(line, body).status() == 404
+    expect sale.ann.patch("/lines/99", body).status() == 404
+    for bad in limits_out_of_range { expect sale.change("\{{bad}}").status() == 400 }
+    for bad in [`{"quantity": 5}`, "null", "[]"] { expect sale.change(bad).status() == 400 }
+    expect sale.limits() == "null 3"
+  })
+}
+
+test "the database refuses a tightening, and a loosening without its round" {
+  with_server(() => {
+    sale = capped_sale()
+    expect sale.change(`{"max_surplus": 5}`).status() == 200
+    expect refusal("update line set max_unit_cost = 4.09") == "opened_line_only_loosens"
+    expect refusal("update line set max_surplus = 4") == "opened_line_only_loosens"
+    expect refusal("update line set max_unit_cost = 4.50") == "what_is_uncovered_is_offered"
+    expect sale.change(`{"max_unit_cost": null}`).status() == 200
+    expect refusal("update line set max_unit_cost = 5000") == "opened_line_only_loosens"
+  })
+}
+
+test "when loosenings and a decline come at once, none is lost and each unit is offered once" {
+  with_server(() => {
+    sale = capped_sale()
+    path = award_of(sale.bidders[0])
+    statuses = tasks.map_index(4, at => match at {
+      0 => answer(sale.bidders[0], path, 0).status()
+      1 => sale.change(`{"max_surplus": 5}`).status()
+      else => sale.change(`{"max_unit_cost": 4.50}`).status()
+    })
+
+    expect statuses == [200, 200, 200, 200] and sale.limits() == "4.500000 5"
+    expect sale.awards() == ["a 20 1", "b 10 1", "c 50 2"]
+  })
+}
+
+test "a tightening that races the opening is either refused or obeyed" {
+  delay = each(-20ms, 0ms, 20ms, 2s)
+  with_server(() => {
+    closes = Clock.now() + 2s
+    sale = bid_on_sale(limited_body("").replace(deadline, "{closes}"), [bid_body("2.00")])
+    wait(closes - Clock.now() + delay)
+    status = sale.change(`{"max_unit_cost": 1}`).status()
+    wait(3s)
+    expect (status, sale.coverage()) == (200, "short 0 0 100 0")
+      or (status, sale.coverage()) == (409, "awaiting_answers 0 100 0 0")
+  })
+}
+
 // ## Against a plain model
 
 data ModelLine { id: Int, tender_id: Int, buyer: TestClient, model: model.Line }
@@ -1173,6 +1301,16 @@ fn Market.change_a_bid(edit self) {
   if @rng.below(3) > 0 { return @place_bid(at, name) }
   expect @suppliers[name].delete("/lines/{@lines[at].id}/bid").status()
     == @lines[at].model.withdraw(name)
+}
+
+fn Market.change_limits(edit self) {
+  ceiling = @draw_ceiling()
+  edit line = @lines[@rng.below(@lines.size)]
+  max_surplus = max(0, line.model.max_surplus + @rng.below(6) - 1)
+  body = "\{\"max_unit_cost\": {ceiling_json(ceiling)}, \"max_surplus\": {max_surplus}}"
+  expect line.buyer.patch("/lines/{line.id}", body).status()
+    == line.model.change_limits(ceiling, max_surplus)
+  line.expect_same_awards()
 }
 
 fn ModelLine.awards(self) -> Reply { @buyer.get("/awards?line_id={@id}") }
@@ -1259,6 +1397,7 @@ test "the server runs several tenders as a plain model does" {
       market.pass_an_hour()
       for _ in 0..2 { market.change_a_bid() }
       for _ in 0..6 { market.answer_an_award() }
+      for _ in 0..2 { market.change_limits() }
       market.expect_same_reports()
     }
 
@@ -1426,6 +1565,7 @@ fn set_up_parties(name: Str) -> Customer {
     _ = tender.bid(sam, bid_body("2.00"))
     _ = sam.delete("{tender.line}/bid")
     _ = tender.bid(sam, bid_body("1.00"))
+    _ = ann.patch(tender.line, `{"max_unit_cost": 1234.567891, "max_surplus": 5}`)
   }
 
   wait(4s)

@@ -151,6 +151,19 @@ pub fn Line.answer(edit self, at: Int, confirmed: Int) -> Int {
   200
 }
 
+pub fn Line.change_limits(edit self, ceiling: Int?, max_surplus: Int) -> Int {
+  adds_ceiling = @ceiling is none and ceiling is not none
+  lowers_ceiling = @ceiling is some(was) and ceiling is some(now) and now < was
+  if not @is_sealed() and (adds_ceiling or lowers_ceiling or max_surplus < @max_surplus) {
+    return 409
+  }
+
+  @ceiling = ceiling
+  @max_surplus = max_surplus
+  if not @is_sealed() { @propose() }
+  200
+}
+
 pub fn Line.pass_an_hour(edit self) {
   @hour += 1
   for edit award in @awards {

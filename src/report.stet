@@ -22,7 +22,7 @@ data Tally is Row {
   awaiting: Quantity,
 }
 
-// A line that's `covered` or `short` won't change again.
+// A line that's `covered` or `short` won't change again, unless its buyer loosens a limit.
 type State = sealed | awaiting_answers | covered | short
 
 data Coverage is Json {
@@ -73,7 +73,7 @@ data Report is Json { tender_id: Int, is_final: Bool, lines: List<Coverage> }
 fn report_of(tender_id: Int, tallies: [Tally]) -> Report {
   claim result.lines == tallies.map(tally => tally.coverage())
 
-  // The buyer is never told that it's final while an award could still be made or turned down.
+  // The buyer is never told that it's final while a line is sealed or an answer is due.
   claim result.is_final == every tally in tallies { tally.is_opened and tally.awaiting == 0 }
 
   lines = tallies.map(tally => tally.coverage())

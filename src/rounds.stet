@@ -1,5 +1,6 @@
 // The service's own work on a line: at the deadline it opens the bids, and proposes awards. It
-// does so again for whatever a winner turns down, or leaves unanswered for too long.
+// does so again for whatever a winner turns down, or leaves unanswered for too long, and when the
+// buyer loosens a limit.
 import sql
 import server/db { Tx }
 import server/row

@@ -9,15 +9,17 @@ import server/owned
 import server/row
 import server/row_ids { Id }
 import server/verbs { Verbs }
-import ./access { Buyer, Party, Tenders }
+import ./access { Buyer, Lines, Party, Tenders }
 import ./amounts { Ceiling, Hours, Percent, PositiveQuantity }
 import ./limits { Limits }
+import ./rounds
 
 pub fn add_routes(edit router: http.Router<Text>) {
   // This fits the most lines, each with the longest texts.
   router.with(http.Options { max_body: 4_000_000 }, large => large.change("POST /tenders", publish))
   router.query("GET /tenders", list_tenders)
   router.query("GET /tenders/:id", show_tender)
+  router.change("PATCH /lines/:id", change_limits)
 }
 
 type Words = Text where 1 <= it.char_count() <= 200
@@ -71,16 +73,17 @@ data AddedLine is Row {
 }
 
 data StoredLine is Row {
-  id: Int,
+  id: Id<Lines>,
   item: Text,
   unit: Text,
   quantity: PositiveQuantity,
   max_share_percent: Int,
   limits: Limits,
+  opened_at: Moment?,
 }
 
 data Line {
-  id: Int,
+  id: Id<Lines>,
   item: Text,
   unit: Text,
   quantity: Int,
@@ -183,4 +186,37 @@ fn show_tender(party: Party, edit tx: Tx, id: Id<Tenders>) -> Tender {
     "select * from {access.visible_lines(party)} where tender_id = {id} order by id"
   )
   Tender { heading: format.Flat(heading), lines: lines.map(line => line.shown_to(party)) }
+}
+
+fn change_limits(buyer: Buyer, edit tx: Tx, id: Id<Lines>, patch: http.Patch<Limits>) -> Line {
+  // An opened line's limits are only loosened, and a round follows. A sealed line has no round.
+  claim if succeeds {
+    any Tx.find<StoredLine>(_, _, _) returned some(found) {
+      if found.opened_at is none {
+        rounds.run_round never called
+      } else {
+        (any http.Patch<Limits>.applied_to(_, _) returned wanted {
+          wanted.are_as_loose_as(found.limits)
+        }) and rounds.run_round(_, _) returned _
+      }
+    }
+  }
+
+  line = error.found(tx.find<StoredLine>(access.own_lines(buyer), id))
+  wanted = patch.applied_to(line.limits)
+  if not wanted.suit(line.quantity) {
+    fail error.bad_request("the line's quantity and max_surplus are over 1000000000")
+  }
+
+  is_opened = line.opened_at is not none
+  if is_opened and not wanted.are_as_loose_as(line.limits) {
+    fail error.conflict("an opened line's limits can only be loosened", code: "cannot_tighten")
+  }
+
+  tx.must_change("""
+    update {access.own_lines(buyer)}
+    set max_unit_cost = {wanted.max_unit_cost}, max_surplus = {wanted.max_surplus} where id = {id}
+    """)
+  if is_opened { rounds.run_round(edit tx, id.value) }
+  StoredLine { ..line, limits: wanted }.shown_to(buyer.party)
 }
