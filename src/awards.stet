@@ -44,12 +44,12 @@ fn stored_awards(party: Party) -> sql.Rows<StoredAward> {
     """
 }
 
-data BidKey is Row { line_id: Int, supplier_id: Int }
+pub data BidKey is Row { line_id: Int, supplier_id: Int }
 
 fn StoredAward.bid_key(self) -> BidKey { BidKey { line_id: @line_id, supplier_id: @supplier_id } }
 
 // Returns the terms of each of these bids, in the same order.
-fn terms_of(party: Party, edit tx: Tx, keys: [BidKey]) -> List<Terms> {
+pub fn terms_of(party: Party, edit tx: Tx, keys: [BidKey]) -> List<Terms> {
   line_ids = Set.of(keys.map(key => key.line_id)).keys()
   supplier_ids = Set.of(keys.map(key => key.supplier_id)).keys()
   by_key = Map.of(tender_box.read(party, edit tx, :among(line_ids, supplier_ids)), found => {
@@ -88,7 +88,6 @@ data PassedOver is Json {
 Award is row_ids.Searchable { skip passed_over }
 
 fn StoredAward.shown(self, terms: Terms) -> Award {
-  packs = @quantity / terms.pack_size
   Award {
     id: @id,
     tender_id: @tender_id,
@@ -97,9 +96,9 @@ fn StoredAward.shown(self, terms: Terms) -> Award {
     supplier: @supplier,
     round: @round,
     quantity: @quantity,
-    packs,
+    packs: @quantity / terms.pack_size,
     delivered_unit_cost: terms.delivered_unit_cost(),
-    cost: terms.delivered_pack_price() * packs,
+    cost: terms.cost_of(@quantity),
     status: @status,
     confirmed: if @status == :proposed { 0 } else { @held },
     answer_by: @answer_by,

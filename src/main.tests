@@ -916,6 +916,14 @@ fn Sale.coverage(self) -> Text {
   described(@report(), "lines", ["state", "confirmed", "awaiting", "uncovered", "surplus"])[0]
 }
 
+// What's confirmed and what awaits an answer, which are the same for the line and the whole report.
+fn Sale.costs(self) -> Text {
+  report = @report()
+  costs = "{report.json_at("confirmed_cost")} {report.json_at("awaiting_cost")}"
+  expect described(report, "lines", ["confirmed_cost", "awaiting_cost"]) == [costs]
+  costs
+}
+
 test "the last pack may go over, by no more than the surplus" {
   max_surplus = each(0, 19, 20, 50)
   with_server(() => {
@@ -960,6 +968,7 @@ test "only the shortfall below the quantity is passed on" {
     expect sale.awards().size == 2 and sale.coverage() == "awaiting_answers 0 100 0 0"
     expect answer_latest(sale.bidders[1], 50) == "partly_confirmed"
     expect sale.awards()[2..] == ["c 50 2"] and sale.coverage() == "awaiting_answers 50 50 0 0"
+    expect sale.costs() == "50.00 100.00"
   })
 }
 
@@ -978,6 +987,7 @@ test "a bid above the ceiling is ranked, but wins nothing" {
     sale = capped_sale()
     expect sale.awards() == ["a 20 1", "b 10 1"] and sale.coverage() == "awaiting_answers 0 30 70 0"
     expect sale.constraints() == ["capacity", "capacity", "price_ceiling", "price_ceiling"]
+    expect sale.costs() == "0.00 121.00"
     expect sale.ann.get(sale.tender.path).json_at("lines.0.max_unit_cost") == "4.100000"
 
     for bidder in sale.bidders {
@@ -1126,7 +1136,7 @@ test "a loosening reopens a short line, and a tightening changes nothing" {
     expect raised.body == sale.ann.get(sale.tender.path).json_at("lines.0")
     expect sale.awards()[2..] == ["c 50 2"]
       and sale.passed_over_for(2) == ["a capacity", "b capacity"]
-    expect sale.coverage() == "awaiting_answers 30 50 20 0"
+    expect sale.coverage() == "awaiting_answers 30 50 20 0" and sale.costs() == "121.00 225.00"
     expect sale.report().json_at("is_final") == "false"
 
     refused = sale.change(`{"max_unit_cost": 4.10, "max_surplus": 5}`)
@@ -1176,7 +1186,7 @@ test "a surplus makes room for a minimum, and the line is then covered" {
     expect sale.change(`{"max_surplus": 15}`).status() == 200
     expect sale.awards() == ["a 90 1", "b 25 2"]
     for at, all in [90, 25] { expect answer_latest(sale.bidders[at], all) == "confirmed" }
-    expect sale.coverage() == "covered 115 0 0 15"
+    expect sale.coverage() == "covered 115 0 0 15" and sale.costs() == "140.00 0.00"
   })
 }
 
@@ -1342,6 +1352,11 @@ fn Market.expect_same_reports(self) {
     expect described(report, "lines", ["state", "confirmed", "awaiting", "uncovered", "surplus"])
       == lines.map(line => line.model.coverage())
     expect report.json_at("is_final") == "{lines.all(line => line.model.is_final())}"
+    for (field, is_awaiting) in [("confirmed_cost", false), ("awaiting_cost", true)] {
+      costs = lines.map(line => line.model.cost(is_awaiting))
+      expect described(report, "lines", [field]) == costs.map(cost => "{cost}.00")
+      expect report.json_at(field) == "{costs.sum()}.00"
+    }
   }
 }
 

@@ -57,6 +57,13 @@ fn Line.awaiting(self) -> Int {
   @awards.filter(award => award.status == "proposed").sum(award => award.quantity)
 }
 
+// What the packs cost that await an answer, or else those that are confirmed.
+pub fn Line.cost(self, is_awaiting: Bool) -> Int {
+  @awards
+    .filter(award => (award.status == "proposed") == is_awaiting)
+    .sum(award => award.held * (award.offer.price + award.offer.delivery) / award.offer.pack_size)
+}
+
 pub fn Line.is_final(self) -> Bool { not @is_sealed() and @awaiting() == 0 }
 
 // The line's state in the report, and what's confirmed, awaiting, uncovered and surplus.

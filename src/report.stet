@@ -1,4 +1,5 @@
-// Tells the buyer how much of each line is confirmed, awaits an answer or remains uncovered.
+// Tells the buyer how much of each line is confirmed, awaits an answer or remains uncovered, and
+// what that costs.
 import error
 import json { Json }
 import sql { Row }
@@ -6,7 +7,8 @@ import server/db { Tx }
 import server/http
 import server/verbs { Verbs }
 import ./access { Buyer }
-import ./amounts { Quantity }
+import ./amounts { Money, Quantity }
+import ./awards { BidKey }
 
 pub fn add_routes(edit router: http.Router<Text>) {
   router.query("GET /tenders/:id/report", show_report)
@@ -22,6 +24,8 @@ data Tally is Row {
   awaiting: Quantity,
 }
 
+data Costs { confirmed: Money = 0, awaiting: Money = 0 }
+
 // A line that's `covered` or `short` won't change again, unless its buyer loosens a limit.
 type State = sealed | awaiting_answers | covered | short
 
@@ -35,13 +39,16 @@ data Coverage is Json {
   awaiting: Quantity,
   uncovered: Quantity,
   surplus: Quantity,
+  confirmed_cost: Money,
+  awaiting_cost: Money,
 }
 
-fn Tally.coverage(self) -> Coverage {
+fn Tally.coverage(self, costs: Costs) -> Coverage {
   claim result.line_id == @id and result.quantity == @quantity
   claim result.confirmed + result.awaiting + result.uncovered == @quantity + result.surplus
   claim result.uncovered == 0 or result.surplus == 0
   claim result.confirmed == @confirmed and result.awaiting == @awaiting
+  claim result.confirmed_cost == costs.confirmed and result.awaiting_cost == costs.awaiting
   claim (result.state == :covered) == (@is_opened and @awaiting == 0 and @confirmed >= @quantity)
   claim (result.state == :short) == (@is_opened and @awaiting == 0 and @confirmed < @quantity)
   claim (result.state == :sealed) == not @is_opened
@@ -58,6 +65,8 @@ fn Tally.coverage(self) -> Coverage {
     awaiting: @awaiting,
     uncovered,
     surplus: max(held - @quantity, 0),
+    confirmed_cost: costs.confirmed,
+    awaiting_cost: costs.awaiting,
   }
 }
 
@@ -68,21 +77,68 @@ table state_of(is_opened: Bool, is_awaiting: Bool, has_gap: Bool) -> State {
   true  | false | false => :covered
 }
 
-data Report is Json { tender_id: Int, is_final: Bool, lines: List<Coverage> }
+data Report is Json {
+  tender_id: Int,
+  is_final: Bool,
+  confirmed_cost: json.Number,
+  awaiting_cost: json.Number,
+  lines: List<Coverage>,
+}
 
-fn report_of(tender_id: Int, tallies: [Tally]) -> Report {
-  claim result.lines == tallies.map(tally => tally.coverage())
+// One line's cost fits in Money, but a whole tender's may not.
+fn total_of(costs: [Money]) -> json.Number {
+  cents = costs.sum(cost => i128(cost.units))
+  json.Number.of("{cents / 100}.{Int(cents % 100).zero_pad(2)}") else panic("no cost is negative")
+}
+
+expect total_of([0.02, 0.03]).source == "0.05"
+
+expect total_of(List.filled(1000, Money(20_000_000_000_000_000))).source
+  == "20000000000000000000.00"
+
+fn report_of(tender_id: Int, tallies: [Tally], costs: Map<Int, Costs>) -> Report {
+  claim result.lines == tallies.map(tally => tally.coverage(costs.get(tally.id) else Costs {}))
 
   // The buyer is never told that it's final while a line is sealed or an answer is due.
   claim result.is_final == every tally in tallies { tally.is_opened and tally.awaiting == 0 }
 
-  lines = tallies.map(tally => tally.coverage())
-  Report { tender_id, is_final: lines.all(line => line.state is :covered | :short), lines }
+  lines = tallies.map(tally => tally.coverage(costs.get(tally.id) else Costs {}))
+  Report {
+    tender_id,
+    is_final: lines.all(line => line.state is :covered | :short),
+    confirmed_cost: total_of(lines.map(line => line.confirmed_cost)),
+    awaiting_cost: total_of(lines.map(line => line.awaiting_cost)),
+    lines,
+  }
+}
+
+data HeldAward is Row { key: BidKey, held: Quantity, is_awaiting: Bool }
+
+// Leaves out the lines that hold nothing.
+fn costs_by_line(buyer: Buyer, edit tx: Tx, tender_id: Int) -> Map<Int, Costs> {
+  held = tx.all<HeldAward>("""
+    select line_id, supplier_id, held, status = 'proposed' as is_awaiting
+    from {access.visible_awards(buyer.party)}
+    join {access.own_lines(buyer)} on line.id = award.line_id
+    where tender_id = {tender_id} and held > 0
+    """)
+  terms = awards.terms_of(buyer.party, edit tx, held.map(award => award.key))
+
+  var by_line = Map<Int, Costs>()
+  for at, award in held {
+    edit costs = by_line.get_or_insert(award.key.line_id, Costs {})
+    cost = terms[at].cost_of(award.held)
+    if award.is_awaiting { costs.awaiting += cost } else { costs.confirmed += cost }
+  }
+
+  by_line
 }
 
 fn show_report(buyer: Buyer, edit tx: Tx, id: Int) -> Report {
   claim if succeeds {
-    any Tx.all<Tally>(_, _) returned found { result == report_of(id, found) }
+    any Tx.all<Tally>(_, _) returned found {
+      any costs_by_line(_, _, _) returned costs { result == report_of(id, found, costs) }
+    }
   }
 
   tallies = tx.all<Tally>("""
@@ -96,5 +152,5 @@ fn show_report(buyer: Buyer, edit tx: Tx, id: Int) -> Report {
     order by line.id
     """)
   if tallies.is_empty() { fail error.not_found() }  // Every tender has a line.
-  report_of(id, tallies)
+  report_of(id, tallies, costs_by_line(buyer, edit tx, id))
 }

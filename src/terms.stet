@@ -17,6 +17,15 @@ pub Terms is Row
 
 pub fn Terms.delivered_pack_price(self) -> Money { @pack_price + @delivery_per_pack }
 
+// What the packs that hold this quantity cost, with delivery.
+pub fn Terms.cost_of(self, quantity: Quantity) -> Money {
+  claim if quantity % @pack_size == 0 {
+    result.units * @pack_size == (@pack_price.units + @delivery_per_pack.units) * quantity
+  }
+
+  @delivered_pack_price() * (quantity / @pack_size)
+}
+
 // Rounded for people to read. The ranking goes by the exact cost.
 pub fn Terms.delivered_unit_cost(self) -> UnitCost {
   pack_cost = UnitCost.from_decimal(@delivered_pack_price(), :half_even)

@@ -105,6 +105,9 @@ def largest_tender(buyer):
     with timed("reading the report and the awards"):
         assert [each["awaiting"] for each in report(buyer, tender)] == [MOST] * 1000
         assert [award["cost"] for award in all_awards(buyer, tender)] == [20_000_000 * MOST] * 1000
+    whole = call(buyer, "GET", f"/tenders/{tender['id']}/report")
+    assert str(whole["awaiting_cost"]) == "20000000000000000000.00" and str(whole["confirmed_cost"]) == "0.00"
+    assert [each["awaiting_cost"] for each in whole["lines"]] == [20_000_000 * MOST] * 1000
 
 
 def crowded_line(buyer):
