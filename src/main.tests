@@ -1243,6 +1243,34 @@ test "a tightening that races the opening is either refused or obeyed" {
   })
 }
 
+const steps_before_limits = 30
+
+test "a line from before there were limits has none, and keeps its recorded reasons" {
+  inserts: List<Sql> = [
+    """
+      insert into account (name, role, token_hash)
+      values ('ann', 'buyer', 'a'), ('a', 'supplier', 'b'), ('b', 'supplier', 'c');
+      insert into tender values (1, 1, 'Stock', 'EUR', now(), 72);
+      insert into line values (1, 1, 'Bolt', 'piece', 100, 100);
+      insert into bid values (1, 2, 30, 30, 0, 0, 1000, now()), (1, 3, 1, 2, 0, 0, 4, now())
+      """,
+    """
+      with opened as (update line set opened_at = now(), rounds = 1)
+      insert into award (line_id, supplier_id, round, rank, quantity, held, status, answer_by)
+      values (1, 2, 1, 1, 90, 90, 'confirmed', now()), (1, 3, 1, 2, 4, 4, 'confirmed', now());
+      insert into stopped_bid values (1, 1, 1, 2, 'share_limit'), (1, 1, 2, 3, 'capacity')
+      """,
+  ]
+  test_db.run(main, database.Migrations.steps[..steps_before_limits], inserts: inserts, () => {
+    ann = accept("ann", admin().post("/accounts/1/invitation", ""))
+    sale = Sale { tender: Published { path: "/tenders/1", line: "/lines/1" }, ann, bidders: [] }
+    expect sale.limits() == "null 0" and sale.constraints() == ["whole_packs", "capacity"]
+    expect sale.coverage() == "short 94 0 6 0" and sale.costs() == "98.00 0.00"
+    expect sale.change(`{"max_surplus": 24}`).status() == 200 and sale.awards()[2..] == ["a 30 2"]
+    expect ann.get("/awards/2").text_at("passed_over.0.constraint") == "share_limit"
+  })
+}
+
 // ## Against a plain model
 
 data ModelLine { id: Int, tender_id: Int, buyer: TestClient, model: model.Line }

@@ -111,11 +111,15 @@ def largest_tender(buyer):
 
 
 def crowded_line(buyer):
-    """Half of the bidders win 10 units each. They all decline at once, so the others win."""
+    """Half of the bidders win 10 units each. They all decline at once, so the others win.
+
+    Half of those are above the ceiling, and only win once it's removed.
+    """
     suppliers = at_once(lambda n: new_account(f"supplier {n}", "supplier"), range(BIDDERS))
     tokens, half = dict(suppliers), BIDDERS // 2
     closes_at = time.time() + 5 + BIDDERS / 40
-    tender = publish(buyer, [{"item": "Bolt", "unit": "piece", "quantity": half * 10}], 50, closes_at)
+    bolts = {"item": "Bolt", "unit": "piece", "quantity": half * 10, "max_unit_cost": BIDDERS * 3 // 20}
+    tender = publish(buyer, [bolts], 50, closes_at)
     line = f"/lines/{tender['lines'][0]['id']}"
     with timed(f"{BIDDERS} bids on one line"):
         at_once(
@@ -134,6 +138,9 @@ def crowded_line(buyer):
         assert [bid["supplier_id"] for bid in call(buyer, "GET", f"{line}/ranking")["items"]] == list(tokens)
     with timed(f"{half} declines"):
         answer_all(0)
+    assert report(buyer, tender)[0]["uncovered"] > 0
+    with timed("removing the ceiling"):
+        call(buyer, "PATCH", line, {"max_unit_cost": None})
     with timed(f"{half} confirmations"):
         answer_all(10)
 
