@@ -28,6 +28,10 @@ pub fn Terms.cost_of(self, quantity: Quantity) -> Money {
 
 // Rounded for people to read. The ranking goes by the exact cost.
 pub fn Terms.delivered_unit_cost(self) -> UnitCost {
+  // It's within half a millionth of the exact cost.
+  spec pack_millionths = (@pack_price.units + @delivery_per_pack.units) * 10_000
+  claim -@pack_size <= 2 * (result.units * @pack_size - pack_millionths) <= @pack_size
+
   pack_cost = UnitCost.from_decimal(@delivered_pack_price(), :half_even)
     else panic("a price fits in six places")
   pack_cost.div(@pack_size, :half_even)
