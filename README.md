@@ -3,14 +3,16 @@
 An HTTP service on Postgres for sourcing goods. A buyer publishes a tender, and suppliers place sealed
 bids on any of its lines. At the deadline the service ranks each line's bids by delivered unit cost
 and proposes awards, within a limit on any supplier's share. Winners confirm all or some, the rest
-passes down the ranking, and a report shows what remains uncovered. NOTES.md has the finer rules.
+passes down the ranking, and a report shows what remains uncovered. A buyer may cap a line's price
+and allow a surplus, and loosen either if the line ends short. NOTES.md has the finer rules.
 
 ## Running it
 
 `stet release` writes the program to out/. It needs `DATABASE_URL` (Postgres 14 or later) and an
 `ADMIN_TOKEN` of at least 16 bytes, and it listens on `HOST` and `PORT` (127.0.0.1:8080). Any number
-of copies can share the database. Keep their clocks in step with its clock, since each copy takes bids
-and answers by its own. To try it on a development database:
+of copies can share the database. Keep their clocks in step with its clock, since each copy takes
+bids and answers by its own. Stop any copy from before lines had limits before a buyer sets one. To
+try it on a development database:
 
     export ADMIN_TOKEN=$(openssl rand -hex 16)
     stet run
@@ -48,16 +50,17 @@ Send a token as `Authorization: Bearer …`. A failure is `{"error": …}`, and 
 | `POST /accounts/:id/invitation` | Admin | Replaces a lost token with an invitation. This withdraws the account's sealed bids, so that the admin can't read them |
 | `POST /token` | Any account | Exchanges the invitation or token that it's sent with for a new `token`. The old one ends at once, so if the reply is lost, the account needs a new invitation |
 | `GET /me` | Any account | The caller's id, name and role |
-| `POST /tenders` | Buyer | Takes `title`, `currency`, `deadline`, `max_share_percent`, `answer_hours` (72) and `lines`. A line has `item`, `unit` and `quantity`, and may have its own `max_share_percent` |
-| `GET /tenders`, `GET /tenders/:id` | Supplier, or its buyer | The list takes `?open=true` or `false` |
+| `POST /tenders` | Buyer | Takes `title`, `currency`, `deadline`, `max_share_percent`, `answer_hours` (72) and `lines`. A line has `item`, `unit` and `quantity`, and may have its own `max_share_percent`, a `max_unit_cost` (null) and a `max_surplus` (0) |
+| `GET /tenders`, `GET /tenders/:id` | Supplier, or its buyer | The list takes `?open=true` or `false`. Only the buyer sees a line's `max_unit_cost` and `max_surplus` |
+| `PATCH /lines/:id` | Its buyer | Changes `max_unit_cost`, `max_surplus` or both, and returns the line. A null removes the ceiling. Once the line is opened, a tightening is 409 `cannot_tighten`, and a loosening offers what's uncovered at once |
 | `PUT /lines/:id/bid` | Supplier | Places or replaces a bid: `pack_size`, `pack_price`, `delivery_per_pack` (0), `minimum` (0) and `capacity` |
 | `DELETE /lines/:id/bid` | Supplier | Withdraws it |
 | `GET /tenders/:id/bids` | Supplier | The caller's own bids |
-| `GET /lines/:id/ranking` | Its buyer | The bids by delivered unit cost. It's 409 until the line is opened, which takes from a moment to some seconds after the deadline |
+| `GET /lines/:id/ranking` | Its buyer | The bids by delivered unit cost, each with the `constraint` that keeps it from what's uncovered now, or null if nothing is. It's 409 until the line is opened, which takes from a moment to some seconds after the deadline |
 | `GET /awards` | Winner or buyer | Takes `?tender_id=`, `line_id=` and `status=` (`proposed`, `confirmed`, `partly_confirmed`, `declined` or `lapsed`) |
 | `GET /awards/:id` | Winner or buyer | The buyer also gets `passed_over`: each bid that ranks higher, with its `constraint` |
 | `POST /awards/:id/answer` | Winner | Takes the quantity that's `confirmed`, and declines the rest. It's due before the award's `answer_by` |
-| `GET /tenders/:id/report` | Its buyer | What's `confirmed`, `awaiting` and `uncovered` on each line, and whether that `is_final` |
+| `GET /tenders/:id/report` | Its buyer | What's `confirmed`, `awaiting`, `uncovered` and `surplus` on each line, and whether that `is_final` unless a limit is loosened. Each line and the whole have a `confirmed_cost` and an `awaiting_cost` |
 | `GET /healthz` | Anyone | Whether this copy of the server is running. It doesn't ask the database |
 
 Every quantity, pack size, minimum and capacity counts the line's units, up to 1,000,000,000. A price
@@ -65,12 +68,18 @@ has two decimal places, up to 10,000,000. A tender has up to 1,000 lines, and a 
 year 10000. `GET /tenders` and `GET /awards` return 100 `items` at a time, so pass their `next` as
 `?after=`. To retry a tender or an answer safely, send an `Idempotency-Key` header.
 
+`max_unit_cost` is a ceiling on the delivered unit cost, with up to six places and up to 20,000,000.
+`max_surplus` is how many units a line may hold above its `quantity`, and the two come to at most
+1,000,000,000. A bid that can cover all that's uncovered within that gets its smallest order that does.
+A report's costs are exact numbers of up to 22 digits, so don't read them as floats.
+
 | A `constraint` of | Means that the bid got no more because |
 |-|-|
+| `price_ceiling` | its delivered unit cost is above the line's `max_unit_cost` |
 | `capacity` | another order would exceed its capacity |
-| `share_limit` | another order would take its supplier over the share limit |
-| `minimum` | the whole packs that fit in what was left came to less than its minimum |
-| `whole_packs` | less than one of its packs was left |
+| `share_limit` | another order would take its supplier over the share limit. 100 percent is no limit |
+| `minimum` | the whole packs that fit in what was left, with the allowed surplus, came to less than its minimum |
+| `whole_packs` | less than one of its packs was left, with the allowed surplus |
 | `declined`, `lapsed` | its supplier turned down an award on the line, or didn't answer one in time |
 
 ## What's proved, and what's tested
@@ -84,10 +93,12 @@ those of the rules in NOTES.md.
 | 1. Sealed bids | Whatever rows are found, a party is handed only its own bids, and the opened ones on its own tenders. Another's sealed bid makes no difference to what it's handed, and isn't a cause of refusal. A round is handed only opened bids | A line starts sealed, is opened once, and has no award until it is. The time that's recorded for that isn't before its deadline | That the deadline has really passed by then, that a caller is who its token says, that each bid is loaded with its own line's buyer and state, and that no write or whole reply gives a bid away |
 | 2. The deadline | A supplier places, replaces or withdraws a bid only after the clock was read as before the deadline, and the line as unopened | A line's bids can't change once it's opened | That the deadline is the right line's, that a bid in time is taken and replaces all of the old one, and that a new invitation withdraws bids only before their deadlines |
 | 3. Packs, minimum and capacity | A round inserts just the awards that it planned, and each fits its own supplier's bid, counting what that supplier holds. An answer is only taken if it confirms nothing, or whole packs from the minimum up to the award | Awards and confirmations fit all three | That the terms which are looked up for an answer are its own bid's, and that a fitting answer is taken and saved as it was given |
-| 4. Need and share | A round awards no more than is open, and takes no supplier over the share limit | Both limits | |
-| 5. Order and reasons | Bids are ranked by exact delivered unit cost, then by time and then by account. Each in turn gets the most that it may. Every bid above a winner is saved with a constraint that really kept it from more | Each winner has its true rank, and no bid above it could have had more. A saved reason never changes | That the constraint is the tightest, and that an award shows those of its own line and round |
-| 6. Passing on | An answer is taken only for a proposed award, before its `answer_by`. One that turns anything down succeeds only after a new round on its line. A round gives nothing to a supplier that has declined or lapsed, and leaves nothing open that another could have taken on top of its award | An opened line has nothing uncovered that a willing bidder could take. An answer is final, and no award is deleted | That lines are opened, and awards lapse, when they're due |
-| 7. The report | Each line's confirmed, awaiting and uncovered quantities add up to its need, and its state agrees with them. It `is_final` if, and only if, every line is opened and awaits no answer | | The sums that it's made from |
+| 4. Need, surplus and share | A round takes no line over its quantity plus `max_surplus`, and no supplier over the share limit. It awards nothing while nothing is uncovered, and no more than a bid's smallest order that covers the rest | All of those | |
+| 5. Order and reasons | Bids are ranked by exact delivered unit cost, then by time and then by account. Each in turn covers the rest if it may, or else gets the most that it may. Every bid above a winner is saved with a constraint that really kept it from more. The constraints that are worked out for the ranking are those of a next turn | Each winner has its true rank, and no bid above it could have had more. A saved reason never changes | That the constraint is the first or the tightest, that the ranking shows each beside its own bid, and that an award shows those of its own line and round |
+| 6. Passing on | An answer is taken only for a proposed award, before its `answer_by`. One that turns anything down succeeds only after a new round on its line. A round gives nothing to a supplier that has declined or lapsed, and leaves nothing uncovered that another could have taken on top of its award | An opened line has nothing uncovered that a willing bidder could take within its limits. An answer is final, and no award is deleted | That lines are opened, and awards lapse, when they're due |
+| 7. The report | Each line's confirmed, awaiting and uncovered quantities add up to its need plus its surplus, it never has both a surplus and a gap, and its state agrees with them. It `is_final` if, and only if, every line is opened and awaits no answer | | The sums that it's made from. One award's cost is proved exact, and adding those up is only tested |
+| 8. The ceiling | A round awards nothing to a bid whose shown cost is above it, and that cost is the nearest millionth. A line that's prepared for a supplier has neither limit | No award is made above it | Which way a half is rounded, and that no other reply gives a limit away |
+| 9. Changing a limit | A change to an opened line succeeds only if it tightens nothing, and only after a new round. A change to a sealed line starts no round | An opened line's limits only loosen, and what that makes possible is offered. An award's supplier, quantity, round, rank and time never change | That the limits are saved as they were sent, that a loosening is taken, and that it leaves the status of each award that isn't overdue |
 
 Only src/tender_box.stet can name the bids' table, and src/main.stet lists the five functions there
 that use it. The compiler checks both, but code that's added to that one file could go around the
@@ -98,4 +109,4 @@ a bid was sent, under a code for the sender, but not its line or its terms.
 A round is proved for the line, the bids and the awards that it reads. That those are the right rows
 is only tested, as are who may call each route, the prices in a reply, and what happens in races,
 crashes and retries. The tests compare the whole server with a plain model, over several tenders
-and lines, and compare what outsiders are sent with and without a sealed bid.
+and lines, and compare what outsiders are sent with and without a sealed bid, and under other limits.
