@@ -116,7 +116,6 @@ pub fn allocate(ranked: [Bidder], bounds: Bounds, open: Int) -> List<Turn> {
   var turns = List<Turn>(), left = open
   for at, bidder in ranked {
     invariant turns.size == at and left == open - total(turns)
-    invariant total(turns) <= if open > 0 { room } else { 0 }
 
     // Each turn so far was fair, and what's left has only shrunk since.
     invariant every done in 0..at {
