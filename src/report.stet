@@ -114,21 +114,25 @@ fn report_of(tender_id: Int, tallies: [Tally], costs: Map<Int, Costs>) -> Report
 
 data HeldAward is Row { key: BidKey, held: Quantity, is_awaiting: Bool }
 
-// Leaves out the lines that hold nothing.
-fn costs_by_line(buyer: Buyer, edit tx: Tx, tender_id: Int) -> Map<Int, Costs> {
-  held = tx.all<HeldAward>("""
-    select line_id, supplier_id, held, status = 'proposed' as is_awaiting
-    from {access.visible_awards(buyer.party)}
-    join {access.own_lines(buyer)} on line.id = award.line_id
-    where tender_id = {tender_id} and held > 0
-    """)
-  terms = awards.terms_of(buyer.party, edit tx, held.map(award => award.key))
+// A request is stopped if it computes for long without a wait, as it would on all of a large
+// tender's awards at once.
+const lines_per_batch = 25
 
+// Leaves out the lines that hold nothing.
+fn costs_by_line(buyer: Buyer, edit tx: Tx, tallies: [Tally]) -> Map<Int, Costs> {
+  line_ids = tallies.filter(tally => tally.confirmed + tally.awaiting > 0).map(tally => tally.id)
   var by_line = Map<Int, Costs>()
-  for at, award in held {
-    edit costs = by_line.get_or_insert(award.key.line_id, Costs {})
-    cost = terms[at].cost_of(award.held)
-    if award.is_awaiting { costs.awaiting += cost } else { costs.confirmed += cost }
+  for batch in line_ids.chunks(lines_per_batch) {
+    held = tx.all<HeldAward>("""
+      select line_id, supplier_id, held, status = 'proposed' as is_awaiting
+      from {access.visible_awards(buyer.party)} where line_id = any({batch}) and held > 0
+      """)
+    terms = awards.terms_of(buyer.party, edit tx, held.map(award => award.key))
+    for at, award in held {
+      edit costs = by_line.get_or_insert(award.key.line_id, Costs {})
+      cost = terms[at].cost_of(award.held)
+      if award.is_awaiting { costs.awaiting += cost } else { costs.confirmed += cost }
+    }
   }
 
   by_line
@@ -152,5 +156,5 @@ fn show_report(buyer: Buyer, edit tx: Tx, id: Int) -> Report {
     order by line.id
     """)
   if tallies.is_empty() { fail error.not_found() }  // Every tender has a line.
-  report_of(id, tallies, costs_by_line(buyer, edit tx, id))
+  report_of(id, tallies, costs_by_line(buyer, edit tx, tallies))
 }
