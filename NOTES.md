@@ -3,10 +3,11 @@
 ## Open questions
 Each says what the program does today.
 
-- **How long does a bid bind its supplier?** For good. A buyer may loosen a line at any time, so an
-  award can come months after a final report, at the old price. Its winner may still decline it.
-- **May a buyer use the ceiling just to look at the bids?** Yes. Under a ceiling of 0 only a free bid
-  wins, and the buyer reads the ranking before choosing whether to raise it. Suppliers aren't told.
+- **May a tender be extended once its bids could have been read, if nothing was awarded?** No, it's 409
+  `cannot_extend`. The ticket allows an extension up to the first award, but rule 1 outranks it. A
+  buyer could read every bid under a ceiling of 0, extend, and tell a favorite what to beat.
+- **Does a line that was opened with no bids, and then extended, count as opened for rule 9?** No. It's
+  sealed again, and its limits may be tightened until it's next opened, since no bid has been seen.
 
 ## Rules that must always hold
 1. Nobody but its author sees a bid before the deadline, or learns that it exists.
@@ -24,6 +25,9 @@ Each says what the program does today.
 8. Nothing is awarded above a line's ceiling, and no supplier is ever shown that ceiling.
 9. Changing a limit never alters an award that's already made. Once a line is opened its limits only
    loosen, and a loosening offers what's uncovered at once.
+10. A deadline never moves earlier.
+11. An extension loses no bid and changes none.
+12. Nothing is awarded before the tender's deadline, as extended.
 
 ## Other rules
 
@@ -38,16 +42,24 @@ Each says what the program does today.
 ### Tenders and bids
 - A tender has one currency, and a line has one unit. There's no limit on an account's tenders, and
   none is ever removed.
-- A buyer may change a line's ceiling and surplus, and nothing else. It can't cancel a tender or veto
-  an award.
+- A buyer may change a line's ceiling and surplus, extend the deadline, and nothing else. It can't
+  cancel a tender or veto an award.
+- A tender may be extended even after its deadline, until one of its bids could have been read by
+  someone but its author. That's once a line with a bid is opened, or once a new invitation has left
+  the admin a bid whose line had yet to be opened. Lines that were opened with no bids are sealed again.
+- Repeating a deadline that has passed is 400, since it isn't in the future.
 - A change that names neither limit, or repeats them, is taken. A null `max_surplus` is 400. A change
   that's both out of range and a tightening is 400.
 - A line whose share limit is less than one unit is refused, since nobody could ever win it.
 - Bidding is closed from the very moment of the deadline, by the server's clock. A line that has been
-  opened is closed, whatever that clock says.
+  opened is closed, whatever that clock says, unless an extension seals it again.
 - A bid stays sealed until the database's clock has passed the deadline too. Until then its line isn't
   opened, and a new invitation withdraws it.
 - After the deadline a bid is seen by its author and the tender's buyer. Rivals never see it.
+- A bid binds its supplier for good. A buyer may loosen a line at any time, so an award can come
+  months after a final report, at the old price. Its winner may still decline it.
+- A buyer may use the ceiling just to look at the bids. Under a ceiling of 0 only a free bid wins, and
+  the buyer reads the ranking before choosing whether to raise it. Suppliers aren't told.
 - A bid is refused if no whole number of packs lies between its minimum and its capacity.
 
 ### Awards
