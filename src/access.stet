@@ -140,7 +140,7 @@ pub type Tenders {}
 
 Tenders is tables.Shared {
   name = "tender"
-  fixed = ["buyer_id", "deadline"]
+  fixed = ["buyer_id"]
 }
 
 pub Tenders is row_ids.Table {

@@ -412,5 +412,26 @@ pub Migrations is db.Schema {
           and (new.max_unit_cost is null or new.max_unit_cost >= old.max_unit_cost))
         """,
     ),
+
+    // It's null until the tender is first extended.
+    db.step("add_original_deadline", "alter table tender add column original_deadline timestamptz"),
+    db_rules.on_update("deadline_never_moves_earlier", "tender", "new.deadline >= old.deadline"),
+    db_rules.on_update(
+      "original_deadline_is_kept",
+      "tender",
+      """
+        coalesce(new.original_deadline, new.deadline) = coalesce(old.original_deadline, old.deadline)
+        """,
+    ),
+
+    // So no line is open, and nothing is awarded, before the deadline as it now stands.
+    db_rules.on_update(
+      "extension_leaves_lines_sealed",
+      "tender",
+      """
+        new.deadline = old.deadline
+        or not exists (select 1 from line where line.tender_id = new.id and opened_at is not null)
+        """,
+    ),
   ]
 }

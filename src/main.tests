@@ -266,6 +266,7 @@ test "before the deadline, nobody but its author can tell that a bid exists" {
       outsiders: [ann, tia, admin(), anonymous()],
       () => tender.bid(sam, bid_body("2.00")),
     )
+    expect ann.patch(tender.path, extension(today_at("14:00"))).status() == 200
     expect tender.bid(tia, bid_body("3.00")).status() == 200
   })
 }
@@ -290,6 +291,7 @@ test "a sealed bid leaves no trace in the awards and reports of a tender that ha
     expect awards_seen_by(ann) == ["sam 60", "tia 40"]
     expect tia.delete("{sealed.line}/bid").status() == 204
     expect tia.delete("{sealed.line}/bid").status() == 404
+    expect ann.patch(sealed.path, extension(today_at("14:00"))).status() == 200
   })
 }
 
@@ -1044,6 +1046,7 @@ test "a supplier can't tell what a line's limits are" {
     for bidder in [sam, tia] {
       expect bidder.put("/lines/1/bid", bid_body("1.60")).status() == 200
       expect bidder.delete("/lines/1/bid").status() == 204
+      expect bidder.patch("/tenders/1", extension(today_at("14:00"))).status() == 403
     }
 
     expect sam.put("/lines/1/bid", bid_body("1.00", capacity: 40)).status() == 200
@@ -1268,6 +1271,218 @@ test "a line from before there were limits has none, and keeps its recorded reas
     expect sale.coverage() == "short 94 0 6 0" and sale.costs() == "98.00 0.00"
     expect sale.change(`{"max_surplus": 24}`).status() == 200 and sale.awards()[2..] == ["a 30 2"]
     expect ann.get("/awards/2").text_at("passed_over.0.constraint") == "share_limit"
+  })
+}
+
+// ## Extending a deadline
+
+// A time on the scene's day, such as "14:00".
+fn today_at(time_of_day: Str) -> Text { "2027-03-01T{time_of_day}:00Z" }
+
+fn skip_to(time_of_day: Str) {
+  skip((time.parse(today_at(time_of_day)) else panic("it's a time")) - Clock.now())
+}
+
+fn due_at_noon(limits: Str = "") -> Text {
+  limited_body(limits).replace(deadline, today_at("12:00"))
+}
+
+// Lines 1 and 2, of which only the second has these limits.
+fn two_lines_due_at_noon(limits: Str = "") -> Text {
+  due_at_noon(limits).replace("[", `[{"item": "Nut", "unit": "piece", "quantity": 100}, `)
+}
+
+fn extension(to: Str) -> Text { json.object().text("deadline", to).finish() }
+
+fn Sale.extend(self, time_of_day: Str) -> Reply {
+  @ann.patch(@tender.path, extension(today_at(time_of_day)))
+}
+
+// The times of day of a tender's deadline and of its original one.
+fn deadlines_in(reply: Reply, prefix: Str = "") -> Text {
+  ["deadline", "original_deadline"]
+    .map(
+      field => reply.text_at("{prefix}{field}").replace("2027-03-01T", "").replace(":00.000Z", "")
+    )
+    .join(" ")
+}
+
+fn Sale.deadlines(self) -> Text { deadlines_in(@ann.get(@tender.path)) }
+
+fn is_too_late(reply: Reply) -> Bool {
+  reply.status() == 409 and reply.text_at("code") == "cannot_extend"
+}
+
+test "an extension keeps the bidding open, and suppliers see that the date has moved" {
+  with_server(() => {
+    sale = bid_on_sale(due_at_noon(), [bid_body("2.00")])
+    (tender, b) = (sale.tender, supplier("b"))
+    skip_to("11:00")
+    extended = sale.extend("14:00")
+    expect deadlines_in(extended) == "14:00 12:00"
+      and extended.body == sale.ann.get(tender.path).body
+    expect deadlines_in(b.get(tender.path)) == "14:00 12:00"
+    expect deadlines_in(b.get("/tenders"), "items.0.") == "14:00 12:00"
+
+    skip_to("13:00")
+    expect b.get("/tenders?open=true").int_at("items.size") == 1
+    expect b.get("/tenders?open=false").int_at("items.size") == 0
+    expect sale.coverage() == "sealed 0 0 100 0" and sale.awards().is_empty()
+    expect sale.ann.get("{tender.line}/ranking").text_at("code") == "sealed"
+    expect tender.bid(b, bid_body("1.00", capacity: 60)).status() == 200
+
+    skip_to("14:00")
+    expect sale.awards() == ["b 60 1", "a 40 1"]
+    late = tender.bid(b, bid_body("0.50"))
+    expect late.status() == 409 and late.text_at("code") == "bidding_closed"
+    expect b.get("/tenders?open=true").int_at("items.size") == 0
+  })
+}
+
+test "bids keep their place in a tie, however often the deadline is extended" {
+  with_server(() => {
+    // B's account is the older, so only the times put A first.
+    (b, sale) = (supplier("b"), bid_on_sale(due_at_noon(), [bid_body("1.00")]))
+    placed = sale.tender.own_bids(sale.bidders[0]).body
+    skip_to("10:30")
+    expect sale.tender.bid(b, bid_body("1.00")).status() == 200
+    skip_to("11:00")
+    expect deadlines_in(sale.extend("13:00")) == "13:00 12:00"
+    skip_to("12:30")
+    expect deadlines_in(sale.extend("14:00")) == "14:00 12:00"
+    expect sale.tender.own_bids(sale.bidders[0]).body == placed
+
+    skip_to("14:00")
+    expect sale.awards() == ["a 100 1"]
+  })
+}
+
+test "an extension covers every line of its tender, and no other tender" {
+  with_server(() => {
+    sale = bid_on_sale(two_lines_due_at_noon(), [bid_body("2.00")])
+    (ann, a) = (sale.ann, sale.bidders[0])
+    expect a.put("/lines/2/bid", bid_body("2.00")).status() == 200
+    other = publish(ann, due_at_noon())
+    skip_to("11:00")
+    expect sale.extend("14:00").status() == 200
+
+    skip_to("12:00")
+    expect other.coverage(ann) == ["short 0 0 100"]
+    expect deadlines_in(ann.get(other.path)) == "12:00 12:00"
+
+    skip_to("13:00")
+    expect a.delete("/lines/1/bid").status() == 204
+    expect a.put("/lines/2/bid", bid_body("3.00")).status() == 200
+    skip_to("14:00")
+    expect sale.tender.coverage(ann) == ["short 0 0 100", "awaiting_answers 0 100 0"]
+    expect described(ann.get("/awards"), "items", ["line_id", "supplier", "quantity", "cost"])
+      == ["2 a 100 300.00"]
+  })
+}
+
+test "an extension keeps a line's limits, which may be lowered until the new deadline" {
+  with_server(() => {
+    sale = bid_on_sale(due_at_noon(`"max_unit_cost": 5.00, "max_surplus": 7`), [bid_body("4.00")])
+    skip_to("11:00")
+    expect described(sale.extend("14:00"), "lines", ["max_unit_cost", "max_surplus"])
+      == ["5.000000 7"]
+    skip_to("13:00")
+    expect sale.change(`{"max_unit_cost": 3.00}`).status() == 200
+    skip_to("14:00")
+    expect sale.awards().is_empty() and sale.constraints() == ["price_ceiling"]
+  })
+}
+
+test "only its buyer changes a tender, and only its deadline, to one that's no earlier" {
+  with_server(() => {
+    sale = bid_on_sale(due_at_noon(), [bid_body("1.00")])
+    (path, later) = (sale.tender.path, extension(today_at("14:00")))
+    skip_to("11:00")
+    expect deadlines_in(sale.extend("12:00")) == "12:00 12:00"
+    for bad in [
+      extension(today_at("11:30")),
+      extension(today_at("10:00")),
+      extension("2027-03-01T11:59:59.999999Z"),
+      extension("2027-03-01T14:00:00+03:00"),
+      extension("9999-12-31T23:00:00-05:00"),
+      extension("+010000-01-01T00:00:00Z"),
+      `{"deadline": null}`,
+      `{}`,
+      later.replace("}", `, "title": "Nails"}`),
+    ] {
+      expect sale.ann.patch(path, bad).status() == 400
+    }
+
+    expect sale.bidders[0].patch(path, later).status() == 403
+    expect buyer("bo").patch(path, later).status() == 404
+    expect sale.ann.patch("/tenders/99", later).status() == 404
+    expect sale.deadlines() == "12:00 12:00"
+    skip_to("12:00")
+    expect sale.awards() == ["a 100 1"]
+  })
+}
+
+test "after the first award it's too late to extend, even if that's declined" {
+  with_server(() => {
+    sale = bid_on_sale(due_at_noon(), [bid_body("1.00")])
+    skip_to("12:30")
+    expect sale.awards() == ["a 100 1"] and is_too_late(sale.extend("14:00"))
+    for past in ["12:15", "12:00"] { expect sale.extend(past).status() == 400 }
+    expect answer_latest(sale.bidders[0], 0) == "declined"
+    expect is_too_late(sale.extend("14:00")) and sale.deadlines() == "12:00 12:00"
+  })
+}
+
+test "a buyer that could read the bids can't extend, even if none has won" {
+  with_server(() => {
+    sale = bid_on_sale(due_at_noon(`"max_unit_cost": 0`), [bid_body("1.00")])
+    skip_to("12:30")
+    expect sale.awards().is_empty() and sale.constraints() == ["price_ceiling"]
+    expect is_too_late(sale.extend("14:00")) and sale.deadlines() == "12:00 12:00"
+    expect sale.tender.bid(supplier("b"), bid_body("0.99")).text_at("code") == "bidding_closed"
+  })
+}
+
+// Moves the deadline as a faulty route might, without a look at the lines.
+const forged_extension: Sql = """
+  update tender
+  set deadline = deadline + interval '1 day', original_deadline = coalesce(original_deadline, deadline)
+  """
+
+test "the database only moves a deadline later, and opens no line before it" {
+  with_server(() => {
+    sale = bid_on_sale(due_at_noon(), [bid_body("1.00")])
+    expect refusal("update tender set deadline = deadline + interval '1 hour'")
+      == "original_deadline_is_kept"
+    expect sale.extend("14:00").status() == 200
+    expect refusal("update tender set deadline = original_deadline")
+      == "deadline_never_moves_earlier"
+    expect refusal("update tender set original_deadline = deadline") == "original_deadline_is_kept"
+
+    skip_to("13:00")
+    expect refusal("update line set opened_at = now()") == "line_opens_once_after_deadline"
+    skip_to("14:00")
+    expect refusal(forged_extension) == "extension_leaves_lines_sealed"
+  })
+}
+
+const steps_before_extensions = 42
+
+test "a tender from before there were extensions has its own deadline as the original" {
+  inserts: List<Sql> = [
+    """
+      insert into account (name, role, token_hash) values ('ann', 'buyer', 'a'), ('a', 'supplier', 'b');
+      insert into tender values (1, 1, 'Stock', 'EUR', '2027-03-01T12:00:00Z', 72);
+      insert into line values (1, 1, 'Bolt', 'piece', 100, 100, null, '2027-03-01T12:00:00Z');
+      insert into bid values (1, 2, 1, 1, 0, 0, 1000, now())
+      """,
+  ]
+  test_db.run(main, database.Migrations.steps[..steps_before_extensions], inserts: inserts, () => {
+    ann = accept("ann", admin().post("/accounts/1/invitation", ""))
+    sale = Sale { tender: Published { path: "/tenders/1", line: "/lines/1" }, ann, bidders: [] }
+    expect sale.deadlines() == "12:00 12:00" and deadlines_in(sale.extend("14:00")) == "14:00 12:00"
+    skip_to("14:00")
+    expect sale.awards() == ["a 100 1"]
   })
 }
 
@@ -1609,6 +1824,7 @@ fn set_up_parties(name: Str) -> Customer {
     _ = sam.delete("{tender.line}/bid")
     _ = tender.bid(sam, bid_body("1.00"))
     _ = ann.patch(tender.line, `{"max_unit_cost": 1234.567891, "max_surplus": 5}`)
+    _ = ann.patch(tender.path, extension(closes))
   }
 
   wait(4s)

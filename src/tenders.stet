@@ -19,6 +19,7 @@ pub fn add_routes(edit router: http.Router<Text>) {
   router.with(http.Options { max_body: 4_000_000 }, large => large.change("POST /tenders", publish))
   router.query("GET /tenders", list_tenders)
   router.query("GET /tenders/:id", show_tender)
+  router.change("PATCH /tenders/:id", extend)
   router.change("PATCH /lines/:id", change_limits)
 }
 
@@ -59,6 +60,7 @@ data Heading is Json, Row {
   title: Text,
   currency: Text,
   deadline: Moment,
+  original_deadline: Moment,
   answer_hours: Int,
 }
 
@@ -123,11 +125,14 @@ fn StoredLine.shown_to(self, party: Party) -> Line {
 data Tender is Json { heading: format.Flat<Heading>, lines: List<Line> }
 Tender is row_ids.Searchable { skip lines }  // They last as long as the tender does.
 
-fn publish(buyer: Buyer, edit tx: Tx, new: NewTender) -> Created<Tender> {
-  if new.deadline <= Clock.now() {
+fn check_is_future(deadline: Moment) {
+  if deadline <= Clock.now() {
     fail error.bad_request("the deadline has to be in the future")
   }
+}
 
+fn publish(buyer: Buyer, edit tx: Tx, new: NewTender) -> Created<Tender> {
+  check_is_future(new.deadline)
   id = row.required(tx.execute_one<Id<Tenders>>("""
     insert into {access.own_tenders(buyer)} (buyer_id, title, currency, deadline, answer_hours)
     values ({buyer.party.id}, {new.title}, {new.currency}, {new.deadline}, {new.answer_hours})
@@ -162,7 +167,8 @@ fn publish(buyer: Buyer, edit tx: Tx, new: NewTender) -> Created<Tender> {
 
 fn headings(party: Party) -> sql.Rows<Heading> {
   """
-    select tender.id, buyer_id, buyer.name as buyer, title, currency, deadline, answer_hours
+    select tender.id, buyer_id, buyer.name as buyer, title, currency, deadline, answer_hours,
+      coalesce(original_deadline, deadline) as original_deadline
     from {access.visible_tenders(party)} join {access.account_names()} buyer on buyer.id = buyer_id
     """
 }
@@ -186,6 +192,42 @@ fn show_tender(party: Party, edit tx: Tx, id: Id<Tenders>) -> Tender {
     "select * from {access.visible_lines(party)} where tender_id = {id} order by id"
   )
   Tender { heading: format.Flat(heading), lines: lines.map(line => line.shown_to(party)) }
+}
+
+data Extension is Json { deadline: Deadline }
+
+fn extend(buyer: Buyer, edit tx: Tx, id: Id<Tenders>, wanted: Extension) -> Tender {
+  current = error.found(tx.find<Heading>(headings(buyer.party), id))
+  check_is_future(wanted.deadline)
+  if wanted.deadline < current.deadline {
+    fail error.bad_request("the deadline can't be moved earlier")
+  }
+
+  if wanted.deadline > current.deadline {
+    check_bids_are_unseen(buyer, edit tx, id)
+    move_deadline(buyer, edit tx, id, wanted.deadline)
+  }
+
+  show_tender(buyer.party, edit tx, id)
+}
+
+// A bid that someone may have read can't be sealed again. Every award is made to such a bid.
+fn check_bids_are_unseen(buyer: Buyer, edit tx: Tx, id: Id<Tenders>) {
+  opened = tx.all<Int>(
+    "select id from {access.own_lines(buyer)} where tender_id = {id} and opened_at is not null"
+  )
+  if not opened.is_empty() {
+    fail error.conflict("the tender's bids are no longer sealed", code: "cannot_extend")
+  }
+}
+
+fn move_deadline(buyer: Buyer, edit tx: Tx, id: Id<Tenders>, deadline: Moment) {
+  tx.must_change("""
+    update {access.own_tenders(buyer)}
+    set deadline = {deadline}, original_deadline = coalesce(original_deadline, deadline)
+    where id = {id}
+    """)
+  tx.must_change("update {access.own_lines(buyer)} set due_at = {deadline} where tender_id = {id}")
 }
 
 fn change_limits(buyer: Buyer, edit tx: Tx, id: Id<Lines>, patch: http.Patch<Limits>) -> Line {
