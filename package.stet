@@ -7,7 +7,7 @@ limits src/main.stet
 
   // Two files say which rows a statement can reach. Plain SQL can reach any (stet doc POSTGRES).
   only src/access, src/tender_box may use server/tables
-  only src/tender_box may use src/access.lines_for_tender_box
+  only src/tender_box may use src/access.lines_for_tender_box, src/access.all_tenders
   only src/rounds may use src/access.due_lines, src/access.tenders_for_rounds
   only src/rounds may use src/access.lines_for_rounds, src/tender_box.read_for_rounds
   only src/rounds may use src/access.awards_for_rounds, src/access.stopped_bids_for_rounds

@@ -164,6 +164,8 @@ pub fn own_tenders(buyer: Buyer) -> sql.Writable<Tenders, sql.Everyone> {
   Tenders.rows().restrict_to("buyer_id = {buyer.party.id}")
 }
 
+pub fn all_tenders(_: Staff<Text>) -> sql.Writable<Tenders, sql.Everyone> { Tenders.rows() }
+
 pub fn own_lines(buyer: Buyer) -> sql.Writable<Lines, sql.Everyone> {
   Lines.rows().restrict_to("tender_id in (select id from {own_tenders(buyer)})")
 }

@@ -36,7 +36,7 @@ fn add_account(admin: Staff<Text>, edit tx: Tx, new: NewAccount) -> http.Respons
 // For a token that was lost or stolen, which stops working. The admin could use the new invitation
 // itself, so the account's sealed bids are withdrawn first.
 fn invite_again(admin: Staff<Text>, edit tx: Tx, id: Int) -> http.Response {
-  tender_box.withdraw_before_deadlines(admin, edit tx, id)
+  tender_box.prepare_for_takeover(admin, edit tx, id)
   invitation = auth.new_token()
   tx.must_change("""
     update {access.all_accounts(admin)}

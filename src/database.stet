@@ -433,5 +433,16 @@ pub Migrations is db.Schema {
         or not exists (select 1 from line where line.tender_id = new.id and opened_at is not null)
         """,
     ),
+
+    // Whether a new invitation has let the admin read a bid, between the deadline and the opening.
+    db.step(
+      "add_exposure",
+      "alter table tender add column has_exposed_bid boolean not null default false",
+    ),
+    db_rules.on_update(
+      "exposed_bid_ends_extensions",
+      "tender",
+      "not old.has_exposed_bid or (new.has_exposed_bid and new.deadline = old.deadline)",
+    ),
   ]
 }

@@ -26,7 +26,7 @@ claim never uses tender_box.all_bids except [
   tender_box.read_for_rounds,
   tender_box.place,
   tender_box.withdraw,
-  tender_box.withdraw_before_deadlines,
+  tender_box.prepare_for_takeover,
 ]
 
 fn add_routes(edit router: http.Router<Text>) {

@@ -1443,6 +1443,58 @@ test "a buyer that could read the bids can't extend, even if none has won" {
   })
 }
 
+test "an overdue tender that has yet to be opened is extended, unless the admin could read a bid" {
+  is_taken_over = each(false, true)
+  with_server(() => {
+    sale = bid_on_sale(due_at_noon(), [bid_body("1.00")])
+    (other, b) = (publish(sale.ann, due_at_noon()), supplier("b"))
+    expect other.bid(b, bid_body("2.00")).status() == 200
+    hold_up_rounds()
+    skip_to("12:30")
+
+    // B's bid is on the other tender.
+    taken_over = id_of(if is_taken_over { sale.bidders[0] } else { b })
+    expect admin().post("/accounts/{taken_over}/invitation", "").status() == 201
+    if is_taken_over {
+      expect is_too_late(sale.extend("14:00")) and sale.deadlines() == "12:00 12:00"
+      expect refusal(forged_extension) == "exposed_bid_ends_extensions"
+      expect refusal("update tender set has_exposed_bid = false") == "exposed_bid_ends_extensions"
+    } else {
+      expect deadlines_in(sale.extend("14:00")) == "14:00 12:00"
+      skip_to("14:00")
+      expect sale.awards() == ["a 100 1"]
+    }
+  })
+}
+
+test "a new invitation withdraws a bid until the new deadline, and doesn't stop an extension" {
+  with_server(() => {
+    sale = bid_on_sale(due_at_noon(), [bid_body("1.00"), bid_body("2.00")])
+    expect sale.extend("14:00").status() == 200
+    skip_to("13:00")
+    impostor = accept("impostor", admin().post("/accounts/{id_of(sale.bidders[0])}/invitation", ""))
+    expect sale.tender.own_bids(impostor).int_at("items.size") == 0
+    expect sale.extend("15:00").status() == 200
+    skip_to("15:00")
+    expect sale.awards() == ["b 100 1"]
+  })
+}
+
+test "an extension that races a new invitation never leaves the admin a sealed bid" {
+  with_server(() => {
+    sale = bid_on_sale(due_at_noon(), [bid_body("1.00")])
+    path = "/accounts/{id_of(sale.bidders[0])}/invitation"
+    hold_up_rounds()
+    skip_to("12:30")
+    replies = simulate(only: [], () => tasks.map_index(2, index => {
+      if index == 0 { sale.extend("14:00") } else { admin().post(path, "") }
+    }))
+
+    left = sale.tender.own_bids(accept("impostor", replies[1])).int_at("items.size")
+    expect (replies[0].status(), left) is (200, 0) | (409, 1)
+  })
+}
+
 // Moves the deadline as a faulty route might, without a look at the lines.
 const forged_extension: Sql = """
   update tender

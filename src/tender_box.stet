@@ -160,14 +160,25 @@ pub fn withdraw(bidding: Bidding, edit tx: Tx) {
   tx.must_change("delete from {bidding.own_bid()} where line_id = {bidding.line_id}")
 }
 
-// This doesn't say whether there were any, so that the admin can't tell. A bid is sealed until both
-// this server's clock and the database's have passed its deadline, as they must to open its line.
-pub fn withdraw_before_deadlines(_: Staff<Text>, edit tx: Tx, supplier_id: Int) {
+// Withdraws the supplier's sealed bids, and doesn't say whether there were any, so that the admin
+// can't tell. A bid is sealed until both this server's clock and the database's have passed its
+// deadline, as they must to open its line.
+pub fn prepare_for_takeover(admin: Staff<Text>, edit tx: Tx, supplier_id: Int) {
   tx.execute("""
     delete from {all_bids()}
     where supplier_id = {supplier_id} and exists (
       select 1 from {access.lines_for_tender_box()} line
       where line.id = bid.line_id and not line.is_opened
         and line.deadline > least({Clock.now()}, now()))
+    """)
+
+  // The admin can read the bids that are left, so their tenders mustn't be extended. An opened line
+  // shows that by itself.
+  tx.execute("""
+    update {access.all_tenders(admin)} set has_exposed_bid = true
+    where id in (
+      select tender_id
+      from {all_bids()} join {access.lines_for_tender_box()} line on line.id = bid.line_id
+      where supplier_id = {supplier_id} and not line.is_opened)
     """)
 }

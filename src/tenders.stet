@@ -213,10 +213,13 @@ fn extend(buyer: Buyer, edit tx: Tx, id: Id<Tenders>, wanted: Extension) -> Tend
 
 // A bid that someone may have read can't be sealed again. Every award is made to such a bid.
 fn check_bids_are_unseen(buyer: Buyer, edit tx: Tx, id: Id<Tenders>) {
+  has_exposed_bid = row.required(
+    tx.one<Bool>("select has_exposed_bid from {access.own_tenders(buyer)} where id = {id}")
+  )
   opened = tx.all<Int>(
     "select id from {access.own_lines(buyer)} where tender_id = {id} and opened_at is not null"
   )
-  if not opened.is_empty() {
+  if has_exposed_bid or not opened.is_empty() {
     fail error.conflict("the tender's bids are no longer sealed", code: "cannot_extend")
   }
 }
