@@ -444,5 +444,21 @@ pub Migrations is db.Schema {
       "tender",
       "not old.has_exposed_bid or (new.has_exposed_bid and new.deadline = old.deadline)",
     ),
+
+    // As line_opens_once_after_deadline, but an extended tender's line may be sealed again if it
+    // has no bids.
+    db_rules.on_update(
+      "bids_open_once_after_deadline",
+      "line",
+      """
+        new.opened_at is not distinct from old.opened_at
+        or (old.opened_at is null
+          and new.opened_at >= (select deadline from tender where tender.id = new.tender_id))
+        or (new.opened_at is null
+          and (select deadline > original_deadline from tender where tender.id = new.tender_id)
+          and not exists (select 1 from bid where bid.line_id = new.id))
+        """,
+    ),
+    db_rules.drop("line_opens_once_after_deadline"),
   ]
 }

@@ -416,13 +416,13 @@ test "the database opens no line early, and freezes the bids on one that's open"
 
     // This wins nothing, so no award's foreign key holds it in place.
     _ = tender.bid(supplier("sam"), bid_body("1.00", minimum: 61))
-    expect refusal("update line set opened_at = now()") == "line_opens_once_after_deadline"
+    expect refusal("update line set opened_at = now()") == "bids_open_once_after_deadline"
     expect refusal("insert into line values (2, 1, 'Nut', 'piece', 1, 100, now())")
       == "line_starts_sealed"
     expect refusal("update bid set pack_price = 2") is none
 
     skip(1h)
-    expect refusal("update line set opened_at = null") == "line_opens_once_after_deadline"
+    expect refusal("update line set opened_at = null") == "bids_open_once_after_deadline"
     expect refusal("update bid set pack_price = 3") == "the deadline has passed"
     expect refusal("delete from bid") == "the deadline has passed"
     expect refusal("insert into bid values (1, 1, 1, 1, 0, 0, 1, now())")
@@ -1443,6 +1443,49 @@ test "a buyer that could read the bids can't extend, even if none has won" {
   })
 }
 
+test "a tender that was opened with no bids is sealed again by an extension" {
+  with_server(() => {
+    sale = bid_on_sale(two_lines_due_at_noon(), [])
+    (ann, tender, a) = (sale.ann, sale.tender, supplier("a"))
+    skip_to("12:30")
+    expect tender.coverage(ann) == ["short 0 0 100", "short 0 0 100"]
+    expect refusal("update line set opened_at = null") == "bids_open_once_after_deadline"
+
+    expect deadlines_in(sale.extend("14:00")) == "14:00 12:00"
+    expect sale.report().json_at("is_final") == "false"
+    expect a.get("/tenders?open=true").int_at("items.size") == 1
+    expect tender.bid(a, bid_body("2.00")).status() == 200
+    expect ann.get("{tender.line}/ranking").text_at("code") == "sealed"
+    expect sale.change(`{"max_unit_cost": 2.00}`).status() == 200
+    skip_to("13:59")
+    expect tender.coverage(ann) == ["sealed 0 0 100", "sealed 0 0 100"]
+
+    skip_to("14:00")
+    expect sale.awards() == ["a 100 1"] and is_too_late(sale.extend("15:00"))
+    expect refusal("update line set opened_at = null") == "bids_open_once_after_deadline"
+  })
+}
+
+test "one opened bid on any line stops an extension, but a bid that's still sealed doesn't" {
+  is_second_opened = each(false, true)
+  with_server(() => {
+    sale = bid_on_sale(two_lines_due_at_noon(`"max_unit_cost": 0`), [])
+    a = supplier("a")
+    placed = a.put("/lines/2/bid", bid_body("1.00"))
+    if not is_second_opened {
+      expect refusal("update line set due_at = null where id = 2") is none
+    }
+
+    skip_to("12:30")
+
+    extended = sale.extend("14:00")
+    expect if is_second_opened { is_too_late(extended) } else { extended.status() == 200 }
+    expect sale.tender.coverage(sale.ann)
+      == List.filled(2, if is_second_opened { "short 0 0 100" } else { "sealed 0 0 100" })
+    expect sale.tender.own_bids(a).json_at("items.0") == placed.body
+  })
+}
+
 test "an overdue tender that has yet to be opened is extended, unless the admin could read a bid" {
   is_taken_over = each(false, true)
   with_server(() => {
@@ -1511,8 +1554,9 @@ test "the database only moves a deadline later, and opens no line before it" {
       == "deadline_never_moves_earlier"
     expect refusal("update tender set original_deadline = deadline") == "original_deadline_is_kept"
 
+    // This is the round that's due at 14:00, so it breaks no other rule.
     skip_to("13:00")
-    expect refusal("update line set opened_at = now()") == "line_opens_once_after_deadline"
+    expect refusal_of_all(forged_round([("a", 100)])) == "bids_open_once_after_deadline"
     skip_to("14:00")
     expect refusal(forged_extension) == "extension_leaves_lines_sealed"
   })
@@ -1805,6 +1849,16 @@ test "once a line is opened, its bids are closed by any clock" {
     expect admin().post("/accounts/{id_of(bidder)}/invitation", "").status() == 201
     expect bidder.get("/me").status() == 401
     expect ann.get("{tender.line}/ranking").body == ranked
+  })
+}
+
+test "a copy with a slow clock doesn't seal opened bids again" {
+  with_server(() => {
+    sale = opened_sale(limited_body(`"max_unit_cost": 0`), [bid_body("1.00")])
+    scenarios.move_clock(-1m)
+    expect is_too_late(sale.extend("14:00"))
+    expect deadlines_in(sale.extend("10:00")) == "10:00 10:00"
+    expect sale.coverage() == "short 0 0 100 0"
   })
 }
 

@@ -13,6 +13,7 @@ import ./access { Buyer, Lines, Party, Tenders }
 import ./amounts { Ceiling, Hours, Percent, PositiveQuantity }
 import ./limits { Limits }
 import ./rounds
+import ./tender_box
 
 pub fn add_routes(edit router: http.Router<Text>) {
   // This fits the most lines, each with the longest texts.
@@ -219,9 +220,13 @@ fn check_bids_are_unseen(buyer: Buyer, edit tx: Tx, id: Id<Tenders>) {
   opened = tx.all<Int>(
     "select id from {access.own_lines(buyer)} where tender_id = {id} and opened_at is not null"
   )
-  if has_exposed_bid or not opened.is_empty() {
+  if has_exposed_bid or opened.any(line_id => has_opened_bid(buyer, edit tx, line_id)) {
     fail error.conflict("the tender's bids are no longer sealed", code: "cannot_extend")
   }
+}
+
+fn has_opened_bid(buyer: Buyer, edit tx: Tx, line_id: Int) -> Bool {
+  not tender_box.read(buyer.party, edit tx, :on_line(line_id)).is_empty()
 }
 
 fn move_deadline(buyer: Buyer, edit tx: Tx, id: Id<Tenders>, deadline: Moment) {
@@ -230,7 +235,11 @@ fn move_deadline(buyer: Buyer, edit tx: Tx, id: Id<Tenders>, deadline: Moment) {
     set deadline = {deadline}, original_deadline = coalesce(original_deadline, deadline)
     where id = {id}
     """)
-  tx.must_change("update {access.own_lines(buyer)} set due_at = {deadline} where tender_id = {id}")
+
+  // A line that was opened with no bids is sealed again.
+  tx.must_change("""
+    update {access.own_lines(buyer)} set opened_at = null, due_at = {deadline} where tender_id = {id}
+    """)
 }
 
 fn change_limits(buyer: Buyer, edit tx: Tx, id: Id<Lines>, patch: http.Patch<Limits>) -> Line {
