@@ -1662,6 +1662,19 @@ fn Market.change_limits(edit self) {
   line.expect_same_awards()
 }
 
+// Asks for a deadline from an hour ago to two hours from now.
+fn Market.extend(edit self) {
+  chosen = copy @lines[@rng.below(@lines.size)]
+  closes_at = chosen.model.hour + @rng.below(4) - 1
+  models = @lines.filter(line => line.tender_id == chosen.tender_id).map(line => line.model)
+  status = model.extension_status(models, closes_at)
+  body = extension(today_at("{(9 + closes_at).zero_pad(2)}:00"))
+  expect chosen.buyer.patch("/tenders/{chosen.tender_id}", body).status() == status
+  for edit line in @lines {
+    if status == 200 and line.tender_id == chosen.tender_id { line.model.closes_at = closes_at }
+  }
+}
+
 fn ModelLine.awards(self) -> Reply { @buyer.get("/awards?line_id={@id}") }
 
 fn Market.answer_an_award(edit self) {
@@ -1759,6 +1772,35 @@ test "the server runs several tenders as a plain model does" {
   })
 }
 
+// Bids are few, so that a tender is often opened with none, or with none that wins.
+test "the server extends tenders as a plain model does" {
+  set_time_limit(5m)
+  seed = each(0..20)
+  with_server(() => {
+    var market = Market {
+      rng: random.new(seed),
+      suppliers: Map.of(List.filled_by(2, index => "s{index}"), name => (name, supplier(name))),
+    }
+
+    ann = buyer("ann")
+    for line_count in [2, 1, 1] { market.publish(ann, closes_at: 1, line_count: line_count) }
+    for _ in 0..5 {
+      for _ in 0..3 {
+        market.change_a_bid()
+        market.extend()
+      }
+
+      market.change_limits()
+      market.answer_an_award()
+      market.expect_same_reports()
+      market.pass_an_hour()
+    }
+
+    market.pass_an_hour()
+    for line in market.lines { line.expect_same_ranking_and_reasons() }
+  })
+}
+
 // ## Races and failures
 
 test "a bid that races the deadline is either refused or ranked" {
@@ -1790,6 +1832,63 @@ test "a bid that races a new invitation is never left for the admin to read" {
 
     expect replies[0].status() is 200 | 401
     expect tender.own_bids(accept("impostor", replies[1])).int_at("items.size") == 0
+  })
+}
+
+test "when extensions and bids come at once, the latest deadline stands and no bid is lost" {
+  with_server(() => {
+    (sale, b) = (bid_on_sale(due_at_noon(), [bid_body("2.00")]), supplier("b"))
+    statuses = simulate(only: [], () => tasks.map_index(3, at => match at {
+      0 => sale.extend("13:00").status()
+      1 => sale.extend("14:00").status()
+      else => sale.tender.bid(b, bid_body("1.00", capacity: 60)).status()
+    }))
+
+    expect statuses == [200, 200, 200] or statuses == [400, 200, 200]
+    expect sale.deadlines() == "14:00 12:00"
+    skip_to("13:30")
+    expect sale.coverage() == "sealed 0 0 100 0"
+    skip_to("14:00")
+    expect sale.awards() == ["b 60 1", "a 40 1"]
+  })
+}
+
+test "an extension that races the opening is either refused or obeyed on every line" {
+  with_server(() => {
+    sale = bid_on_sale(two_lines_due_at_noon(), [])
+    expect supplier("a").put("/lines/2/bid", bid_body("2.00")).status() == 200
+
+    // A server looks for what's due as it starts.
+    kill()
+    wait(3h)
+    status = simulate(only: [], () => {
+      start([])
+      sale.extend("14:00").status()
+    })
+
+    wait(3s)
+    if status == 200 {
+      expect sale.tender.coverage(sale.ann) == ["sealed 0 0 100", "sealed 0 0 100"]
+      skip_to("14:00")
+    } else {
+      expect status == 409 and sale.deadlines() == "12:00 12:00"
+    }
+
+    expect sale.tender.coverage(sale.ann) == ["short 0 0 100", "awaiting_answers 0 100 0"]
+  })
+}
+
+test "whatever fails during an extension, the line is opened at the deadline that's shown" {
+  set_time_limit(5m)
+  with_server(() => {
+    sale = bid_on_sale(due_at_noon(), [bid_body("1.00")])
+    reply = simulate(() => sale.extend("14:00"))
+    skip_to("13:00")
+    expect (sale.deadlines(), sale.coverage()) == ("14:00 12:00", "sealed 0 0 100 0")
+      or (reply.end is not :status(200)
+        and (sale.deadlines(), sale.coverage()) == ("12:00 12:00", "awaiting_answers 0 100 0 0"))
+    skip_to("14:00")
+    expect sale.awards() == ["a 100 1"]
   })
 }
 

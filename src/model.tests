@@ -171,6 +171,15 @@ pub fn Line.change_limits(edit self, ceiling: Int?, max_surplus: Int) -> Int {
   200
 }
 
+// The status of an extension of the tender that has these lines. A bid that its buyer could read
+// before the new deadline would break rule 1.
+pub fn extension_status(lines: [Line], closes_at: Int) -> Int {
+  if lines.any(line => closes_at <= line.hour or closes_at < line.closes_at) { return 400 }
+  if lines.any(line => not line.awards.is_empty()) { return 409 }
+  if lines.any(line => not line.is_sealed() and not line.offers.is_empty()) { return 409 }
+  200
+}
+
 pub fn Line.pass_an_hour(edit self) {
   @hour += 1
   for edit award in @awards {
