@@ -445,18 +445,26 @@ pub Migrations is db.Schema {
       "not old.has_exposed_bid or (new.has_exposed_bid and new.deadline = old.deadline)",
     ),
 
-    // As line_opens_once_after_deadline, but an extended tender's line may be sealed again if it
-    // has no bids.
+    // These two replace line_opens_once_after_deadline, and let an extended tender's line be sealed
+    // again if it has no bids. As one rule, they'd make all bids on all lines take turns.
     db_rules.on_update(
-      "bids_open_once_after_deadline",
+      "line_opens_after_deadline",
       "line",
       """
         new.opened_at is not distinct from old.opened_at
-        or (old.opened_at is null
-          and new.opened_at >= (select deadline from tender where tender.id = new.tender_id))
-        or (new.opened_at is null
-          and (select deadline > original_deadline from tender where tender.id = new.tender_id)
-          and not exists (select 1 from bid where bid.line_id = new.id))
+        or exists (
+          select 1 from tender
+          where tender.id = new.tender_id
+            and ((old.opened_at is null and new.opened_at >= deadline)
+              or (new.opened_at is null and deadline > original_deadline)))
+        """,
+    ),
+    db_rules.on_update(
+      "line_with_bids_stays_opened",
+      "line",
+      """
+        old.opened_at is null or new.opened_at is not null
+        or not exists (select 1 from bid where bid.line_id = new.id)
         """,
     ),
     db_rules.drop("line_opens_once_after_deadline"),

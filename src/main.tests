@@ -416,13 +416,13 @@ test "the database opens no line early, and freezes the bids on one that's open"
 
     // This wins nothing, so no award's foreign key holds it in place.
     _ = tender.bid(supplier("sam"), bid_body("1.00", minimum: 61))
-    expect refusal("update line set opened_at = now()") == "bids_open_once_after_deadline"
+    expect refusal("update line set opened_at = now()") == "line_opens_after_deadline"
     expect refusal("insert into line values (2, 1, 'Nut', 'piece', 1, 100, now())")
       == "line_starts_sealed"
     expect refusal("update bid set pack_price = 2") is none
 
     skip(1h)
-    expect refusal("update line set opened_at = null") == "bids_open_once_after_deadline"
+    expect refusal("update line set opened_at = null") == "line_opens_after_deadline"
     expect refusal("update bid set pack_price = 3") == "the deadline has passed"
     expect refusal("delete from bid") == "the deadline has passed"
     expect refusal("insert into bid values (1, 1, 1, 1, 0, 0, 1, now())")
@@ -1279,9 +1279,11 @@ test "a line from before there were limits has none, and keeps its recorded reas
 // A time on the scene's day, such as "14:00".
 fn today_at(time_of_day: Str) -> Text { "2027-03-01T{time_of_day}:00Z" }
 
-fn skip_to(time_of_day: Str) {
-  skip((time.parse(today_at(time_of_day)) else panic("it's a time")) - Clock.now())
+fn moment_at(time_of_day: Str) -> Moment {
+  time.parse(today_at(time_of_day)) else panic("it's a time")
 }
+
+fn skip_to(time_of_day: Str) { skip(moment_at(time_of_day) - Clock.now()) }
 
 fn due_at_noon(limits: Str = "") -> Text {
   limited_body(limits).replace(deadline, today_at("12:00"))
@@ -1449,7 +1451,7 @@ test "a tender that was opened with no bids is sealed again by an extension" {
     (ann, tender, a) = (sale.ann, sale.tender, supplier("a"))
     skip_to("12:30")
     expect tender.coverage(ann) == ["short 0 0 100", "short 0 0 100"]
-    expect refusal("update line set opened_at = null") == "bids_open_once_after_deadline"
+    expect refusal("update line set opened_at = null") == "line_opens_after_deadline"
 
     expect deadlines_in(sale.extend("14:00")) == "14:00 12:00"
     expect sale.report().json_at("is_final") == "false"
@@ -1462,7 +1464,7 @@ test "a tender that was opened with no bids is sealed again by an extension" {
 
     skip_to("14:00")
     expect sale.awards() == ["a 100 1"] and is_too_late(sale.extend("15:00"))
-    expect refusal("update line set opened_at = null") == "bids_open_once_after_deadline"
+    expect refusal("update line set opened_at = null") == "line_with_bids_stays_opened"
   })
 }
 
@@ -1556,7 +1558,7 @@ test "the database only moves a deadline later, and opens no line before it" {
 
     // This is the round that's due at 14:00, so it breaks no other rule.
     skip_to("13:00")
-    expect refusal_of_all(forged_round([("a", 100)])) == "bids_open_once_after_deadline"
+    expect refusal_of_all(forged_round([("a", 100)])) == "line_opens_after_deadline"
     skip_to("14:00")
     expect refusal(forged_extension) == "extension_leaves_lines_sealed"
   })
@@ -1853,18 +1855,17 @@ test "when extensions and bids come at once, the latest deadline stands and no b
   })
 }
 
+// The request takes some 250 ms here, so these delays put each of its statements beside the
+// opening.
 test "an extension that races the opening is either refused or obeyed on every line" {
+  set_time_limit(5m)
+  delay = 20ms * each(-20..10)
   with_server(() => {
     sale = bid_on_sale(two_lines_due_at_noon(), [])
     expect supplier("a").put("/lines/2/bid", bid_body("2.00")).status() == 200
-
-    // A server looks for what's due as it starts.
-    kill()
-    wait(3h)
-    status = simulate(only: [], () => {
-      start([])
-      sale.extend("14:00").status()
-    })
+    skip(moment_at("12:00") - Clock.now() - 4s)
+    wait(moment_at("12:00") - Clock.now() + delay)
+    status = sale.extend("14:00").status()
 
     wait(3s)
     if status == 200 {

@@ -59,14 +59,22 @@ def new_account(name, role):
     return added["id"], call(added["invitation"], "POST", "/token", expect=201)["token"]
 
 
+def rfc3339(seconds):
+    return datetime.fromtimestamp(seconds, timezone.utc).isoformat()
+
+
 def publish(buyer, lines, max_share_percent, closes_at):
     return call(buyer, "POST", "/tenders", {
         "title": "Stock",
         "currency": "EUR",
-        "deadline": datetime.fromtimestamp(closes_at, timezone.utc).isoformat(),
+        "deadline": rfc3339(closes_at),
         "max_share_percent": max_share_percent,
         "lines": lines,
     }, 201)
+
+
+def extend(buyer, tender, closes_at, expect=200):
+    return call(buyer, "PATCH", f"/tenders/{tender['id']}", {"deadline": rfc3339(closes_at)}, expect)
 
 
 def report(buyer, tender):
@@ -96,18 +104,39 @@ def largest_tender(buyer):
     closes_at = time.time() + 20
     with timed("publishing 1000 lines"):
         tender = publish(buyer, [line] * 1000, 100, closes_at)
-    with timed("bidding on each"):
+    closes_at += 1
+    with timed("bidding on each, while it's extended"), ThreadPoolExecutor(1) as aside:
+        extended = aside.submit(lambda: time.sleep(0.2) or extend(buyer, tender, closes_at))
         placed = at_once(lambda each: call(supplier, "PUT", f"/lines/{each['id']}/bid", bid), tender["lines"])
+    assert extended.result()["lines"] == tender["lines"]
     assert len(placed) == 1000
     assert call(supplier, "GET", f"/tenders/{tender['id']}/bids")["items"] == placed
 
+    tender_without_bids(buyer)  # This fills the wait for the deadline.
     wait_for_awards(buyer, tender, closes_at)
     with timed("reading the report and the awards"):
         assert [each["awaiting"] for each in report(buyer, tender)] == [MOST] * 1000
         assert [award["cost"] for award in all_awards(buyer, tender)] == [20_000_000 * MOST] * 1000
+    assert extend(buyer, tender, time.time() + 60, 409)["code"] == "cannot_extend"
     whole = call(buyer, "GET", f"/tenders/{tender['id']}/report")
     assert str(whole["awaiting_cost"]) == "20000000000000000000.00" and str(whole["confirmed_cost"]) == "0.00"
     assert [each["awaiting_cost"] for each in whole["lines"]] == [20_000_000 * MOST] * 1000
+
+
+def tender_without_bids(buyer):
+    """The most lines are sealed again, first while they're being opened and then once all are."""
+    closes_at = time.time() + 2
+    tender = publish(buyer, [{"item": "Bolt", "unit": "piece", "quantity": 1}] * 1000, 100, closes_at)
+    wait_until(lambda: any(line["state"] != "sealed" for line in report(buyer, tender)))
+    closes_at = time.time() + 5
+    with timed("extending 1000 lines as they're opened"):
+        extend(buyer, tender, closes_at)
+    assert all(line["state"] == "sealed" for line in report(buyer, tender)) or time.time() >= closes_at
+
+    wait_for_awards(buyer, tender, closes_at)
+    with timed("extending 1000 opened lines"):
+        assert extend(buyer, tender, time.time() + 3600)["original_deadline"] == tender["deadline"]
+    assert all(line["state"] == "sealed" for line in report(buyer, tender))
 
 
 def crowded_line(buyer):
