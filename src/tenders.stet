@@ -127,6 +127,8 @@ data Tender is Json { heading: format.Flat<Heading>, lines: List<Line> }
 Tender is row_ids.Searchable { skip lines }  // They last as long as the tender does.
 
 fn check_is_future(deadline: Moment) {
+  claim last Clock.now() returned now and succeeds == (now < deadline)
+
   if deadline <= Clock.now() {
     fail error.bad_request("the deadline has to be in the future")
   }
@@ -198,6 +200,25 @@ fn show_tender(party: Party, edit tx: Tx, id: Id<Tenders>) -> Tender {
 data Extension is Json { deadline: Deadline }
 
 fn extend(buyer: Buyer, edit tx: Tx, id: Id<Tenders>, wanted: Extension) -> Tender {
+  // A deadline only moves later, to the future time that was asked for, and if no bid was seen.
+  claim before move_deadline(_, _, moved, deadline) {
+    moved == id
+      and deadline == wanted.deadline
+      and (last Tx.find<Heading>(_, _, _) returned some(found) and found.deadline < deadline)
+      and check_is_future(deadline) returned _
+      and check_bids_are_unseen(id: id) returned _
+  }
+
+  // The buyer is only told that it's done if the deadline was moved, or was that already.
+  claim if succeeds {
+    move_deadline returned _
+      or any Tx.find<Heading>(_, _, _) returned some(found) { found.deadline == wanted.deadline }
+  }
+
+  // It changes no bid, and makes no award.
+  claim never uses tender_box.all_bids except [tender_box.read]
+  claim never uses rounds.run_round
+
   current = error.found(tx.find<Heading>(headings(buyer.party), id))
   check_is_future(wanted.deadline)
   if wanted.deadline < current.deadline {
@@ -214,19 +235,29 @@ fn extend(buyer: Buyer, edit tx: Tx, id: Id<Tenders>, wanted: Extension) -> Tend
 
 // A bid that someone may have read can't be sealed again. Every award is made to such a bid.
 fn check_bids_are_unseen(buyer: Buyer, edit tx: Tx, id: Id<Tenders>) {
+  claim if succeeds { Tx.one<Bool> returned some(false) }
+  claim if succeeds {
+    any Tx.all<Int>(_, _) returned found {
+      every opened_id in found { tender_box.read(wanted: :on_line(opened_id)) returned [] }
+    }
+  }
+
+  too_late = error.conflict("the tender's bids are no longer sealed", code: "cannot_extend")
   has_exposed_bid = row.required(
     tx.one<Bool>("select has_exposed_bid from {access.own_tenders(buyer)} where id = {id}")
   )
+  if has_exposed_bid { fail too_late }
+
   opened = tx.all<Int>(
     "select id from {access.own_lines(buyer)} where tender_id = {id} and opened_at is not null"
   )
-  if has_exposed_bid or opened.any(line_id => has_opened_bid(buyer, edit tx, line_id)) {
-    fail error.conflict("the tender's bids are no longer sealed", code: "cannot_extend")
-  }
-}
+  for at, line_id in opened {
+    invariant every opened_id in opened[..at] {
+      tender_box.read(wanted: :on_line(opened_id)) returned []
+    }
 
-fn has_opened_bid(buyer: Buyer, edit tx: Tx, line_id: Int) -> Bool {
-  not tender_box.read(buyer.party, edit tx, :on_line(line_id)).is_empty()
+    if not tender_box.read(buyer.party, edit tx, :on_line(line_id)).is_empty() { fail too_late }
+  }
 }
 
 fn move_deadline(buyer: Buyer, edit tx: Tx, id: Id<Tenders>, deadline: Moment) {
