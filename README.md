@@ -4,15 +4,16 @@ An HTTP service on Postgres for sourcing goods. A buyer publishes a tender, and 
 bids on any of its lines. At the deadline the service ranks each line's bids by delivered unit cost
 and proposes awards, within a limit on any supplier's share. Winners confirm all or some, the rest
 passes down the ranking, and a report shows what remains uncovered. A buyer may cap a line's price
-and allow a surplus, and loosen either if the line ends short. NOTES.md has the finer rules.
+and allow a surplus, and loosen either if the line ends short. It may also extend the deadline.
+NOTES.md has the finer rules.
 
 ## Running it
 
 `stet release` writes the program to out/. It needs `DATABASE_URL` (Postgres 14 or later) and an
 `ADMIN_TOKEN` of at least 16 bytes, and it listens on `HOST` and `PORT` (127.0.0.1:8080). Any number
 of copies can share the database. Keep their clocks in step with its clock, since each copy takes
-bids and answers by its own. Stop any copy from before lines had limits before a buyer sets one. To
-try it on a development database:
+bids and answers by its own. Stop any copy from before limits or extensions before a buyer uses them.
+To try it on a development database:
 
     export ADMIN_TOKEN=$(openssl rand -hex 16)
     stet run
@@ -51,7 +52,8 @@ Send a token as `Authorization: Bearer …`. A failure is `{"error": …}`, and 
 | `POST /token` | Any account | Exchanges the invitation or token that it's sent with for a new `token`. The old one ends at once, so if the reply is lost, the account needs a new invitation |
 | `GET /me` | Any account | The caller's id, name and role |
 | `POST /tenders` | Buyer | Takes `title`, `currency`, `deadline`, `max_share_percent`, `answer_hours` (72) and `lines`. A line has `item`, `unit` and `quantity`, and may have its own `max_share_percent`, a `max_unit_cost` (null) and a `max_surplus` (0) |
-| `GET /tenders`, `GET /tenders/:id` | Supplier, or its buyer | The list takes `?open=true` or `false`. Only the buyer sees a line's `max_unit_cost` and `max_surplus` |
+| `GET /tenders`, `GET /tenders/:id` | Supplier, or its buyer | The list takes `?open=true` or `false`. Only the buyer sees a line's `max_unit_cost` and `max_surplus`. `original_deadline` is the one that the tender was published with |
+| `PATCH /tenders/:id` | Its buyer | Takes a future `deadline` that's no earlier than the current one, and returns the tender. It's 409 `cannot_extend` once there's an award, or anyone but its author could have read a bid. Lines that were opened with no bids are sealed again |
 | `PATCH /lines/:id` | Its buyer | Changes `max_unit_cost`, `max_surplus` or both, and returns the line. A null removes the ceiling. Once the line is opened, a tightening is 409 `cannot_tighten`, and a loosening offers what's uncovered at once |
 | `PUT /lines/:id/bid` | Supplier | Places or replaces a bid: `pack_size`, `pack_price`, `delivery_per_pack` (0), `minimum` (0) and `capacity` |
 | `DELETE /lines/:id/bid` | Supplier | Withdraws it |
@@ -90,8 +92,8 @@ those of the rules in NOTES.md.
 
 | Rule | Proved | Checked by the database at each commit | Only tested |
 |-|-|-|-|
-| 1. Sealed bids | Whatever rows are found, a party is handed only its own bids, and the opened ones on its own tenders. Another's sealed bid makes no difference to what it's handed, and isn't a cause of refusal. A round is handed only opened bids | A line starts sealed, is opened once, and has no award until it is. The time that's recorded for that isn't before its deadline | That the deadline has really passed by then, that a caller is who its token says, that each bid is loaded with its own line's buyer and state, and that no write or whole reply gives a bid away |
-| 2. The deadline | A supplier places, replaces or withdraws a bid only after the clock was read as before the deadline, and the line as unopened | A line's bids can't change once it's opened | That the deadline is the right line's, that a bid in time is taken and replaces all of the old one, and that a new invitation withdraws bids only before their deadlines |
+| 1. Sealed bids | Whatever rows are found, a party is handed only its own bids, and the opened ones on its own tenders. Another's sealed bid makes no difference to what it's handed, and isn't a cause of refusal. A round is handed only opened bids | A line starts sealed, and has no award until it's opened. The time that's recorded for that isn't before its deadline. It's only sealed again if it has no bids and its tender has been extended. A tender that's marked as having shown the admin a bid isn't extended | That the deadline has really passed by then, that a new invitation marks the right tenders, that a caller is who its token says, that each bid is loaded with its own line's buyer and state, and that no write or whole reply gives a bid away |
+| 2. The deadline | A supplier places, replaces or withdraws a bid only after the clock was read as before the deadline, and the line as unopened | A line's bids can't change while it's opened | That the deadline is the right line's, that a bid in time is taken and replaces all of the old one, and that a new invitation withdraws bids only before their deadlines |
 | 3. Packs, minimum and capacity | A round inserts just the awards that it planned, and each fits its own supplier's bid, counting what that supplier holds. An answer is only taken if it confirms nothing, or whole packs from the minimum up to the award | Awards and confirmations fit all three | That the terms which are looked up for an answer are its own bid's, and that a fitting answer is taken and saved as it was given |
 | 4. Need, surplus and share | A round takes no line over its quantity plus `max_surplus`, and no supplier over the share limit. It awards nothing while nothing is uncovered, and no more than a bid's smallest order that covers the rest | All of those | |
 | 5. Order and reasons | Bids are ranked by exact delivered unit cost, then by time and then by account. Each in turn covers the rest if it may, or else gets the most that it may. Every bid above a winner is saved with a constraint that really kept it from more. The constraints that are worked out for the ranking are those of a next turn | Each winner has its true rank, and no bid above it could have had more. A saved reason never changes | That the constraint is the first or the tightest, that the ranking shows each beside its own bid, and that an award shows those of its own line and round |
@@ -99,6 +101,9 @@ those of the rules in NOTES.md.
 | 7. The report | Each line's confirmed, awaiting and uncovered quantities add up to its need plus its surplus, it never has both a surplus and a gap, and its state agrees with them. It `is_final` if, and only if, every line is opened and awaits no answer | | The sums that it's made from. One award's cost is proved exact, and adding those up is only tested |
 | 8. The ceiling | A round awards nothing to a bid whose shown cost is above it, and that cost is the nearest millionth. A line that's prepared for a supplier has neither limit | No award is made above it | Which way a half is rounded, and that no other reply gives a limit away |
 | 9. Changing a limit | A change to an opened line succeeds only if it tightens nothing, and only after a new round. A change to a sealed line starts no round | An opened line's limits only loosen, and what that makes possible is offered. An award's supplier, quantity, round, rank and time never change | That the limits are saved as they were sent, that a loosening is taken, and that it leaves the status of each award that isn't overdue |
+| 10. A later deadline | An extension only saves the time that was asked for, and only if that's after the clock and the deadline as they were read | A deadline never moves earlier, and the original never changes | That a fitting extension is taken, and is saved on the right tender and all of its lines |
+| 11. Bids in an extension | The compiler checks that an extension reaches the bids' table only through the function that reads it | | That the bids keep their terms and their place in a tie |
+| 12. No early award | An extension starts no round. It goes ahead only if the tender was read as unmarked, and no bid was found on any line that was found to be opened | An extension leaves none of its lines opened. With the checks for rule 1, no award comes before the deadline | Finding those lines and bids, and that the lines are opened at the new deadline |
 
 Only src/tender_box.stet can name the bids' table, and src/main.stet lists the five functions there
 that use it. The compiler checks both, but code that's added to that one file could go around the
