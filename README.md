@@ -58,11 +58,11 @@ Send a token as `Authorization: Bearer …`. A failure is `{"error": …}`, and 
 | `PUT /lines/:id/bid` | Supplier | Places or replaces a bid: `pack_size`, `pack_price`, `delivery_per_pack` (0), `minimum` (0) and `capacity` |
 | `DELETE /lines/:id/bid` | Supplier | Withdraws it |
 | `GET /tenders/:id/bids` | Supplier | The caller's own bids |
-| `GET /lines/:id/ranking` | Its buyer | The bids by delivered unit cost, each with the `constraint` that keeps it from what's uncovered now, or null if nothing is. It's 409 until the line is opened, which takes from a moment to some seconds after the deadline |
+| `GET /lines/:id/ranking` | Its buyer | The bids by delivered unit cost, each with the `constraint` that keeps it from what's uncovered now, or null if nothing is. It's 409 until the line is opened, which is a moment after the deadline, or up to a minute or so on a very large tender |
 | `GET /awards` | Winner or buyer | Takes `?tender_id=`, `line_id=` and `status=` (`proposed`, `confirmed`, `partly_confirmed`, `declined` or `lapsed`) |
 | `GET /awards/:id` | Winner or buyer | The buyer also gets `passed_over`: each bid that ranks higher, with its `constraint` |
 | `POST /awards/:id/answer` | Winner | Takes the quantity that's `confirmed`, and declines the rest. It's due before the award's `answer_by` |
-| `GET /tenders/:id/report` | Its buyer | What's `confirmed`, `awaiting`, `uncovered` and `surplus` on each line, and whether that `is_final` unless a limit is loosened. Each line and the whole have a `confirmed_cost` and an `awaiting_cost` |
+| `GET /tenders/:id/report` | Its buyer | What's `confirmed`, `awaiting`, `uncovered` and `surplus` on each line, and whether that `is_final`. A final report still changes if a limit is loosened, or if a tender with no bids is extended. Each line and the whole have a `confirmed_cost` and an `awaiting_cost` |
 | `GET /healthz` | Anyone | Whether this copy of the server is running. It doesn't ask the database |
 
 Every quantity, pack size, minimum and capacity counts the line's units, up to 1,000,000,000. A price
@@ -86,32 +86,87 @@ A report's costs are exact numbers of up to 22 digits, so don't read them as flo
 
 ## What's proved, and what's tested
 
-A proof covers every input, but it can't see which rows a SQL statement finds or changes. So each
-proof here stops at the statements, and the last column says what's left to tests. The numbers are
-those of the rules in NOTES.md.
+A proof covers every input, but it can't see inside a SQL statement. So under every rule below, it's
+only tested that the right rows are read, and that they're saved as the code worked them out. The
+database also checks much of what's saved, at each commit.
 
-| Rule | Proved | Checked by the database at each commit | Only tested |
-|-|-|-|-|
-| 1. Sealed bids | Whatever rows are found, a party is handed only its own bids, and the opened ones on its own tenders. Another's sealed bid makes no difference to what it's handed, and isn't a cause of refusal. A round is handed only opened bids | A line starts sealed, and has no award until it's opened. The time that's recorded for that isn't before its deadline. It's only sealed again if it has no bids and its tender has been extended. A tender that's marked as having shown the admin a bid isn't extended | That the deadline has really passed by then, that a new invitation marks the right tenders, that a caller is who its token says, that each bid is loaded with its own line's buyer and state, and that no write or whole reply gives a bid away |
-| 2. The deadline | A supplier places, replaces or withdraws a bid only after the clock was read as before the deadline, and the line as unopened | A line's bids can't change while it's opened | That the deadline is the right line's, that a bid in time is taken and replaces all of the old one, and that a new invitation withdraws bids only before their deadlines |
-| 3. Packs, minimum and capacity | A round inserts just the awards that it planned, and each fits its own supplier's bid, counting what that supplier holds. An answer is only taken if it confirms nothing, or whole packs from the minimum up to the award | Awards and confirmations fit all three | That the terms which are looked up for an answer are its own bid's, and that a fitting answer is taken and saved as it was given |
-| 4. Need, surplus and share | A round takes no line over its quantity plus `max_surplus`, and no supplier over the share limit. It awards nothing while nothing is uncovered, and no more than a bid's smallest order that covers the rest | All of those | |
-| 5. Order and reasons | Bids are ranked by exact delivered unit cost, then by time and then by account. Each in turn covers the rest if it may, or else gets the most that it may. Every bid above a winner is saved with a constraint that really kept it from more. The constraints that are worked out for the ranking are those of a next turn | Each winner has its true rank, and no bid above it could have had more. A saved reason never changes | That the constraint is the first or the tightest, that the ranking shows each beside its own bid, and that an award shows those of its own line and round |
-| 6. Passing on | An answer is taken only for a proposed award, before its `answer_by`. One that turns anything down succeeds only after a new round on its line. A round gives nothing to a supplier that has declined or lapsed, and leaves nothing uncovered that another could have taken on top of its award | An opened line has nothing uncovered that a willing bidder could take within its limits. An answer is final, and no award is deleted | That lines are opened, and awards lapse, when they're due |
-| 7. The report | Each line's confirmed, awaiting and uncovered quantities add up to its need plus its surplus, it never has both a surplus and a gap, and its state agrees with them. It `is_final` if, and only if, every line is opened and awaits no answer | | The sums that it's made from. One award's cost is proved exact, and adding those up is only tested |
-| 8. The ceiling | A round awards nothing to a bid whose shown cost is above it, and that cost is the nearest millionth. A line that's prepared for a supplier has neither limit | No award is made above it | Which way a half is rounded, and that no other reply gives a limit away |
-| 9. Changing a limit | A change to an opened line succeeds only if it tightens nothing, and only after a new round. A change to a sealed line starts no round | An opened line's limits only loosen, and what that makes possible is offered. An award's supplier, quantity, round, rank and time never change | That the limits are saved as they were sent, that a loosening is taken, and that it leaves the status of each award that isn't overdue |
-| 10. A later deadline | An extension only saves the time that was asked for, and only if that's after the clock and the deadline as they were read | A deadline never moves earlier, and the original never changes | That a fitting extension is taken, and is saved on the right tender and all of its lines |
-| 11. Bids in an extension | The compiler checks that an extension reaches the bids' table only through the function that reads it | | That the bids keep their terms and their place in a tie |
-| 12. No early award | An extension starts no round. It goes ahead only if the tender was read as unmarked, and no bid was found on any line that was found to be opened | An extension leaves none of its lines opened. With the checks for rule 1, no award comes before the deadline | Finding those lines and bids, and that the lines are opened at the new deadline |
+These are only tested too: who a caller is and which routes it may call, the prices in a reply, that
+a valid request is taken, and what happens in races, crashes and retries. The tests compare the whole
+server with a plain model. They also compare what outsiders are sent with and without a sealed bid,
+and under different limits.
+
+The numbers are those of the rules in NOTES.md. A line is *opened* when the service unseals its bids,
+just after the deadline. A *round* is one walk down its ranking, which proposes awards.
+
+1. **Nobody but its author sees a bid before the deadline.**
+   - Proved: whoever asks for bids gets only their own, and those on the opened lines of their own
+     tenders. Another's sealed bid makes no difference to what they get. A round uses only opened bids.
+   - The database checks: a line starts sealed, and its recorded time of opening isn't before the
+     deadline. It's only sealed again if it has no bids and its tender has been extended.
+   - Only tested: that the deadline has really passed when a line is opened, that the admin can't read
+     a sealed bid by taking over an account, and that no other reply or refusal gives a bid away.
+2. **Bidding closes at the deadline.**
+   - Proved: a supplier places, replaces or withdraws a bid only if the server has found that its
+     clock is before the deadline and the line is sealed.
+   - The database checks: an opened line's bids never change.
+   - Only tested: that a new invitation withdraws bids only before their deadlines.
+3. **An award respects the bidder's minimum, capacity and whole packs.**
+   - Proved: each award fits all three, counting what its supplier already holds. A winner can only
+     confirm nothing, or whole packs from its minimum up to the award.
+   - The database checks the same.
+4. **No line gets too much, and no supplier too large a share.**
+   - Proved: a round takes no line over its quantity plus `max_surplus`, and no supplier over the share
+     limit. It awards nothing on a covered line, and no more than a bid's smallest order that covers it.
+   - The database checks the same.
+5. **The cheapest bid wins first, and a bid that's passed over has a reason.**
+   - Proved: a round goes by exact delivered unit cost, then by time and then by account. Each bid in
+     turn covers the rest if it may, or else gets the most that it may. Every bid above a winner is
+     recorded with a constraint that really kept it from more.
+   - The database checks: each winner has its true rank, no bid above it could have had more, and a
+     recorded reason never changes.
+   - Only tested: which constraint is named when several apply, and that the buyer is shown the ranking
+     in that order, with each reason beside the right bid.
+6. **What's turned down is offered to the others.**
+   - Proved: an award is answered only while it's proposed, and before its `answer_by`. Turning any of
+     it down starts a round on its line. A round gives nothing to a supplier that has declined or
+     lapsed, and leaves nothing uncovered that another could take.
+   - The database checks: an opened line has nothing uncovered that a willing bidder could take within
+     its limits. An answer is final, and no award is deleted.
+   - Only tested: that lines are opened, and awards lapse, when they're due.
+7. **The report accounts for every unit.**
+   - Proved: a line's confirmed, awaiting and uncovered units add up to its quantity plus its surplus,
+     it never has both a surplus and a gap, and its state agrees with them. The report `is_final` just
+     when every line is opened and awaits no answer. The cost of one award is worked out exactly.
+   - Only tested: adding up the awards' quantities and costs.
+8. **Nothing is awarded above the ceiling, and suppliers aren't shown it.**
+   - Proved: a round awards nothing to a bid whose unit cost, to the nearest millionth, is above the
+     ceiling. The supplier's version of a line has neither the ceiling nor the surplus.
+   - The database checks: no award is made above the ceiling.
+   - Only tested: which way a half is rounded, that suppliers are always sent their version of a line,
+     and that no other reply gives a limit away.
+9. **An opened line's limits only loosen, and no award is altered.**
+   - Proved: a change to an opened line is only taken if it tightens nothing. A change to a sealed line
+     starts no round.
+   - The database checks: an opened line's limits only loosen, and what that makes possible is offered
+     at once. An award's supplier, quantity, round, rank and `answer_by` never change.
+   - Only tested: that a loosening leaves each award's status alone, unless its answer is overdue.
+10. **A deadline never moves earlier.**
+    - Proved: an extension moves it only to the time that was asked for, and only if that's in the
+      future and after the current deadline.
+    - The database checks: a deadline never moves earlier, and the original never changes.
+11. **An extension loses no bid and changes none.**
+    - The compiler checks: an extension reaches bids only through the function that reads them.
+    - Only tested: that every bid is still there afterwards, with its terms and its place in a tie.
+12. **Nothing is awarded before the deadline, as extended.**
+    - Proved: an extension makes no award. It's refused if a bid is found on an opened line, or if the
+      tender is flagged as one where a new invitation let the admin read a bid.
+    - The database checks: an extension leaves all of its lines sealed, a sealed line gets no award, and
+      a flagged tender isn't extended.
+    - Only tested: that the lines then stay sealed until the new deadline has really passed, and that a
+      new invitation flags the right tenders.
 
 Only src/tender_box.stet can name the bids' table, and src/main.stet lists the five functions there
 that use it. The compiler checks both, but code that's added to that one file could go around the
-list. The proofs of rule 1 are about what that file hands out, and say nothing of timing. Bids are
-sealed from the service's users, and not from someone who can read its database. Its log shows when
-a bid was sent, under a code for the sender, but not its line or its terms.
-
-A round is proved for the line, the bids and the awards that it reads. That those are the right rows
-is only tested, as are who may call each route, the prices in a reply, and what happens in races,
-crashes and retries. The tests compare the whole server with a plain model, over several tenders
-and lines, and compare what outsiders are sent with and without a sealed bid, and under other limits.
+list. Nothing is proved about what the speed of a reply gives away. Bids are sealed from the service's
+users, and not from someone who can read its database. Its log shows when a bid was sent, under a code
+for the sender, but not its line or its terms.
