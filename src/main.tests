@@ -1274,6 +1274,97 @@ test "a line from before there were limits has none, and keeps its recorded reas
   })
 }
 
+// ## Bids that are barely above the ceiling
+
+// Each bid's supplier and delivered unit cost.
+fn Sale.ranking(self) -> List<Text> {
+  described(@ann.get("{@tender.line}/ranking"), "items", ["supplier", "delivered_unit_cost"])
+}
+
+fn Sale.priced_awards(self) -> List<Text> {
+  described(@ann.get("/awards"), "items", ["supplier", "quantity", "delivered_unit_cost", "cost"])
+}
+
+test "only a free bid wins under a ceiling of 0" {
+  with_server(() => {
+    most = 1_000_000_000
+    sale = opened_sale(limited_body(`"max_unit_cost": 0`, quantity: most), [
+      bid_body("0.40", pack_size: 1_000_000, capacity: most),
+      bid_body("0.00", capacity: 10),
+    ])
+    expect sale.priced_awards() == ["b 10 0.000000 0.00"]
+    expect sale.ranking() == ["b 0.000000", "a 0.000001"]
+    expect sale.constraints() == ["capacity", "price_ceiling"]
+
+    expect sale.change(`{"max_unit_cost": 0.000001}`).status() == 200
+    expect sale.priced_awards()[1..] == ["a 999000000 0.000001 399.60"]
+  })
+}
+
+test "the least delivery charge can put a bid above the ceiling" {
+  with_server(() => {
+    sale = opened_sale(limited_body(`"max_unit_cost": 0.000012`, quantity: 25_000_000), [
+      `{"pack_size": 1000000, "pack_price": 12.00, "delivery_per_pack": 0.49, "capacity": 25000000}`,
+      bid_body("12.00", pack_size: 1_000_000, capacity: 10_000_000),
+    ])
+    expect sale.priced_awards() == ["b 10000000 0.000012 120.00"]
+    expect sale.ranking() == ["b 0.000012", "a 0.000013"]
+
+    expect sale.change(`{"max_unit_cost": 0.000013}`).status() == 200
+    expect sale.priced_awards()[1..] == ["a 15000000 0.000013 187.35"]
+  })
+}
+
+test "a ceiling that's copied from the ranking admits that bid" {
+  with_server(() => {
+    sale = opened_sale(limited_body(`"max_unit_cost": 0.333333`, quantity: 99), [
+      bid_body("1.00", pack_size: 3),
+    ])
+    expect sale.awards().is_empty()
+    expect sale.ranking() == ["a 0.333334"] and sale.constraints() == ["price_ceiling"]
+
+    expect sale.change(`{"max_unit_cost": 0.333334}`).status() == 200
+    expect sale.priced_awards() == ["a 99 0.333334 33.00"]
+  })
+}
+
+const steps_before_exact_ceilings = 51
+
+test "an award that was made under a rounded ceiling stands, but later rounds are exact" {
+  inserts: List<Sql> = [
+    """
+      insert into account (name, role, token_hash)
+      values ('ann', 'buyer', 'a'), ('a', 'supplier', 'b'), ('b', 'supplier', 'c');
+      insert into tender values (1, 1, 'Stock', 'EUR', now(), 72);
+      insert into line (tender_id, item, unit, quantity, max_share_percent, max_unit_cost)
+      values (1, 'Bolt', 'piece', 99, 100, 0.333333);
+      insert into bid
+      values (1, 2, 3, 1, 0, 0, 1000, now() - interval '1 hour'), (1, 3, 3, 1, 0, 0, 1000, now())
+      """,
+    """
+      with opened as (update line set opened_at = now(), rounds = 1)
+      insert into award (line_id, supplier_id, round, rank, quantity, held, answer_by)
+      values (1, 2, 1, 1, 99, 99, now() + interval '72 hours')
+      """,
+  ]
+  earlier_steps = database.Migrations.steps[..steps_before_exact_ceilings]
+  test_db.run(main, earlier_steps, inserts: inserts, () => {
+    ann = accept("ann", admin().post("/accounts/1/invitation", ""))
+    a = accept("a", admin().post("/accounts/2/invitation", ""))
+    sale = Sale { tender: Published { path: "/tenders/1", line: "/lines/1" }, ann, bidders: [a] }
+    expect described(a.get("/awards"), "items", ["status", "quantity"]) == ["proposed 99"]
+
+    expect answer_latest(a, 60) == "partly_confirmed"
+    expect sale.awards() == ["a 99 1"] and sale.coverage() == "short 60 0 39 0"
+    expect sale.constraints() == ["declined", "price_ceiling"]
+
+    expect sale.change(`{"max_unit_cost": 0.333334}`).status() == 200
+    expect sale.awards() == ["a 99 1", "b 39 2"]
+    expect described(ann.get("/awards/2"), "passed_over", ["delivered_unit_cost", "constraint"])
+      == ["0.333334 declined"]
+  })
+}
+
 // ## Extending a deadline
 
 // A time on the scene's day, such as "14:00".
