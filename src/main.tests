@@ -1682,7 +1682,7 @@ data ModelLine { id: Int, tender_id: Int, buyer: TestClient, model: model.Line }
 // The server's lines, each beside its model. The same suppliers bid on all of them.
 data Market { rng: random.Rng, suppliers: Map<Text, TestClient>, lines: List<ModelLine> = [] }
 
-// A ceiling is often just what a bid costs.
+// A ceiling is often just what a bid costs, or under that by less than a millionth.
 fn Market.draw_ceiling(edit self) -> Int? {
   if @rng.below(2) == 0 { none } else { @rng.below(9) * 1_000_000 / (2 + @rng.below(3)) }
 }
@@ -1824,6 +1824,8 @@ fn ModelLine.expect_same_ranking_and_reasons(self) {
       "{bid.name} {bid.pack_size} {bid.price}.00 {bid.delivery}.00 {bid.minimum} {bid.capacity}"
     })
 
+  expect described(@buyer.get("/lines/{@id}/ranking"), "items", ["delivered_unit_cost"])
+    == @model.ranked().map(bid => ceiling_json(bid.shown_cost()))
   expect constraints_in(@buyer.get("/lines/{@id}/ranking"))
     == @model.ranked().map(bid => @model.constraint(bid))
 

@@ -10,9 +10,16 @@ pub data Offer {
   capacity: Int,
 }
 
-// The delivered unit cost in millionths. The model's packs are too small to leave half of one.
+// Whether a pack costs more than its units would at this many millionths each.
+fn Offer.is_above(self, ceiling: Int) -> Bool {
+  (@price + @delivery) * 1_000_000 > ceiling * @pack_size
+}
+
+// The lowest ceiling that admits the offer.
 pub fn Offer.shown_cost(self) -> Int {
-  ((@price + @delivery) * 2_000_000 + @pack_size) / (2 * @pack_size)
+  var ceiling = (@price + @delivery) * 1_000_000 / @pack_size
+  while @is_above(ceiling) { ceiling += 1 }
+  ceiling
 }
 
 pub data Award {
@@ -93,7 +100,7 @@ fn Line.obstacle(self, offer: Offer, units: Int) -> Text? {
   }
 
   if own.any(award => award.status == "lapsed") { return "lapsed" }
-  if @ceiling is some(most) and offer.shown_cost() > most { return "price_ceiling" }
+  if @ceiling is some(most) and offer.is_above(most) { return "price_ceiling" }
   if holds > offer.capacity { return "capacity" }
   if @max_share_percent < 100 and holds * 100 > @quantity * @max_share_percent {
     return "share_limit"

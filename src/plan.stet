@@ -77,6 +77,14 @@ pub fn next_round(line: Line, bids: [Bid], earlier: [Holding], now: Moment) -> R
     }
   }
 
+  // No award costs more than its quantity times the ceiling. A cent is 10,000 of a ceiling's units.
+  claim every award in result.awards {
+    cost = in_order[award.place.rank - 1].terms.cost_of(award.quantity)
+    if line.limits.max_unit_cost is some(ceiling) {
+      cost.units * 10_000 <= award.quantity * ceiling.units
+    }
+  }
+
   // The buyer isn't sold more than it accepts, or anything once it has enough.
   claim awarded(result.awards) <= if open > 0 { room } else { 0 }
 
