@@ -22,7 +22,8 @@ Each says what the program does today.
    confirmed stays theirs.
 7. The report accounts for every unit: confirmed, awaiting and uncovered add up to the quantity plus
    the surplus, and a line never has both uncovered units and a surplus.
-8. Nothing is awarded above a line's ceiling, and no supplier is ever shown that ceiling.
+8. No new award costs more than its quantity times the line's ceiling, and no supplier is ever shown
+   that ceiling.
 9. Changing a limit never alters an award that's already made. Once a line is opened its limits only
    loosen, and a loosening offers what's uncovered at once.
 10. A deadline never moves earlier.
@@ -64,8 +65,9 @@ Each says what the program does today.
 
 ### Awards
 - The delivered unit cost is the price of a pack plus its delivery charge, divided by the pack's size.
-  There's no flat charge per shipment. The ranking goes by the exact cost, and the ceiling by the cost
-  as it's shown: to six places, with a half rounded to the even digit.
+  There's no flat charge per shipment. The ranking and the ceiling go by the exact cost.
+- An award from before ceilings were exact may be above its ceiling, by up to half a millionth a
+  unit. It stands with its reasons, and can be answered, but later rounds on its line are exact.
 - Of two bids with exactly the same delivered unit cost, the one placed earlier ranks first, and then
   the older account's. A bid that's replaced counts as placed anew.
 - A share is of each line's `quantity`, rounded down to whole units, and surplus units count toward

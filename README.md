@@ -70,14 +70,17 @@ has two decimal places, up to 10,000,000. A tender has up to 1,000 lines, and a 
 year 10000. `GET /tenders` and `GET /awards` return 100 `items` at a time, so pass their `next` as
 `?after=`. To retry a tender or an answer safely, send an `Idempotency-Key` header.
 
-`max_unit_cost` is a ceiling on the delivered unit cost, with up to six places and up to 20,000,000.
+`max_unit_cost` is a ceiling on the exact delivered unit cost, with up to six places and up to
+20,000,000. An equal cost may win. A `delivered_unit_cost` is shown rounded up to six places, so a
+ceiling that's copied from the ranking admits that bid.
+
 `max_surplus` is how many units a line may hold above its `quantity`, and the two come to at most
 1,000,000,000. A bid that can cover all that's uncovered within that gets its smallest order that does.
 A report's costs are exact numbers of up to 22 digits, so don't read them as floats.
 
 | A `constraint` of | Means that the bid got no more because |
 |-|-|
-| `price_ceiling` | its delivered unit cost is above the line's `max_unit_cost` |
+| `price_ceiling` | its exact delivered unit cost is above the line's `max_unit_cost` |
 | `capacity` | another order would exceed its capacity |
 | `share_limit` | another order would take its supplier over the share limit. 100 percent is no limit |
 | `minimum` | the whole packs that fit in what was left, with the allowed surplus, came to less than its minimum |
@@ -139,11 +142,12 @@ just after the deadline. A *round* is one walk down its ranking, which proposes 
      when every line is opened and awaits no answer. The cost of one award is worked out exactly.
    - Only tested: adding up the awards' quantities and costs.
 8. **Nothing is awarded above the ceiling, and suppliers aren't shown it.**
-   - Proved: a round awards nothing to a bid whose unit cost, to the nearest millionth, is above the
-     ceiling. The supplier's version of a line has neither the ceiling nor the surplus.
-   - The database checks: no award is made above the ceiling.
-   - Only tested: which way a half is rounded, that suppliers are always sent their version of a line,
-     and that no other reply gives a limit away.
+   - Proved: no award of a round costs more than its quantity times the ceiling, and the ceiling stops
+     only a bid whose exact unit cost is above it. A unit cost is rounded up to the next millionth. The
+     supplier's version of a line has neither the ceiling nor the surplus.
+   - The database checks: no new award is above the ceiling.
+   - Only tested: that an award from before ceilings were exact can still be answered, that suppliers
+     are always sent their version of a line, and that no other reply gives a limit away.
 9. **An opened line's limits only loosen, and no award is altered.**
    - Proved: a change to an opened line is only taken if it tightens nothing. A change to a sealed line
      starts no round.

@@ -468,5 +468,45 @@ pub Migrations is db.Schema {
         """,
     ),
     db_rules.drop("line_opens_once_after_deadline"),
+
+    // These replace the two rules that compared the ceiling with a rounded cost. The first is only
+    // about new awards, so those that were made under a rounded ceiling can still be answered.
+    db_rules.on_insert(
+      "award_is_within_exact_ceiling",
+      "award",
+      """
+        not exists (
+          select 1 from bid join line on line.id = new.line_id
+          where bid.line_id = new.line_id and bid.supplier_id = new.supplier_id
+            and bid.pack_price + bid.delivery_per_pack > line.max_unit_cost * bid.pack_size)
+        """,
+    ),
+    db_rules.drop("award_is_within_ceiling"),
+    db_rules.always(
+      "shortfall_is_offered",
+      "line",
+      """
+        opened_at is null or not exists (
+          select 1 from (
+            select offer.capacity, offer.smallest_order, own.turned_down,
+              coalesce(own.holds, 0) as holds, coalesce(sum(own.holds) over (), 0) as taken
+            from (
+              select supplier_id, capacity,
+                pack_size * greatest(1, (minimum + pack_size - 1) / pack_size) as smallest_order
+              from bid where bid.line_id = line.id and (line.max_unit_cost is null
+                or pack_price + delivery_per_pack <= line.max_unit_cost * pack_size)) offer
+            full join (
+              select supplier_id, sum(held) as holds, sum(award.quantity - held) as turned_down
+              from award where award.line_id = line.id group by supplier_id) own
+              on own.supplier_id = offer.supplier_id) bidder
+          where coalesce(bidder.turned_down, 0) = 0
+            and bidder.taken < line.quantity
+            and bidder.taken + bidder.smallest_order <= line.quantity + line.max_surplus
+            and bidder.holds + bidder.smallest_order <= bidder.capacity
+            and (line.max_share_percent = 100
+              or (bidder.holds + bidder.smallest_order) * 100 <= line.quantity * line.max_share_percent))
+        """,
+    ),
+    db_rules.drop("what_is_uncovered_is_offered"),
   ]
 }

@@ -2,7 +2,7 @@
 import json { Json }
 import sql { Row }
 import ./amounts { Ceiling, Quantity }
-import ./terms { Terms }
+import ./terms { Terms, is_order }
 
 pub data Limits {
   max_unit_cost: Ceiling? = none,
@@ -17,16 +17,25 @@ pub fn Limits.suit(self, quantity: Quantity) -> Bool {
   Quantity.of(quantity + @max_surplus) is not none
 }
 
-// Whether the delivered unit cost, rounded as the ranking shows it, is above the ceiling.
+// Whether the exact delivered unit cost is above the ceiling.
 pub spec fn is_too_dear(terms: Terms, limits: Limits) -> Bool {
-  limits.max_unit_cost is some(ceiling) and terms.delivered_unit_cost() > ceiling
+  pack_millionths = (terms.pack_price.units + terms.delivery_per_pack.units) * 10_000
+  limits.max_unit_cost is some(ceiling) and pack_millionths > ceiling.units * terms.pack_size
 }
 
 pub fn Limits.rule_out(self, terms: Terms) -> Bool {
   claim result == is_too_dear(terms, self)
 
+  // A ceiling has six places too, so rounding the cost up can't take it past one.
   ceiling = @max_unit_cost else return false
   terms.delivered_unit_cost() > ceiling
+}
+
+pub proof fn cost_is_within_ceiling(terms: Terms, quantity: Quantity, limits: Limits) {
+  require is_order(terms, quantity), not is_too_dear(terms, limits)
+  claim if limits.max_unit_cost is some(ceiling) {
+    terms.cost_of(quantity).units * 10_000 <= quantity * ceiling.units
+  }
 }
 
 pub fn Limits.are_as_loose_as(self, before: Limits) -> Bool {

@@ -670,13 +670,13 @@ test "the database ranks as the service does, even at the least difference in co
 test "the database refuses to leave open what a bidder could take" {
   with_server(() => {
     set_up_overdue_contest()
-    expect refusal_of_all(forged_round([])) == "what_is_uncovered_is_offered"
-    expect refusal_of_all(forged_round(true_turns[..3])) == "what_is_uncovered_is_offered"
+    expect refusal_of_all(forged_round([])) == "shortfall_is_offered"
+    expect refusal_of_all(forged_round(true_turns[..3])) == "shortfall_is_offered"
     expect refusal_of_all(forged_round(true_turns)) is none
 
     for (status, held) in [("declined", 0), ("lapsed", 0), ("partly_confirmed", 28)] {
       expect refusal("update award set status = {status}, held = {held} where rank = 3")
-        == "what_is_uncovered_is_offered"
+        == "shortfall_is_offered"
     }
 
     // That leaves three, and Vic's packs are of four.
@@ -1004,14 +1004,17 @@ test "a bid above the ceiling is ranked, but wins nothing" {
 }
 
 // If the database disagreed, the line could never be opened.
-test "the ceiling goes by the cost as it's shown, in the service and in the database" {
+test "the ceiling goes by the exact cost, in the service and in the database" {
   (price, pack_size, ceiling, wins) = each(
-    ("1.00", 3, "0.333333", true),
+    ("1.00", 3, "0.333333", false),
+    ("1.00", 3, "0.333334", true),
     ("2.00", 3, "0.666666", false),
-    ("0.01", 32, "0.000312", true),  // 0.0003125 is rounded down,
+    ("0.01", 32, "0.000313", true),  // It costs 0.0003125.
+    ("0.01", 32, "0.000312", false),
     ("0.01", 32, "0.000311", false),
-    ("0.03", 32, "0.000937", false),  // and 0.0009375 is rounded up.
+    ("0.03", 32, "0.000937", false),  // It costs 0.0009375.
     ("0.03", 32, "0.000938", true),
+    ("0.01", 16, "0.000625", true),  // An equal cost may win.
     ("0.00", 3, "0", true),
   )
   with_server(() => {
@@ -1021,7 +1024,7 @@ test "the ceiling goes by the cost as it's shown, in the service and in the data
     hold_up_rounds()
     skip(1h)
     expect refusal_of_all(forged_round([("a", if wins { 0 } else { 96 })]))
-      == if wins { "what_is_uncovered_is_offered" } else { "award_is_within_ceiling" }
+      == if wins { "shortfall_is_offered" } else { "award_is_within_exact_ceiling" }
 
     expect refusal("update line set due_at = now()") is none
     skip(1s)
@@ -1162,11 +1165,11 @@ test "a loosening reopens a short line, and a tightening changes nothing" {
 test "until a line is opened, its limits may be lowered" {
   is_lowered = each(false, true)
   with_server(() => {
-    sale = bid_on_sale(limited_body(`"max_unit_cost": 0.333333, "max_surplus": 9`, quantity: 99), [
+    sale = bid_on_sale(limited_body(`"max_unit_cost": 0.333334, "max_surplus": 9`, quantity: 99), [
       bid_body("1.00", pack_size: 3),
     ])
     if is_lowered {
-      expect sale.change(`{"max_unit_cost": 0.333332, "max_surplus": 0}`).status() == 200
+      expect sale.change(`{"max_unit_cost": 0.333333, "max_surplus": 0}`).status() == 200
     }
 
     skip(1h)
@@ -1212,7 +1215,7 @@ test "the database refuses a tightening, and a loosening without its round" {
     expect sale.change(`{"max_surplus": 5}`).status() == 200
     expect refusal("update line set max_unit_cost = 4.09") == "opened_line_only_loosens"
     expect refusal("update line set max_surplus = 4") == "opened_line_only_loosens"
-    expect refusal("update line set max_unit_cost = 4.50") == "what_is_uncovered_is_offered"
+    expect refusal("update line set max_unit_cost = 4.50") == "shortfall_is_offered"
     expect sale.change(`{"max_unit_cost": null}`).status() == 200
     expect refusal("update line set max_unit_cost = 5000") == "opened_line_only_loosens"
   })

@@ -3,7 +3,7 @@
 import sql { Row }
 import ./allocation { Bounds, Constraint, Turn, is_fair, total }
 import ./amounts { Hours, Percent, Quantity }
-import ./limits { Limits, is_too_dear }
+import ./limits { Limits, cost_is_within_ceiling, is_too_dear }
 import ./ranking { Bid, ranks_above }
 import ./standing { Holding, has_declined, has_lapsed, held_by }
 import ./terms { is_order }
@@ -83,6 +83,8 @@ pub fn next_round(line: Line, bids: [Bid], earlier: [Holding], now: Moment) -> R
     if line.limits.max_unit_cost is some(ceiling) {
       cost.units * 10_000 <= award.quantity * ceiling.units
     }
+  } by {
+    cost_is_within_ceiling(in_order[award.place.rank - 1].terms, award.quantity, line.limits)
   }
 
   // The buyer isn't sold more than it accepts, or anything once it has enough.

@@ -26,15 +26,15 @@ pub fn Terms.cost_of(self, quantity: Quantity) -> Money {
   @delivered_pack_price() * (quantity / @pack_size)
 }
 
-// Rounded for people to read. The ranking goes by the exact cost.
+// Rounded up, so it's the lowest ceiling that admits the bid. The ranking goes by the exact cost.
 pub fn Terms.delivered_unit_cost(self) -> UnitCost {
-  // It's within half a millionth of the exact cost.
+  // It's never under the exact cost, and less than a millionth over.
   spec pack_millionths = (@pack_price.units + @delivery_per_pack.units) * 10_000
-  claim -@pack_size <= 2 * (result.units * @pack_size - pack_millionths) <= @pack_size
+  claim 0 <= result.units * @pack_size - pack_millionths < @pack_size
 
-  pack_cost = UnitCost.from_decimal(@delivered_pack_price(), :half_even)
-    else panic("a price fits in six places")
-  pack_cost.div(@pack_size, :half_even)
+  pack_cost =
+    UnitCost.from_decimal(@delivered_pack_price(), :up) else panic("a price fits in six places")
+  pack_cost.div(@pack_size, :up)
 }
 
 // Whether this quantity could be delivered as one order, leaving the capacity aside.
