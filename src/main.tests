@@ -1678,6 +1678,64 @@ test "a tender from before there were extensions has its own deadline as the ori
   })
 }
 
+// ## Sending a bid again
+
+test "a bid that's sent again keeps its time, and its place in a tie" {
+  with_server(() => {
+    // B's account is the older, so only the times put A first.
+    (b, sale, a) = (supplier("b"), bid_on_sale(due_at_noon(), []), supplier("a"))
+    (tender, keyed) = (sale.tender, a.with_header("idempotency-key", "k"))
+    body = `{"pack_size": 1, "pack_price": 1.00, "capacity": 1000}`
+    skip_to("10:00")
+    placed = tender.bid(keyed, body)
+    expect placed.text_at("placed_at").starts_with("2027-03-01T10:00:")
+    skip_to("10:30")
+    expect tender.bid(b, body).status() == 200
+
+    skip_to("11:00")
+    under_key = tender.bid(keyed, body)
+    skip_to("11:30")
+    with_defaults = tender.bid(a, body.replace("}", `, "minimum": 0, "delivery_per_pack": 0}`))
+    for again in [under_key, with_defaults] {
+      expect again.status() == 200 and again.body == placed.body
+    }
+
+    expect tender.own_bids(a).json_at("items.0") == placed.body
+
+    skip_to("12:00")
+    expect sale.awards() == ["a 100 1"]
+    late = tender.bid(keyed, body)
+    expect late.status() == 409 and late.text_at("code") == "bidding_closed"
+  })
+}
+
+test "a bid that changes a term, or follows a withdrawal, is placed anew even under its key" {
+  with_server(() => {
+    nuts = `{"item": "Nut", "unit": "piece", "quantity": 100}`
+    sale = bid_on_sale(due_at_noon().replace("[", "[{nuts}, {nuts}, "), [])
+    (a, b) = (supplier("a"), supplier("b"))
+    keyed = a.with_header("idempotency-key", "k")
+    for (time_of_day, bidder) in [("10:00", keyed), ("10:30", b)] {
+      skip_to(time_of_day)
+      for id in 1..=3 {
+        expect bidder.put("/lines/{id}/bid", bid_body("1.00")).status() == 200
+      }
+    }
+
+    skip_to("11:00")
+    expect keyed.put("/lines/1/bid", bid_body("1.00", capacity: 999)).status() == 200
+    expect a.delete("/lines/2/bid").status() == 204
+    for (id, price) in [(2, "1.00"), (3, "0.99"), (3, "1.00")] {
+      expect keyed.put("/lines/{id}/bid", bid_body(price)).status() == 200
+    }
+
+    times = described(sale.tender.own_bids(a), "items", ["placed_at"])
+    expect times.map(placed_at => placed_at.starts_with("2027-03-01T11:00:")) == [true, true, true]
+    skip_to("12:00")
+    expect sale.awards() == ["b 100 1", "b 100 1", "b 100 1"]
+  })
+}
+
 // ## Against a plain model
 
 data ModelLine { id: Int, tender_id: Int, buyer: TestClient, model: model.Line }
