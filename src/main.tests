@@ -1788,22 +1788,29 @@ fn Market.place_bid(edit self, at: Int, name: Str) {
   (pack_size, price, delivery) = (1 + @rng.below(5), @rng.below(5), @rng.below(3))
   minimum = @rng.below(2) * @rng.below(12)
   capacity = minimum + pack_size + @rng.below(20)
+  @send(at, model.Offer { name, pack_size, price, delivery, minimum, capacity })
+}
+
+fn Market.send(edit self, at: Int, offer: model.Offer) {
   body = json.object()
-    .int("pack_size", pack_size)
-    .int("pack_price", price)
-    .int("delivery_per_pack", delivery)
-    .int("minimum", minimum)
-    .int("capacity", capacity)
-  expect @suppliers[name].put("/lines/{@lines[at].id}/bid", body.finish()).status()
-    == @lines[at].model.place(model.Offer { name, pack_size, price, delivery, minimum, capacity })
+    .int("pack_size", offer.pack_size)
+    .int("pack_price", offer.price)
+    .int("delivery_per_pack", offer.delivery)
+    .int("minimum", offer.minimum)
+    .int("capacity", offer.capacity)
+  expect @suppliers[offer.name].put("/lines/{@lines[at].id}/bid", body.finish()).status()
+    == @lines[at].model.place(offer)
+}
+
+fn Market.withdraw(edit self, at: Int, name: Str) {
+  expect @suppliers[name].delete("/lines/{@lines[at].id}/bid").status()
+    == @lines[at].model.withdraw(name)
 }
 
 // Places, replaces or withdraws a bid, whether or not it's too late to.
 fn Market.change_a_bid(edit self) {
   (at, name) = (@rng.below(@lines.size), "s{@rng.below(@suppliers.size)}")
-  if @rng.below(3) > 0 { return @place_bid(at, name) }
-  expect @suppliers[name].delete("/lines/{@lines[at].id}/bid").status()
-    == @lines[at].model.withdraw(name)
+  if @rng.below(3) > 0 { @place_bid(at, name) } else { @withdraw(at, name) }
 }
 
 fn Market.change_limits(edit self) {
@@ -1954,6 +1961,49 @@ test "the server extends tenders as a plain model does" {
 
     market.pass_an_hour()
     for line in market.lines { line.expect_same_ranking_and_reasons() }
+  })
+}
+
+fn Market.times_of_bids(self, name: Str) -> List<Text> {
+  described(@suppliers[name].get("/tenders/1/bids"), "items", ["placed_at"])
+}
+
+// Each term has only two values, so that bids often tie, or go back to what they were.
+test "the server tells a repeated bid from a new one as a plain model does" {
+  set_time_limit(5m)
+  seed = each(0..6)
+  with_server(() => {
+    names = List.filled_by(3, index => "s{index}")
+    var market = Market {
+      rng: random.new(seed),
+      suppliers: Map.of(names, name => (name, supplier(name))),
+    }
+
+    market.publish(buyer("ann"), closes_at: 1, line_count: 1)
+    var offers = names.map(name => {
+      model.Offer { name, pack_size: 1, price: 0, delivery: 0, minimum: 0, capacity: 10 }
+    })
+
+    for _ in 0..30 {
+      edit offer = offers[market.rng.below(offers.size)]
+      match market.rng.below(9) {
+        0 => offer.pack_size = 3 - offer.pack_size
+        1 => offer.price = 1 - offer.price
+        2 => offer.delivery = 1 - offer.delivery
+        3 => offer.minimum = 1 - offer.minimum
+        4 => offer.capacity = 21 - offer.capacity
+        5 => market.withdraw(0, offer.name)
+        else => {}
+      }
+
+      is_standing = market.lines[0].model.offers.has(offer)
+      before = market.times_of_bids(offer.name)
+      market.send(0, offer)
+      expect (market.times_of_bids(offer.name) == before) == is_standing
+    }
+
+    market.pass_an_hour()
+    market.lines[0].expect_same_ranking_and_reasons()
   })
 }
 

@@ -48,6 +48,7 @@ pub fn Line.is_sealed(self) -> Bool { @hour < @closes_at }
 // Each of a supplier's actions returns the HTTP status that it should get.
 pub fn Line.place(edit self, offer: Offer) -> Int {
   if not @is_sealed() { return 409 }
+  if @offers.has(offer) { return 200 }
   @offers.retain(other => other.name != offer.name)
   @offers.push(offer)
   200
