@@ -29,6 +29,7 @@ Each says what the program does today.
 10. A deadline never moves earlier.
 11. An extension loses no bid and changes none.
 12. Nothing is awarded before the tender's deadline, as extended.
+13. Sending a standing bid again changes nothing.
 
 ## Other rules
 
@@ -69,7 +70,7 @@ Each says what the program does today.
 - An award from before ceilings were exact may be above its ceiling, by up to half a millionth a
   unit. It stands with its reasons, and can be answered, but later rounds on its line are exact.
 - Of two bids with exactly the same delivered unit cost, the one placed earlier ranks first, and then
-  the older account's. A bid that's replaced counts as placed anew.
+  the older account's.
 - A share is of each line's `quantity`, rounded down to whole units, and surplus units count toward
   it. The limit holds even if nobody else can cover the line. 100 percent means no limit.
 - A minimum applies to each award. So a winner isn't topped up by less than its minimum, and can't

@@ -55,7 +55,7 @@ Send a token as `Authorization: Bearer …`. A failure is `{"error": …}`, and 
 | `GET /tenders`, `GET /tenders/:id` | Supplier, or its buyer | The list takes `?open=true` or `false`. Only the buyer sees a line's `max_unit_cost` and `max_surplus`. `original_deadline` is the one that the tender was published with |
 | `PATCH /tenders/:id` | Its buyer | Takes a future `deadline` that's no earlier than the current one, and returns the tender. It's 409 `cannot_extend` once there's an award, or anyone but its author could have read a bid. Lines that were opened with no bids are sealed again |
 | `PATCH /lines/:id` | Its buyer | Changes `max_unit_cost`, `max_surplus` or both, and returns the line. A null removes the ceiling. Once the line is opened, a tightening is 409 `cannot_tighten`, and a loosening offers what's uncovered at once |
-| `PUT /lines/:id/bid` | Supplier | Places or replaces a bid: `pack_size`, `pack_price`, `delivery_per_pack` (0), `minimum` (0) and `capacity` |
+| `PUT /lines/:id/bid` | Supplier | Places or replaces a bid: `pack_size`, `pack_price`, `delivery_per_pack` (0), `minimum` (0) and `capacity`. Returns it with its `placed_at`, which breaks ties |
 | `DELETE /lines/:id/bid` | Supplier | Withdraws it |
 | `GET /tenders/:id/bids` | Supplier | The caller's own bids |
 | `GET /lines/:id/ranking` | Its buyer | The bids by delivered unit cost, each with the `constraint` that keeps it from what's uncovered now, or null if nothing is. It's 409 until the line is opened, which is a moment after the deadline, or up to a minute or so on a very large tender |
@@ -69,6 +69,12 @@ Every quantity, pack size, minimum and capacity counts the line's units, up to 1
 has two decimal places, up to 10,000,000. A tender has up to 1,000 lines, and a deadline before the
 year 10000. `GET /tenders` and `GET /awards` return 100 `items` at a time, so pass their `next` as
 `?after=`. To retry a tender or an answer safely, send an `Idempotency-Key` header.
+
+A bid is safe to send again. If its five terms all equal those of the supplier's standing bid, it
+changes nothing, and is 200 with the standing `placed_at`. A term that's left out counts as its
+default. A bid that changes any term, or follows a withdrawal, is placed anew. After the deadline even
+a repeat is 409 `bidding_closed`. An `Idempotency-Key` plays no part in placing a bid, so the last
+request to arrive stands, even if it's a late retry of an earlier bid.
 
 `max_unit_cost` is a ceiling on the exact delivered unit cost, with up to six places and up to
 20,000,000. An equal cost may win. A `delivered_unit_cost` is shown rounded up to six places, so a
@@ -168,6 +174,8 @@ just after the deadline. A *round* is one walk down its ranking, which proposes 
       a flagged tender isn't extended.
     - Only tested: that the lines then stay sealed until the new deadline has really passed, and that a
       new invitation flags the right tenders.
+13. **Sending a standing bid again changes nothing.**
+    - Only tested, since the terms are compared inside a statement.
 
 Only src/tender_box.stet can name the bids' table, and src/main.stet lists the five functions there
 that use it. The compiler checks both, but code that's added to that one file could go around the

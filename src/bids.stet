@@ -24,8 +24,8 @@ fn place(supplier: Supplier, edit tx: Tx, id: Int, terms: Terms) -> OwnBid {
     fail error.bad_request("no whole number of packs lies between the minimum and the capacity")
   }
 
-  tender_box.place(bidding, edit tx, terms)
-  OwnBid { line_id: id, terms: format.Flat(terms), placed_at: bidding.now }
+  placed_at = tender_box.place(bidding, edit tx, terms)
+  OwnBid { line_id: id, terms: format.Flat(terms), placed_at }
 }
 
 fn withdraw(supplier: Supplier, edit tx: Tx, id: Int) {

@@ -2028,6 +2028,15 @@ test "a bid that races the deadline is either refused or ranked" {
   })
 }
 
+test "a bid that's sent several times at once is placed once" {
+  with_server(() => {
+    (tender, sam) = (publish(buyer("ann")), supplier("sam"))
+    replies = simulate(only: [], () => tasks.map_index(3, _ => tender.bid(sam, bid_body("1.00"))))
+    standing = tender.own_bids(sam).json_at("items.0")
+    for reply in replies { expect reply.status() == 200 and reply.body == standing }
+  })
+}
+
 test "a bid that races a new invitation is never left for the admin to read" {
   with_server(() => {
     (ann, sam) = (buyer("ann"), supplier("sam"))

@@ -3,6 +3,7 @@ import error
 import sql { Row }
 import server/db { Tx }
 import server/http { Staff }
+import server/row
 import server/tables
 import ./access { LineFacts, Party, Supplier }
 import ./ranking { Bid }
@@ -111,7 +112,7 @@ fn envelopes(wanted: Wanted) -> sql.Rows<Filed> {
 // ## Writing
 
 // A supplier's permission to place, replace or withdraw its bid on one line.
-pub type Bidding { supplier_id: Int, line_id: Int, pub readonly now: Moment, deadline: Moment }
+pub type Bidding { supplier_id: Int, line_id: Int, now: Moment, deadline: Moment }
   claim @now < @deadline
 
 pub fn check_bidding_is_open(supplier: Supplier, edit tx: Tx, line_id: Int) -> Bidding {
@@ -142,8 +143,10 @@ fn Bidding.own_bid(self) -> sql.Writable<Bids, sql.Everyone> {
   all_bids().restrict_to("line_id = {@line_id} and supplier_id = {@supplier_id}")
 }
 
-pub fn place(bidding: Bidding, edit tx: Tx, terms: Terms) {
-  tx.must_change("""
+// Returns when the bid was placed, which isn't now if it repeats the standing one. Reading that
+// first, in a statement of its own, would make different suppliers' bids conflict.
+pub fn place(bidding: Bidding, edit tx: Tx, terms: Terms) -> Moment {
+  row.required(tx.execute_one<Moment>("""
     insert into {bidding.own_bid()}
       (line_id, supplier_id, pack_size, pack_price, delivery_per_pack, minimum, capacity, placed_at)
     values (
@@ -152,8 +155,14 @@ pub fn place(bidding: Bidding, edit tx: Tx, terms: Terms) {
     on conflict (line_id, supplier_id) do update set
       pack_size = excluded.pack_size, pack_price = excluded.pack_price,
       delivery_per_pack = excluded.delivery_per_pack, minimum = excluded.minimum,
-      capacity = excluded.capacity, placed_at = excluded.placed_at
-    """)
+      capacity = excluded.capacity,
+      placed_at = case
+        when (bid.pack_size, bid.pack_price, bid.delivery_per_pack, bid.minimum, bid.capacity) = (
+          excluded.pack_size, excluded.pack_price, excluded.delivery_per_pack, excluded.minimum,
+          excluded.capacity)
+        then bid.placed_at else excluded.placed_at end
+    returning placed_at
+    """))
 }
 
 pub fn withdraw(bidding: Bidding, edit tx: Tx) {
