@@ -1736,6 +1736,45 @@ test "a bid that changes a term, or follows a withdrawal, is placed anew even un
   })
 }
 
+// ## Telling a supplier that its bids are gone
+
+fn invite_again(id: Int) -> TestClient {
+  with_token("invited", admin().post("/accounts/{id}/invitation", "").text_at("invitation"))
+}
+
+// Replaces the client's token. Returns the time of day of its `sealed_bids_withdrawn_at`, or
+// "null", which has to be the same in that reply and in GET /me.
+fn exchange(edit client: TestClient) -> Text {
+  reply = client.post("/token", "")
+  client = with_token(client.name, reply.text_at("token"))
+  told = reply.json_at("sealed_bids_withdrawn_at")
+  expect client.get("/me").json_at("sealed_bids_withdrawn_at") == told
+  told.trim_prefix(`"2027-03-01T`).first_bytes(5)
+}
+
+test "a supplier is told when a new invitation last withdrew its sealed bids" {
+  with_server(() => {
+    sale = bid_on_sale(due_at_noon(), [bid_body("1.00")])
+    var clients = [sale.bidders[0], supplier("e"), sale.ann]
+    ids = clients.map(client => id_of(client))
+    for edit client in clients { expect exchange(edit client) == "null" }
+
+    skip_to("10:00")
+    var d = invite_again(ids[0]), e = invite_again(ids[1]), ann = invite_again(ids[2])
+    skip_to("10:15")
+    expect exchange(edit d) == "10:00" and exchange(edit e) == "10:00"
+    expect exchange(edit ann) == "null"
+
+    placed = sale.tender.bid(d, bid_body("1.00"))
+    skip_to("10:30")
+    expect exchange(edit d) == "10:00" and sale.tender.own_bids(d).json_at("items.0") == placed.body
+
+    skip_to("11:00")
+    d = invite_again(ids[0])
+    expect exchange(edit d) == "11:00" and exchange(edit e) == "10:00"
+  })
+}
+
 // ## Against a plain model
 
 data ModelLine { id: Int, tender_id: Int, buyer: TestClient, model: model.Line }
