@@ -1775,6 +1775,23 @@ test "a supplier is told when a new invitation last withdrew its sealed bids" {
   })
 }
 
+// The admin may be the one that exchanges the invitation, so the reply mustn't depend on any bid.
+test "every new invitation is told of, whatever became of the supplier's bids" {
+  (has_bid, has_withdrawn) = each((false, false), (true, false), (true, true))
+  (invited_at, was_invited_before) = (each("11:00", "13:00"), each(false, true))
+  with_server(() => {
+    (sale, d) = (bid_on_sale(due_at_noon(), []), supplier("d"))
+    id = id_of(d)
+    if has_bid { expect sale.tender.bid(d, bid_body("1.00")).status() == 200 }
+    if has_withdrawn { expect d.delete("{sale.tender.line}/bid").status() == 204 }
+    if was_invited_before { _ = invite_again(id) }
+
+    skip_to(invited_at)
+    var holder = invite_again(id)
+    expect exchange(edit holder) == invited_at
+  })
+}
+
 // ## Against a plain model
 
 data ModelLine { id: Int, tender_id: Int, buyer: TestClient, model: model.Line }
