@@ -10,7 +10,7 @@ Each says what the program does today.
   sealed again, and its limits may be tightened until it's next opened, since no bid has been seen.
 
 ## Rules that must always hold
-1. Nobody but its author sees a bid before the deadline, or learns that it exists.
+1. Nobody but its author sees a bid before the deadline, or learns that it exists or was withdrawn.
 2. No bid is placed, changed or withdrawn after the deadline.
 3. An award always respects the bidder's minimum, capacity and whole packs.
 4. A line never holds more than its `quantity` plus `max_surplus`, and no supplier gets more than the

@@ -49,8 +49,8 @@ Send a token as `Authorization: Bearer …`. A failure is `{"error": …}`, and 
 |-|-|-|
 | `POST /accounts` | Admin | Takes `name` and `role` (`buyer` or `supplier`), and returns an `invitation` |
 | `POST /accounts/:id/invitation` | Admin | Replaces a lost token with an invitation. This withdraws the account's sealed bids, so that the admin can't read them |
-| `POST /token` | Any account | Exchanges the invitation or token that it's sent with for a new `token`. The old one ends at once, so if the reply is lost, the account needs a new invitation |
-| `GET /me` | Any account | The caller's id, name and role |
+| `POST /token` | Any account | Exchanges the invitation or token that it's sent with for a new `token`, and returns `sealed_bids_withdrawn_at` too. The old one ends at once, so if the reply is lost, the account needs a new invitation |
+| `GET /me` | Any account | The caller's `id`, `name`, `role` and `sealed_bids_withdrawn_at` |
 | `POST /tenders` | Buyer | Takes `title`, `currency`, `deadline`, `max_share_percent`, `answer_hours` (72) and `lines`. A line has `item`, `unit` and `quantity`, and may have its own `max_share_percent`, a `max_unit_cost` (null) and a `max_surplus` (0) |
 | `GET /tenders`, `GET /tenders/:id` | Supplier, or its buyer | The list takes `?open=true` or `false`. Only the buyer sees a line's `max_unit_cost` and `max_surplus`. `original_deadline` is the one that the tender was published with |
 | `PATCH /tenders/:id` | Its buyer | Takes a future `deadline` that's no earlier than the current one, and returns the tender. It's 409 `cannot_extend` once there's an award, or anyone but its author could have read a bid. Lines that were opened with no bids are sealed again |
@@ -75,6 +75,10 @@ changes nothing, and is 200 with the standing `placed_at`. A term that's left ou
 default. A bid that changes any term, or follows a withdrawal, is placed anew. After the deadline even
 a repeat is 409 `bidding_closed`. An `Idempotency-Key` plays no part in placing a bid, so the last
 request to arrive stands, even if it's a late retry of an earlier bid.
+
+`sealed_bids_withdrawn_at` is the time of a supplier's latest new invitation, whether or not it had
+any bids. The supplier has to place again any bid that was still sealed then. It's null for a buyer,
+and for a supplier that has had no new invitation since the service began to record them.
 
 `max_unit_cost` is a ceiling on the exact delivered unit cost, with up to six places and up to
 20,000,000. An equal cost may win. A `delivered_unit_cost` is shown rounded up to six places, so a

@@ -34,29 +34,37 @@ fn add_account(admin: Staff<Text>, edit tx: Tx, new: NewAccount) -> http.Respons
 }
 
 // For a token that was lost or stolen, which stops working. The admin could use the new invitation
-// itself, so the account's sealed bids are withdrawn first.
+// itself, so the account's sealed bids are withdrawn first. For the same reason, a supplier is told
+// when that was whether or not it had any.
 fn invite_again(admin: Staff<Text>, edit tx: Tx, id: Int) -> http.Response {
   tender_box.prepare_for_takeover(admin, edit tx, id)
   invitation = auth.new_token()
   tx.must_change("""
     update {access.all_accounts(admin)}
-    set token_hash = {invitation.hash}, token_version = token_version + 1, is_invited = true
+    set token_hash = {invitation.hash}, token_version = token_version + 1, is_invited = true,
+      sealed_bids_withdrawn_at = case when role = 'supplier' then {Clock.now()}::timestamptz end
     where id = {id}
     """)
   http.json_with_token(201, "invitation", invitation)
 }
 
+data Notice is Row { sealed_bids_withdrawn_at: Moment? }
+Notice is Json { writes_null = true }
+
 // The invitation or the token that the request came with stops working.
 fn replace_token(holder: Holder, edit tx: Tx) -> http.Response {
   token = auth.new_token()
-  tx.must_change("""
+  notice = row.required(tx.execute_one<Notice>("""
     update {access.held_account(holder)}
     set token_hash = {token.hash}, token_version = token_version + 1, is_invited = false
-    where id = {holder.id}
-    """)
-  http.json_with_token(201, "token", token)
+    where id = {holder.id} returning sealed_bids_withdrawn_at
+    """))
+  http.json(201, json.encode(notice)).with_token("token", token)
 }
 
-fn show_own_account(party: Party, edit tx: Tx) -> Account {
-  error.found(tx.find<Account>(access.own_account(party), party.id))
+data OwnAccount is Row { id: Int, name: Text, role: Role, sealed_bids_withdrawn_at: Moment? }
+OwnAccount is Json { writes_null = true }
+
+fn show_own_account(party: Party, edit tx: Tx) -> OwnAccount {
+  error.found(tx.find<OwnAccount>(access.own_account(party), party.id))
 }

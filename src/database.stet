@@ -508,5 +508,9 @@ pub Migrations is db.Schema {
         """,
     ),
     db_rules.drop("what_is_uncovered_is_offered"),
+    db.step(
+      "add_withdrawal_notice",
+      "alter table account add column sealed_bids_withdrawn_at timestamptz",
+    ),
   ]
 }
