@@ -1792,6 +1792,37 @@ test "every new invitation is told of, whatever became of the supplier's bids" {
   })
 }
 
+// ## Retrying a tender
+
+fn publish_under(key: Str, by: TestClient, body: Str = tender_body()) -> Reply {
+  by.with_header("idempotency-key", key).post("/tenders", body)
+}
+
+test "a tender's key outlasts its buyer's token" {
+  with_server(() => {
+    var ann = buyer("ann")
+    (first, old_token) = (publish_under("k", ann), copy ann)
+    _ = exchange(edit ann)
+    retried = publish_under("k", ann)
+    expect retried.status() == 201 and retried.body == first.body
+    expect publish_under("k", old_token).status() == 401
+
+    ann = invite_again(id_of(ann))
+    expect publish_under("k", ann).status() == 403
+    _ = exchange(edit ann)
+    retried_again = publish_under("k", ann)
+    expect retried_again.status() == 201 and retried_again.body == first.body
+
+    other = publish_under("k", ann, tender_body(title: "Nails"))
+    expect other.status() == 409 and other.text_at("code") == "key_reused"
+    expect ann.get("/tenders").int_at("items.size") == 1
+
+    bo = buyer("bo")
+    expect publish_under("k", bo).int_at("id") != first.int_at("id")
+    expect bo.get("/tenders").int_at("items.size") == 1
+  })
+}
+
 // ## Against a plain model
 
 data ModelLine { id: Int, tender_id: Int, buyer: TestClient, model: model.Line }
