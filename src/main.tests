@@ -1823,6 +1823,95 @@ test "a tender's key outlasts its buyer's token" {
   })
 }
 
+data FirstTry { body: Text, reply: Text }
+
+test "whatever happens to an account for a day, each of its keys publishes one tender" {
+  set_time_limit(5m)
+  seed = each(0..5)
+  with_server(() => {
+    (began, closes) = (Clock.now(), "2027-03-02T08:00:00Z")
+    bodies = ["Bolts", "Nails"].map(title => tender_body(title: title).replace(deadline, closes))
+    var rng = random.new(seed), buyers = [buyer("ann"), buyer("bo")]
+    var first_tries = Map<(Int, Text), FirstTry>()
+    for _ in 0..30 {
+      (at, key, body) = (rng.below(2), "k{rng.below(2)}", bodies[rng.below(2)])
+      match rng.below(5) {
+        0 => _ = exchange(edit buyers[at])
+        1 => {
+          buyers[at] = invite_again(id_of(buyers[at]))
+          _ = exchange(edit buyers[at])
+        }
+        2 => skip(30m)
+        3 => _ = buyers[at].patch("/lines/{1 + rng.below(4)}", `{"max_surplus": 5}`)
+        else => {}
+      }
+
+      reply = publish_under(key, buyers[at], body)
+      first = first_tries.get_or_insert((at, key), FirstTry { body, reply: reply.body })
+      if body == first.body {
+        expect reply.status() == 201 and reply.body == first.reply
+      } else {
+        expect reply.status() == 409 and reply.text_at("code") == "key_reused"
+      }
+    }
+
+    // The deadline has passed by then, so the same tender couldn't be published anew.
+    skip(began + 24h - 10s - Clock.now())
+    for (at, key), first in first_tries {
+      expect publish_under(key, buyers[at], first.body).body == first.reply
+    }
+
+    for at, client in buyers {
+      expect client.get("/tenders").int_at("items.size")
+        == first_tries.keys().count(used => used.0 == at)
+    }
+  })
+}
+
+test "a tender that races a new token is published once" {
+  with_server(() => {
+    ann = buyer("ann")
+    retries = simulate(only: [], () => tasks.map_index(2, index => {
+      var client = copy ann
+      if index == 1 { _ = exchange(edit client) }
+      (publish_under("k", client), client)
+    }))
+
+    (first, (second, ann_again)) = (retries[0].0, retries[1])
+    expect second.status() == 201 and (first.status() == 401 or first.body == second.body)
+    expect ann_again.get("/tenders").int_at("items.size") == 1
+  })
+}
+
+test "the admin can't learn of a withdrawn bid by repeating its supplier's key" {
+  has_bid = each(false, true)
+  with_server(() => {
+    (tender, sam) = (publish(buyer("ann")), supplier("sam"))
+    if has_bid { _ = tender.bid(sam, bid_body("1.00")) }
+    expect sam.with_header("idempotency-key", "k").delete("{tender.line}/bid").status()
+      == if has_bid { 204 } else { 404 }
+
+    var impostor = invite_again(id_of(sam))
+    _ = exchange(edit impostor)
+    expect impostor.with_header("idempotency-key", "k").delete("{tender.line}/bid").status() == 404
+  })
+}
+
+// An earlier build filed a key under the account's id and the version of the token that sent it.
+test "after an upgrade, a buyer's keys are filed where its token's earlier ones are" {
+  inserts: List<Sql> = [
+    """
+      insert into account (name, role, token_hash, is_invited, token_version)
+      values ('ann', 'buyer', sha256('third token'), false, 3)
+      """,
+  ]
+  earlier_steps = database.Migrations.steps[..steps_before_exact_ceilings]
+  test_db.run(main, earlier_steps, inserts: inserts, () => {
+    expect publish_under("k", with_token("ann", "third token")).status() == 201
+    expect test_db.rows("select who from acted_once") == [[some("1.3")]]
+  })
+}
+
 // ## Against a plain model
 
 data ModelLine { id: Int, tender_id: Int, buyer: TestClient, model: model.Line }
