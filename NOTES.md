@@ -30,6 +30,7 @@ Each says what the program does today.
 11. An extension loses no bid and changes none.
 12. Nothing is awarded before the tender's deadline, as extended.
 13. Sending a standing bid again changes nothing.
+14. Retrying a tender under its key within a day never publishes it twice.
 
 ## Other rules
 
@@ -38,8 +39,10 @@ Each says what the program does today.
   twice. An account is a buyer or a supplier for good.
 - By a new invitation the admin can take over any account. That withdraws the account's sealed bids,
   but the admin can then read those whose deadlines have passed, and act in the account's name.
-- An idempotency key belongs to the token that sent it. So a retry after the token has changed isn't
-  recognized, and can publish a tender twice.
+- A buyer's idempotency key belongs to its account on every route, and not only in publishing. A
+  supplier's belongs to the token that sent it, since a replayed withdrawal would break rule 1.
+- A buyer's key from before keys belonged to accounts is only recognized if its token was still the
+  current one at that upgrade.
 
 ### Tenders and bids
 - A tender has one currency, and a line has one unit. There's no limit on an account's tenders, and

@@ -68,7 +68,12 @@ Send a token as `Authorization: Bearer …`. A failure is `{"error": …}`, and 
 Every quantity, pack size, minimum and capacity counts the line's units, up to 1,000,000,000. A price
 has two decimal places, up to 10,000,000. A tender has up to 1,000 lines, and a deadline before the
 year 10000. `GET /tenders` and `GET /awards` return 100 `items` at a time, so pass their `next` as
-`?after=`. To retry a tender or an answer safely, send an `Idempotency-Key` header.
+`?after=`.
+
+To retry a tender or an answer safely, send the same bytes under the same `Idempotency-Key` header.
+For a day, a repeat does nothing and gets the first reply, and a different request under that key is
+409 `key_reused`. A buyer's key belongs to its account, whichever of its tokens sends it, so two
+buyers may use the same key. A supplier's key belongs to the token that sent it.
 
 A bid is safe to send again. If its five terms all equal those of the supplier's standing bid, it
 changes nothing, and is 200 with the standing `placed_at`. A term that's left out counts as its
@@ -180,6 +185,8 @@ just after the deadline. A *round* is one walk down its ranking, which proposes 
       new invitation flags the right tenders.
 13. **Sending a standing bid again changes nothing.**
     - Only tested, since the terms are compared inside a statement.
+14. **A retry under its key never publishes a tender twice.**
+    - Only tested, with new tokens, new invitations, restarts, races and lost replies.
 
 Only src/tender_box.stet can name the bids' table, and src/main.stet lists the five functions there
 that use it. The compiler checks both, but code that's added to that one file could go around the

@@ -24,10 +24,17 @@ pub Role is Row
 const account_rank = 0
 pub const admin_rank = 1
 
-data TokenOwner is Row { id: Int, token_version: Int }
+data TokenOwner is Row { id: Int, role: Role, key_series: Int, token_version: Int }
 
-// The admin's token is a setting. Every other is stored, as its hash. A caller's id names the
-// account and which of its tokens was used, as in "7.2".
+// Whose idempotency keys a request's key is among, as in "7.2". A buyer's outlast its tokens. A
+// supplier's don't, or the admin could take its account over and replay the withdrawal of a bid.
+fn TokenOwner.key_owner(self) -> Text {
+  "{@id}.{if @role == :buyer { @key_series } else { @token_version }}"
+}
+
+// The admin's token is a setting. Every other is stored, as its hash. A caller's id is its key
+// owner and which of the account's tokens was used, as in "7.2/5". The library goes by the first
+// part.
 pub fn sign_in(request: http.SignInRequest, admin_token: keys.Key) -> auth.SignIn<Text> {
   proof = auth.verify_key("ADMIN_TOKEN", request.bearer(), admin_token) catch e {
     return auth.key_unavailable(e)
@@ -37,10 +44,14 @@ pub fn sign_in(request: http.SignInRequest, admin_token: keys.Key) -> auth.SignI
     return auth.by_proof_lookup(proof, _ => :found("admin", admin_rank))
   }
 
-  auth.by_hash(request.bearer(), hash => {
-    owner = Accounts.whole().find_by_token<TokenOwner>("token_hash", hash) else return :unknown
-    :found("{owner.id}.{owner.token_version}", account_rank)
-  })
+  auth.by_hash_with_id(
+    request.bearer(),
+    hash => {
+      owner = Accounts.whole().find_by_token<TokenOwner>("token_hash", hash) else return :unknown
+      :found("{owner.key_owner()}/{owner.token_version}", account_rank)
+    },
+    id => id.cut('/').0,
+  )
 }
 
 // ## Callers
@@ -50,8 +61,8 @@ data Standing is Row { id: Int, role: Role, is_invited: Bool, token_version: Int
 // This is read in the request's own transaction, so a new invitation shuts out a write that's
 // already under way.
 fn standing_of(caller: SignedIn<Text>, edit tx: Tx) -> Standing {
-  (account, token_version) = caller.id.cut('.')
-  id = account.to_int() else fail error.forbidden("the admin takes no part in tenders")
+  (key_owner, token_version) = caller.id.cut('/')
+  id = key_owner.cut('.').0.to_int() else fail error.forbidden("the admin takes no part in tenders")
   standing = error.found(tx.find<Standing>(Accounts.rows(), id))
   if token_version?.to_int() != standing.token_version {
     fail error.new(401, "the token has been replaced")
@@ -121,7 +132,7 @@ pub type Accounts {}
 
 Accounts is tables.Shared {
   name = "account"
-  fixed = ["role"]
+  fixed = ["role", "key_series"]
 }
 
 pub fn all_accounts(_: Staff<Text>) -> sql.Writable<Accounts, sql.Everyone> { Accounts.rows() }

@@ -512,5 +512,15 @@ pub Migrations is db.Schema {
       "add_withdrawal_notice",
       "alter table account add column sealed_bids_withdrawn_at timestamptz",
     ),
+
+    // A buyer's idempotency keys are filed under this, which never changes. Earlier ones were filed
+    // under their token's version, so starting from that keeps those of the current token.
+    db.step(
+      "add_key_series",
+      """
+        alter table account add column key_series bigint not null default 1;
+        update account set key_series = token_version
+        """,
+    ),
   ]
 }
