@@ -22,11 +22,13 @@ MOST = 1_000_000_000
 requests_sent = count()
 
 
-def call(token, method, path, body=None, expect=200):
+def call(token, method, path, body=None, expect=200, key=None):
     """Sends the request to each copy of the server in turn."""
     port = PORTS[next(requests_sent) % len(PORTS)]
     connection = http.client.HTTPConnection("127.0.0.1", port, timeout=60)
     headers = {"authorization": f"Bearer {token}", "content-type": "application/json"}
+    if key:
+        headers["idempotency-key"] = key
     connection.request(method, path, None if body is None else json.dumps(body), headers)
     reply = connection.getresponse()
     text = reply.read()
@@ -63,14 +65,14 @@ def rfc3339(seconds):
     return datetime.fromtimestamp(seconds, timezone.utc).isoformat()
 
 
-def publish(buyer, lines, max_share_percent, closes_at):
+def publish(buyer, lines, max_share_percent, closes_at, key=None):
     return call(buyer, "POST", "/tenders", {
         "title": "Stock",
         "currency": "EUR",
         "deadline": rfc3339(closes_at),
         "max_share_percent": max_share_percent,
         "lines": lines,
-    }, 201)
+    }, 201, key)
 
 
 def extend(buyer, tender, closes_at, expect=200):
@@ -139,6 +141,21 @@ def tender_without_bids(buyer):
     assert all(line["state"] == "sealed" for line in report(buyer, tender))
 
 
+def longest_reply():
+    """The tender whose reply has the most bytes is retried. JSON takes six for a control character."""
+    _, buyer = new_account("\x01" * 100, "buyer")
+    line = {
+        "item": "\x01" * 200, "unit": "\x01" * 20,
+        "quantity": MOST // 2, "max_surplus": MOST // 2, "max_unit_cost": 20_000_000,
+    }
+    closes_at = time.time() + 3600
+    first = publish(buyer, [line] * 1000, 100, closes_at, key="k")
+    buyer = call(buyer, "POST", "/token", expect=201)["token"]
+    with timed("retrying 1000 lines with a new token"):
+        assert at_once(lambda _: publish(buyer, [line] * 1000, 100, closes_at, key="k"), range(2)) == [first] * 2
+    assert len(call(buyer, "GET", "/tenders")["items"]) == 1
+
+
 def crowded_line(buyer):
     """Half of the bidders win 10 units each. They all decline at once, so the others win.
 
@@ -201,6 +218,7 @@ servers = [
 try:
     wait_until(lambda: all(is_listening(port) for port in PORTS))
     _, buyer_token = new_account("buyer", "buyer")
+    longest_reply()
     crowded_line(buyer_token)
     largest_tender(buyer_token)
 finally:
