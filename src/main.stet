@@ -50,7 +50,11 @@ fn main() {
     fail config.invalid("ADMIN_TOKEN", "it's under 16 bytes, so it could be guessed")
   }
 
-  http_config = http.Config { max_body: 65_536, staff_role: access.admin_rank }
+  http_config = http.Config {
+    max_body: 65_536,
+    max_kept_response: 2_000_000,  // The largest tender's reply is kept for its retries too.
+    staff_role: access.admin_rank,
+  }
 
   // Check the settings first, since a migration can't be undone.
   http_config.validate(host)
