@@ -1,13 +1,7 @@
 # Notes
 
 ## Open questions
-Each says what the program does today.
-
-- **May a tender be extended once its bids could have been read, if nothing was awarded?** No, it's 409
-  `cannot_extend`. The ticket allows an extension up to the first award, but rule 1 outranks it. A
-  buyer could read every bid under a ceiling of 0, extend, and tell a favorite what to beat.
-- **Does a line that was opened with no bids, and then extended, count as opened for rule 9?** No. It's
-  sealed again, and its limits may be tightened until it's next opened, since no bid has been seen.
+None.
 
 ## Rules that must always hold
 1. Nobody but its author sees a bid before the deadline, or learns that it exists or was withdrawn.
@@ -51,7 +45,9 @@ Each says what the program does today.
   cancel a tender or veto an award.
 - A tender may be extended even after its deadline, until one of its bids could have been read by
   someone but its author. That's once a line with a bid is opened, or once a new invitation has left
-  the admin a bid whose line had yet to be opened. Lines that were opened with no bids are sealed again.
+  the admin a bid whose line had yet to be opened. It's then refused even if nothing was awarded.
+- An extension seals again the lines that were opened with no bids. They no longer count as opened
+  for rule 9, so their limits may be tightened until they're next opened.
 - Repeating a deadline that has passed is 400, since it isn't in the future.
 - A change that names neither limit, or repeats them, is taken. A null `max_surplus` is 400. A change
   that's both out of range and a tightening is 400.

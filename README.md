@@ -12,7 +12,7 @@ NOTES.md has the finer rules.
 `stet release` writes the program to out/. It needs `DATABASE_URL` (Postgres 14 or later) and an
 `ADMIN_TOKEN` of at least 16 bytes, and it listens on `HOST` and `PORT` (127.0.0.1:8080). Any number
 of copies can share the database. Keep their clocks in step with its clock, since each copy takes
-bids and answers by its own. Stop any copy from before limits or extensions before a buyer uses them.
+bids and answers by its own. To upgrade, stop every older copy first: it wouldn't keep the newer rules.
 To try it on a development database:
 
     export ADMIN_TOKEN=$(openssl rand -hex 16)
@@ -122,7 +122,10 @@ just after the deadline. A *round* is one walk down its ranking, which proposes 
    - The database checks: a line starts sealed, and its recorded time of opening isn't before the
      deadline. It's only sealed again if it has no bids and its tender has been extended.
    - Only tested: that the deadline has really passed when a line is opened, that the admin can't read
-     a sealed bid by taking over an account, and that no other reply or refusal gives a bid away.
+     a sealed bid by taking over an account, and that no other reply or refusal gives away a bid or
+     its withdrawal.
+   - Not kept: **the admin may be able to tell, from how long a new invitation takes, that it withdrew
+     bids.**
 2. **Bidding closes at the deadline.**
    - Proved: a supplier places, replaces or withdraws a bid only if the server has found that its
      clock is before the deadline and the line is sealed.
