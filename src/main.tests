@@ -98,23 +98,62 @@ test "a slow request can't carry an old token past a new invitation" {
 
 // ## Tenders
 
-// A scene's clock starts an hour before this.
-const deadline: Str = "2027-03-01T10:00:00Z"
+// A tender as its buyer sends it. By default it's one line of 100 bolts with no limits, which is
+// due an hour after the scene begins. A field that's none is left out.
+data Draft {
+  title: Text = "Fasteners",
+  currency: Text = "EUR",
+  deadline: Text = today_at("10:00"),
+  max_share_percent: Int = 100,
+  answer_hours: Int? = none,
+  lines: List<DraftLine> = [DraftLine {}],
+}
 
-// One line of 100 bolts.
-fn tender_body(max_share: Int = 60, title: Str = "Fasteners") -> Text {
-  """
-    \{"title": "{title}", "currency": "EUR", "deadline": "{deadline}",
-      "max_share_percent": {max_share},
-      "lines": [\{"item": "M8 bolt", "unit": "piece", "quantity": 100}]}
-    """
+data DraftLine {
+  item: Text = "M8 bolt",
+  unit: Text = "piece",
+  quantity: Int = 100,
+  max_share_percent: Int? = none,
+  max_unit_cost: Text? = none,  // as it's written in JSON
+  max_surplus: Int? = none,
+  raw_member: (Text, Text)? = none,  // a name and its JSON, for what the other fields can't express
+}
+
+const nuts = DraftLine { item: "Nut" }
+const oil = DraftLine { item: "Oil", unit: "l", quantity: 7 }
+
+fn Draft.body(self) -> Text {
+  var tender = json.object()
+    .text("title", @title)
+    .text("currency", @currency)
+    .text("deadline", @deadline)
+    .int("max_share_percent", @max_share_percent)
+  if @answer_hours is some(hours) { tender = tender.int("answer_hours", hours) }
+  tender.raw_list("lines", @lines.map(line => line.body())).finish()
+}
+
+fn DraftLine.body(self) -> Text {
+  var line = json.object().text("item", @item).text("unit", @unit).int("quantity", @quantity)
+  if @max_share_percent is some(percent) { line = line.int("max_share_percent", percent) }
+  if @max_unit_cost is some(ceiling) { line = line.raw("max_unit_cost", ceiling) }
+  if @max_surplus is some(units) { line = line.int("max_surplus", units) }
+  if @raw_member is some((name, value)) { line = line.raw(name, value) }
+  line.finish()
+}
+
+fn post_tender(by: TestClient, draft: Draft = Draft {}) -> Reply {
+  by.post("/tenders", draft.body())
+}
+
+fn with_key(client: TestClient, key: Str = "k") -> TestClient {
+  client.with_header("idempotency-key", key)
 }
 
 data Published { path: Text, line: Text }
 
 // Returns the paths of the tender and of its line.
-fn publish(by: TestClient, body: Str = tender_body()) -> Published {
-  reply = by.post("/tenders", body)
+fn publish(by: TestClient, draft: Draft = Draft {}) -> Published {
+  reply = post_tender(by, draft)
   Published { path: "/tenders/{reply.int_at("id")}", line: "/lines/{reply.int_at("lines.0.id")}" }
 }
 
@@ -128,7 +167,7 @@ test "a tender is seen by its buyer and every supplier" {
       == shown.body
     expect bo.get(tender.path).status() == 404 and bo.get("/tenders").int_at("items.size") == 0
     expect admin().get(tender.path).status() == 403
-    expect sam.post("/tenders", tender_body()).status() == 403
+    expect post_tender(sam).status() == 403
 
     expect sam.get("/tenders?open=true").int_at("items.size") == 1
     wait(1h)
@@ -139,8 +178,8 @@ test "a tender is seen by its buyer and every supplier" {
 
 test "a line may have its own share limit" {
   with_server(() => {
-    press = `{"item": "Press", "unit": "piece", "quantity": 1, "max_share_percent": 100}`
-    reply = buyer("ann").post("/tenders", tender_body().replace("[", "[{press}, "))
+    press = DraftLine { item: "Press", quantity: 1, max_share_percent: 100 }
+    reply = post_tender(buyer("ann"), Draft { max_share_percent: 60, lines: [press, DraftLine {}] })
     expect reply.int_at("lines.0.max_share_percent") == 100
     expect reply.int_at("lines.1.max_share_percent") == 60
   })
@@ -149,17 +188,18 @@ test "a line may have its own share limit" {
 test "a tender that could never be awarded is refused" {
   with_server(() => {
     ann = buyer("ann")
-    for (good, bad) in [
-      (deadline, "2027-03-01T08:00:00Z"),
-      ("EUR", "euro"),
-      (": 60", ": 0"),
-      (": 60", ": 101"),
-      (": 100", ": 0"),
-      (": 100", ": 1"),  // 60% of that is less than one.
-      (": 100", ": 1000000001"),
-      (`{"item": "M8 bolt", "unit": "piece", "quantity": 100}`, ""),
+    for bad in [
+      Draft { deadline: today_at("08:00") },
+      Draft { currency: "euro" },
+      Draft { max_share_percent: 0 },
+      Draft { max_share_percent: 101 },
+      Draft { lines: [DraftLine { quantity: 0 }] },
+      // That's under one unit.
+      Draft { max_share_percent: 60, lines: [DraftLine { quantity: 1 }] },
+      Draft { lines: [DraftLine { quantity: 1_000_000_001 }] },
+      Draft { lines: [] },
     ] {
-      expect ann.post("/tenders", tender_body().replace(good, bad)).status() == 400
+      expect post_tender(ann, bad).status() == 400
     }
 
     expect ann.get("/tenders").int_at("items.size") == 0
@@ -170,11 +210,11 @@ test "a deadline after the year 9999 is refused" {
   with_server(() => {
     ann = buyer("ann")
     for far in ["9999-12-31T23:00:00-05:00", "9999-12-31T23:59:60Z", "+012000-01-01T00:00:00Z"] {
-      expect ann.post("/tenders", tender_body().replace(deadline, far)).status() == 400
+      expect post_tender(ann, Draft { deadline: far }).status() == 400
     }
 
     last_moment = "9999-12-31T23:59:59.999999Z"
-    published = ann.post("/tenders", tender_body().replace(deadline, last_moment))
+    published = post_tender(ann, Draft { deadline: last_moment })
     expect published.text_at("deadline") == last_moment
   })
 }
@@ -185,7 +225,7 @@ test "suppliers can read back every deadline that's accepted" (times: [Moment; 8
     for closes in times {
       // time.format clamps a time that RFC 3339 can't write.
       is_writable = time.parse(time.format(closes)) == closes
-      reply = ann.post("/tenders", tender_body().replace("\"{deadline}\"", json.encode(closes)))
+      reply = post_tender(ann, Draft { deadline: json.decode<Text>(json.encode(closes)) })
       expect reply.status() == if is_writable and closes > Clock.now() { 201 } else { 400 }
       if reply.status() == 201 {
         expect time.parse(sam.get("/tenders/{reply.int_at("id")}").text_at("deadline")) == closes
@@ -196,9 +236,9 @@ test "suppliers can read back every deadline that's accepted" (times: [Moment; 8
 
 test "a retry doesn't publish twice, even if a reply is lost" {
   with_server(() => {
-    ann = buyer("ann").with_header("idempotency-key", "k")
-    _ = simulate(only: [:lost_reply], () => ann.post("/tenders", tender_body()))
-    expect ann.post("/tenders", tender_body()).status() == 201
+    ann = with_key(buyer("ann"))
+    _ = simulate(only: [:lost_reply], () => post_tender(ann))
+    expect post_tender(ann).status() == 201
     expect ann.get("/tenders").int_at("items.size") == 1
   })
 }
@@ -275,7 +315,7 @@ test "a sealed bid leaves no trace in the awards and reports of a tender that ha
   set_time_limit(5m)
   two_worlds.run(with_server, worlds => {
     (ann, sam, tia) = (buyer("ann"), supplier("sam"), supplier("tia"))
-    opened = publish(ann, tender_body().replace(deadline, "{Clock.now() + 2s}"))
+    opened = publish(ann, Draft { deadline: "{Clock.now() + 2s}", max_share_percent: 60 })
     sealed = publish(ann)
     _ = opened.bid(sam, bid_body("1.00"))
     _ = opened.bid(tia, bid_body("2.00"))
@@ -299,7 +339,7 @@ test "the admin can't read a sealed bid by taking over its account" {
   with_server(() => {
     (ann, sam, tia) = (buyer("ann"), supplier("sam"), supplier("tia"))
     closed = publish(ann)
-    sealed = publish(ann, tender_body().replace(deadline, "2027-03-02T10:00:00Z"))
+    sealed = publish(ann, Draft { deadline: "2027-03-02T10:00:00Z" })
     for tender in [closed, sealed] {
       for bidder in [sam, tia] { expect tender.bid(bidder, bid_body("2.00")).status() == 200 }
     }
@@ -341,7 +381,7 @@ fn refusal_of_all(statements: [Sql]) -> Text? {
 test "the buyer sees the bids ranked, but only after the deadline" {
   with_server(() => {
     (ann, bo, sam, tia) = (buyer("ann"), buyer("bo"), supplier("sam"), supplier("tia"))
-    tender = publish(ann)
+    tender = publish(ann, Draft { max_share_percent: 60 })
     _ = tender.bid(
       sam,
       `{"pack_size": 10, "pack_price": 9, "delivery_per_pack": 3, "capacity": 50}`,
@@ -367,7 +407,7 @@ test "bidding closes at the deadline, even if the line has yet to be opened" {
   with_server(() => {
     (ann, sam, tia) = (buyer("ann"), supplier("sam"), supplier("tia"))
     closes = Clock.now() + 5s
-    tender = publish(ann, tender_body().replace(deadline, "{closes}"))
+    tender = publish(ann, Draft { deadline: "{closes}" })
     hold_up_rounds()
     wait(closes - Clock.now() - 200ms)
     placed = tender.bid(sam, bid_body("2.00"))
@@ -391,7 +431,7 @@ test "bidding closes at the deadline, even if the line has yet to be opened" {
 test "a replaced bid keeps none of its old terms, and loses its place in a tie" {
   with_server(() => {
     (ann, sam, tia) = (buyer("ann"), supplier("sam"), supplier("tia"))
-    tender = publish(ann)
+    tender = publish(ann, Draft { max_share_percent: 60 })
     _ = tender.bid(
       sam,
       `{"pack_size": 4, "pack_price": 1, "delivery_per_pack": 2, "minimum": 8, "capacity": 90}`,
@@ -412,7 +452,7 @@ test "a replaced bid keeps none of its old terms, and loses its place in a tie" 
 
 test "the database opens no line early, and freezes the bids on one that's open" {
   with_server(() => {
-    tender = publish(buyer("ann"))
+    tender = publish(buyer("ann"), Draft { max_share_percent: 60 })
 
     // This wins nothing, so no award's foreign key holds it in place.
     _ = tender.bid(supplier("sam"), bid_body("1.00", minimum: 61))
@@ -434,7 +474,7 @@ test "the database lets no bid be moved onto a line that's open" {
   with_server(() => {
     ann = buyer("ann")
     _ = publish(ann)
-    later = publish(ann, tender_body().replace(deadline, "2027-03-02T10:00:00Z"))
+    later = publish(ann, Draft { deadline: "2027-03-02T10:00:00Z", max_share_percent: 60 })
     _ = later.bid(supplier("sam"), bid_body("1.00", minimum: 61))
     skip(1h)
     expect refusal("update bid set line_id = 1") == "bid_keeps_its_line_and_author"
@@ -458,7 +498,7 @@ data Contest {
 fn bid_on_contest(name: Str = "") -> Contest {
   ann = buyer("ann{name}")
   contest = Contest {
-    tender: publish(ann),
+    tender: publish(ann, Draft { max_share_percent: 60 }),
     ann,
     sam: supplier("sam{name}"),
     tia: supplier("tia{name}"),
@@ -524,10 +564,7 @@ test "awards are proposed at the deadline, and name what ruled out each cheaper 
 test "an award, a ranking and a report say who and what each of their rows is about" {
   with_server(() => {
     // This keeps the ids of the contest's tender and line apart.
-    _ = publish(
-      buyer("bo"),
-      tender_body().replace("[", `[{"item": "Oil", "unit": "l", "quantity": 7}, `),
-    )
+    _ = publish(buyer("bo"), Draft { lines: [oil, DraftLine {}] })
     contest = opened_contest()
     (ann, tender) = (contest.ann, contest.tender)
     award = ann.get(award_of(contest.vic))
@@ -549,7 +586,7 @@ test "an award, a ranking and a report say who and what each of their rows is ab
 test "an award lists only the bids that were passed over on its own line" {
   with_server(() => {
     contest = bid_on_contest()
-    other = publish(contest.ann)
+    other = publish(contest.ann, Draft { max_share_percent: 60 })
     _ = other.bid(contest.uma, bid_body("1.00", capacity: 5))
     _ = other.bid(contest.tia, bid_body("2.00"))
     skip(1h)
@@ -656,7 +693,7 @@ test "the database ranks as the service does, even at the least difference in co
   with_server(() => {
     (ann, sam, tia, uma) = (buyer("ann"), supplier("sam"), supplier("tia"), supplier("uma"))
     most = 1_000_000_000
-    tender = publish(ann, tender_body(100).replace(`"quantity": 100`, "\"quantity\": {most}"))
+    tender = publish(ann, Draft { lines: [DraftLine { quantity: most }] })
     _ = tender.bid(uma, bid_body("9999999.98", pack_size: most - 1, capacity: most))
     _ = tender.bid(tia, bid_body("9999999.99", pack_size: most, capacity: most))
     _ = tender.bid(sam, bid_body("9999999.98", pack_size: most - 1, capacity: most))
@@ -806,7 +843,7 @@ test "a late answer is refused, even if the award has yet to be marked as lapsed
 test "each award has the buyer's time to answer, from when it's proposed" {
   with_server(() => {
     (ann, sam, tia, uma) = (buyer("ann"), supplier("sam"), supplier("tia"), supplier("uma"))
-    tender = publish(ann, tender_body(50).replace(`"lines"`, `"answer_hours": 2, "lines"`))
+    tender = publish(ann, Draft { max_share_percent: 50, answer_hours: 2 })
     for bidder in [sam, tia, uma] { _ = tender.bid(bidder, bid_body("1.00")) }
     skip(1h)
     expect ann.get(award_of(sam)).text_at("answer_by").starts_with("2027-03-01T12:00:0")
@@ -848,39 +885,32 @@ test "the report follows a line until nothing more can be covered" {
 test "each line is awarded by itself, and one with no bids is uncovered" {
   with_server(() => {
     (ann, sam) = (buyer("ann"), supplier("sam"))
-    others = `{"item": "Nut", "unit": "piece", "quantity": 50}, {"item": "Oil", "unit": "l", "quantity": 7}`
-    tender = publish(ann, tender_body(100).replace("[", "[{others}, "))
+    tender = publish(ann, Draft { lines: [DraftLine { ..nuts, quantity: 50 }, oil, DraftLine {}] })
     for line_id in [1, 3] {
       _ = sam.put("/lines/{line_id}/bid", bid_body("1.00", capacity: 70))
     }
 
     skip(1h)
-    nuts = sam.get("/awards?line_id=1").int_at("items.0.id")
-    expect answer(sam, "/awards/{nuts}", 50).status() == 200
+    for_nuts = sam.get("/awards?line_id=1").int_at("items.0.id")
+    expect answer(sam, "/awards/{for_nuts}", 50).status() == 200
     expect tender.coverage(ann) == ["covered 50 0 0", "short 0 0 7", "awaiting_answers 0 70 30"]
 
     // The report isn't final until every line is.
     expect ann.get("{tender.path}/report").json_at("is_final") == "false"
-    bolts = sam.get("/awards?line_id=3").int_at("items.0.id")
-    expect answer(sam, "/awards/{bolts}", 70).status() == 200
+    for_bolts = sam.get("/awards?line_id=3").int_at("items.0.id")
+    expect answer(sam, "/awards/{for_bolts}", 70).status() == 200
     expect ann.get("{tender.path}/report").json_at("is_final") == "true"
   })
 }
 
 // ## A line's limits
 
-// One line of bolts, with these members added to it.
-fn limited_body(limits: Str, max_share: Int = 100, quantity: Int = 100) -> Text {
-  members = if limits.is_empty() { "{quantity}" } else { "{quantity}, {limits}" }
-  tender_body(max_share).replace(`"quantity": 100`, "\"quantity\": {members}")
-}
-
 // Ann's line, and its bidders, who are named a, b, c and d.
 data Sale { tender: Published, ann: TestClient, bidders: List<TestClient> }
 
-fn bid_on_sale(body: Str, bids: [Text]) -> Sale {
+fn bid_on_sale(draft: Draft, bids: [Text]) -> Sale {
   ann = buyer("ann")
-  var sale = Sale { tender: publish(ann, body), ann, bidders: [] }
+  var sale = Sale { tender: publish(ann, draft), ann, bidders: [] }
   for at, bid in bids {
     sale.bidders.push(supplier(["a", "b", "c", "d"][at]))
     expect sale.tender.bid(sale.bidders[at], bid).status() == 200
@@ -889,8 +919,8 @@ fn bid_on_sale(body: Str, bids: [Text]) -> Sale {
   sale
 }
 
-fn opened_sale(body: Str, bids: [Text]) -> Sale {
-  sale = bid_on_sale(body, bids)
+fn opened_sale(draft: Draft, bids: [Text]) -> Sale {
+  sale = bid_on_sale(draft, bids)
   skip(1h)
   sale
 }
@@ -929,7 +959,7 @@ fn Sale.costs(self) -> Text {
 test "the last pack may go over, by no more than the surplus" {
   max_surplus = each(0, 19, 20, 50)
   with_server(() => {
-    sale = opened_sale(limited_body("\"max_surplus\": {max_surplus}"), [
+    sale = opened_sale(Draft { lines: [DraftLine { max_surplus }] }, [
       bid_body("30.00", pack_size: 30),
       bid_body("2.00"),
     ])
@@ -945,10 +975,10 @@ test "the last pack may go over, by no more than the surplus" {
 }
 
 test "surplus units count toward a capacity and a share" {
-  (capacity, max_surplus, max_share, constraint) =
+  (capacity, max_surplus, max_share_percent, constraint) =
     each((110, 20, 100, "capacity"), (1000, 50, 99, "share_limit"))
   with_server(() => {
-    sale = opened_sale(limited_body("\"max_surplus\": {max_surplus}", max_share), [
+    sale = opened_sale(Draft { max_share_percent, lines: [DraftLine { max_surplus }] }, [
       bid_body("30.00", pack_size: 30, capacity: capacity),
       bid_body("2.00"),
     ])
@@ -958,7 +988,7 @@ test "surplus units count toward a capacity and a share" {
 
 test "only the shortfall below the quantity is passed on" {
   with_server(() => {
-    sale = opened_sale(limited_body(`"max_surplus": 20`), [
+    sale = opened_sale(Draft { lines: [DraftLine { max_surplus: 20 }] }, [
       bid_body("0.50", capacity: 15),
       bid_body("50.00", pack_size: 50),
       bid_body("2.00"),
@@ -976,7 +1006,7 @@ test "only the shortfall below the quantity is passed on" {
 
 // Only A's and B's bids are within the ceiling, and B's is just at it.
 fn capped_sale() -> Sale {
-  opened_sale(limited_body(`"max_unit_cost": 4.10`), [
+  opened_sale(Draft { lines: [DraftLine { max_unit_cost: "4.10" }] }, [
     bid_body("4.00", capacity: 20),
     `{"pack_size": 10, "pack_price": 40.00, "delivery_per_pack": 1.00, "capacity": 10}`,
     bid_body("4.50", capacity: 50),
@@ -1018,7 +1048,7 @@ test "the ceiling goes by the exact cost, in the service and in the database" {
     ("0.00", 3, "0", true),
   )
   with_server(() => {
-    sale = bid_on_sale(limited_body("\"max_unit_cost\": {ceiling}", quantity: 96), [
+    sale = bid_on_sale(Draft { lines: [DraftLine { quantity: 96, max_unit_cost: ceiling }] }, [
       bid_body(price, pack_size: pack_size),
     ])
     hold_up_rounds()
@@ -1036,15 +1066,16 @@ test "a supplier can't tell what a line's limits are" {
   set_time_limit(5m)
   two_worlds.run(with_server, worlds => {
     (ann, sam, tia) = (buyer("ann"), supplier("sam"), supplier("tia"))
-    soon = "{Clock.now() + 2s}"
-    publish_with = [`"max_unit_cost": 1.50, "max_surplus": 7`, `"max_unit_cost": 1.75`].map(
-      limits => limited_body(limits).replace(deadline, soon)
-    )
+    closes = Clock.now() + 2s
+    drafts = [
+      DraftLine { max_unit_cost: "1.50", max_surplus: 7 },
+      DraftLine { max_unit_cost: "1.75" },
+    ].map(line => Draft { deadline: "{closes}", lines: [line] })
     _ = worlds.secretly_either(
       owner: ann,
       outsiders: [sam, tia],
-      () => ann.post("/tenders", publish_with[0]),
-      () => ann.post("/tenders", publish_with[1]),
+      () => post_tender(ann, drafts[0]),
+      () => post_tender(ann, drafts[1]),
     )
     for bidder in [sam, tia] {
       expect bidder.put("/lines/1/bid", bid_body("1.60")).status() == 200
@@ -1075,31 +1106,35 @@ test "the ranking says what stops each bid now, and an award what did then" {
 
 test "a share of 100 percent is never named as a constraint" {
   with_server(() => {
-    sale = opened_sale(limited_body(""), [bid_body("30.00", pack_size: 30)])
+    sale = opened_sale(Draft {}, [bid_body("30.00", pack_size: 30)])
     expect sale.awards() == ["a 90 1"] and sale.constraints() == ["whole_packs"]
   })
 }
 
-const limits_out_of_range: [Str] = [
-  `"max_surplus": -1`,
-  `"max_surplus": 999999901`,
-  `"max_surplus": 1.5`,
-  `"max_surplus": null`,
-  `"max_surplas": 1`,
-  `"max_unit_cost": 0.1234567`,
-  `"max_unit_cost": -0.000001`,
-  `"max_unit_cost": 20000000.000001`,
+const limits_out_of_range: [(Str, Str)] = [
+  ("max_surplus", "-1"),
+  ("max_surplus", "999999901"),
+  ("max_surplus", "1.5"),
+  ("max_surplus", "null"),
+  ("max_surplas", "1"),
+  ("max_unit_cost", "0.1234567"),
+  ("max_unit_cost", "-0.000001"),
+  ("max_unit_cost", "20000000.000001"),
 ]
 
 test "a limit that's out of range isn't published" {
   with_server(() => {
     ann = buyer("ann")
-    for bad in limits_out_of_range {
-      expect ann.post("/tenders", limited_body(bad)).status() == 400
+    for (name, value) in limits_out_of_range {
+      expect post_tender(ann, Draft { lines: [DraftLine { raw_member: (name, value) }] }).status()
+        == 400
     }
 
     expect ann.get("/tenders").int_at("items.size") == 0
-    most = ann.post("/tenders", limited_body(`"max_unit_cost": 20000000, "max_surplus": 999999900`))
+    most = post_tender(ann, Draft {
+      lines: [DraftLine { max_unit_cost: "20000000", max_surplus: 999999900 }],
+    })
+
     expect described(most, "lines", ["max_unit_cost", "max_surplus"])
       == ["20000000.000000 999999900"]
   })
@@ -1107,7 +1142,7 @@ test "a limit that's out of range isn't published" {
 
 test "the database refuses a round that misuses the surplus" {
   with_server(() => {
-    _ = bid_on_sale(limited_body(`"max_surplus": 50`), [
+    _ = bid_on_sale(Draft { lines: [DraftLine { max_surplus: 50 }] }, [
       bid_body("30.00", pack_size: 30),
       bid_body("2.00"),
     ])
@@ -1165,9 +1200,10 @@ test "a loosening reopens a short line, and a tightening changes nothing" {
 test "until a line is opened, its limits may be lowered" {
   is_lowered = each(false, true)
   with_server(() => {
-    sale = bid_on_sale(limited_body(`"max_unit_cost": 0.333334, "max_surplus": 9`, quantity: 99), [
-      bid_body("1.00", pack_size: 3),
-    ])
+    sale = bid_on_sale(
+      Draft { lines: [DraftLine { quantity: 99, max_unit_cost: "0.333334", max_surplus: 9 }] },
+      [bid_body("1.00", pack_size: 3)],
+    )
     if is_lowered {
       expect sale.change(`{"max_unit_cost": 0.333333, "max_surplus": 0}`).status() == 200
     }
@@ -1183,7 +1219,7 @@ test "until a line is opened, its limits may be lowered" {
 
 test "a surplus makes room for a minimum, and the line is then covered" {
   with_server(() => {
-    sale = opened_sale(limited_body(""), [
+    sale = opened_sale(Draft {}, [
       bid_body("1.00", capacity: 90),
       bid_body("10.00", pack_size: 5, minimum: 22),
     ])
@@ -1198,12 +1234,15 @@ test "a surplus makes room for a minimum, and the line is then covered" {
 
 test "only its buyer changes a line, and only its limits, within their ranges" {
   with_server(() => {
-    sale = bid_on_sale(limited_body(`"max_surplus": 3`), [bid_body("1.00")])
+    sale = bid_on_sale(Draft { lines: [DraftLine { max_surplus: 3 }] }, [bid_body("1.00")])
     (line, body) = (sale.tender.line, `{"max_surplus": 5}`)
     expect sale.bidders[0].patch(line, body).status() == 403
     expect buyer("bo").patch(line, body).status() == 404
     expect sale.ann.patch("/lines/99", body).status() == 404
-    for bad in limits_out_of_range { expect sale.change("\{{bad}}").status() == 400 }
+    for (name, value) in limits_out_of_range {
+      expect sale.change(json.object().raw(name, value).finish()).status() == 400
+    }
+
     for bad in [`{"quantity": 5}`, "null", "[]"] { expect sale.change(bad).status() == 400 }
     expect sale.limits() == "null 3"
   })
@@ -1240,7 +1279,7 @@ test "a tightening that races the opening is either refused or obeyed" {
   delay = each(-20ms, 0ms, 20ms, 2s)
   with_server(() => {
     closes = Clock.now() + 2s
-    sale = bid_on_sale(limited_body("").replace(deadline, "{closes}"), [bid_body("2.00")])
+    sale = bid_on_sale(Draft { deadline: "{closes}" }, [bid_body("2.00")])
     wait(closes - Clock.now() + delay)
     status = sale.change(`{"max_unit_cost": 1}`).status()
     wait(3s)
@@ -1291,7 +1330,7 @@ fn Sale.priced_awards(self) -> List<Text> {
 test "only a free bid wins under a ceiling of 0" {
   with_server(() => {
     most = 1_000_000_000
-    sale = opened_sale(limited_body(`"max_unit_cost": 0`, quantity: most), [
+    sale = opened_sale(Draft { lines: [DraftLine { quantity: most, max_unit_cost: "0" }] }, [
       bid_body("0.40", pack_size: 1_000_000, capacity: most),
       bid_body("0.00", capacity: 10),
     ])
@@ -1306,10 +1345,13 @@ test "only a free bid wins under a ceiling of 0" {
 
 test "the least delivery charge can put a bid above the ceiling" {
   with_server(() => {
-    sale = opened_sale(limited_body(`"max_unit_cost": 0.000012`, quantity: 25_000_000), [
-      `{"pack_size": 1000000, "pack_price": 12.00, "delivery_per_pack": 0.49, "capacity": 25000000}`,
-      bid_body("12.00", pack_size: 1_000_000, capacity: 10_000_000),
-    ])
+    sale = opened_sale(
+      Draft { lines: [DraftLine { quantity: 25_000_000, max_unit_cost: "0.000012" }] },
+      [
+        `{"pack_size": 1000000, "pack_price": 12.00, "delivery_per_pack": 0.49, "capacity": 25000000}`,
+        bid_body("12.00", pack_size: 1_000_000, capacity: 10_000_000),
+      ],
+    )
     expect sale.priced_awards() == ["b 10000000 0.000012 120.00"]
     expect sale.ranking() == ["b 0.000012", "a 0.000013"]
 
@@ -1320,7 +1362,7 @@ test "the least delivery charge can put a bid above the ceiling" {
 
 test "a ceiling that's copied from the ranking admits that bid" {
   with_server(() => {
-    sale = opened_sale(limited_body(`"max_unit_cost": 0.333333`, quantity: 99), [
+    sale = opened_sale(Draft { lines: [DraftLine { quantity: 99, max_unit_cost: "0.333333" }] }, [
       bid_body("1.00", pack_size: 3),
     ])
     expect sale.awards().is_empty()
@@ -1379,14 +1421,7 @@ fn moment_at(time_of_day: Str) -> Moment {
 
 fn skip_to(time_of_day: Str) { skip(moment_at(time_of_day) - Clock.now()) }
 
-fn due_at_noon(limits: Str = "") -> Text {
-  limited_body(limits).replace(deadline, today_at("12:00"))
-}
-
-// Lines 1 and 2, of which only the second has these limits.
-fn two_lines_due_at_noon(limits: Str = "") -> Text {
-  due_at_noon(limits).replace("[", `[{"item": "Nut", "unit": "piece", "quantity": 100}, `)
-}
+const noon = today_at("12:00")
 
 fn extension(to: Str) -> Text { json.object().text("deadline", to).finish() }
 
@@ -1411,7 +1446,7 @@ fn is_too_late(reply: Reply) -> Bool {
 
 test "an extension keeps the bidding open, and suppliers see that the date has moved" {
   with_server(() => {
-    sale = bid_on_sale(due_at_noon(), [bid_body("2.00")])
+    sale = bid_on_sale(Draft { deadline: noon }, [bid_body("2.00")])
     (tender, b) = (sale.tender, supplier("b"))
     skip_to("11:00")
     extended = sale.extend("14:00")
@@ -1438,7 +1473,7 @@ test "an extension keeps the bidding open, and suppliers see that the date has m
 test "bids keep their place in a tie, however often the deadline is extended" {
   with_server(() => {
     // B's account is the older, so only the times put A first.
-    (b, sale) = (supplier("b"), bid_on_sale(due_at_noon(), [bid_body("1.00")]))
+    (b, sale) = (supplier("b"), bid_on_sale(Draft { deadline: noon }, [bid_body("1.00")]))
     placed = sale.tender.own_bids(sale.bidders[0]).body
     skip_to("10:30")
     expect sale.tender.bid(b, bid_body("1.00")).status() == 200
@@ -1455,10 +1490,10 @@ test "bids keep their place in a tie, however often the deadline is extended" {
 
 test "an extension covers every line of its tender, and no other tender" {
   with_server(() => {
-    sale = bid_on_sale(two_lines_due_at_noon(), [bid_body("2.00")])
+    sale = bid_on_sale(Draft { deadline: noon, lines: [nuts, DraftLine {}] }, [bid_body("2.00")])
     (ann, a) = (sale.ann, sale.bidders[0])
     expect a.put("/lines/2/bid", bid_body("2.00")).status() == 200
-    other = publish(ann, due_at_noon())
+    other = publish(ann, Draft { deadline: noon })
     skip_to("11:00")
     expect sale.extend("14:00").status() == 200
 
@@ -1478,7 +1513,10 @@ test "an extension covers every line of its tender, and no other tender" {
 
 test "an extension keeps a line's limits, which may be lowered until the new deadline" {
   with_server(() => {
-    sale = bid_on_sale(due_at_noon(`"max_unit_cost": 5.00, "max_surplus": 7`), [bid_body("4.00")])
+    sale = bid_on_sale(
+      Draft { deadline: noon, lines: [DraftLine { max_unit_cost: "5.00", max_surplus: 7 }] },
+      [bid_body("4.00")],
+    )
     skip_to("11:00")
     expect described(sale.extend("14:00"), "lines", ["max_unit_cost", "max_surplus"])
       == ["5.000000 7"]
@@ -1491,7 +1529,7 @@ test "an extension keeps a line's limits, which may be lowered until the new dea
 
 test "only its buyer changes a tender, and only its deadline, to one that's no earlier" {
   with_server(() => {
-    sale = bid_on_sale(due_at_noon(), [bid_body("1.00")])
+    sale = bid_on_sale(Draft { deadline: noon }, [bid_body("1.00")])
     (path, later) = (sale.tender.path, extension(today_at("14:00")))
     skip_to("11:00")
     expect deadlines_in(sale.extend("12:00")) == "12:00 12:00"
@@ -1504,7 +1542,7 @@ test "only its buyer changes a tender, and only its deadline, to one that's no e
       extension("+010000-01-01T00:00:00Z"),
       `{"deadline": null}`,
       `{}`,
-      later.replace("}", `, "title": "Nails"}`),
+      `{"deadline": "2027-03-01T14:00:00Z", "title": "Nails"}`,
     ] {
       expect sale.ann.patch(path, bad).status() == 400
     }
@@ -1520,7 +1558,7 @@ test "only its buyer changes a tender, and only its deadline, to one that's no e
 
 test "after the first award it's too late to extend, even if that's declined" {
   with_server(() => {
-    sale = bid_on_sale(due_at_noon(), [bid_body("1.00")])
+    sale = bid_on_sale(Draft { deadline: noon }, [bid_body("1.00")])
     skip_to("12:30")
     expect sale.awards() == ["a 100 1"] and is_too_late(sale.extend("14:00"))
     for past in ["12:15", "12:00"] { expect sale.extend(past).status() == 400 }
@@ -1531,7 +1569,9 @@ test "after the first award it's too late to extend, even if that's declined" {
 
 test "a buyer that could read the bids can't extend, even if none has won" {
   with_server(() => {
-    sale = bid_on_sale(due_at_noon(`"max_unit_cost": 0`), [bid_body("1.00")])
+    sale = bid_on_sale(Draft { deadline: noon, lines: [DraftLine { max_unit_cost: "0" }] }, [
+      bid_body("1.00"),
+    ])
     skip_to("12:30")
     expect sale.awards().is_empty() and sale.constraints() == ["price_ceiling"]
     expect is_too_late(sale.extend("14:00")) and sale.deadlines() == "12:00 12:00"
@@ -1541,7 +1581,7 @@ test "a buyer that could read the bids can't extend, even if none has won" {
 
 test "a tender that was opened with no bids is sealed again by an extension" {
   with_server(() => {
-    sale = bid_on_sale(two_lines_due_at_noon(), [])
+    sale = bid_on_sale(Draft { deadline: noon, lines: [nuts, DraftLine {}] }, [])
     (ann, tender, a) = (sale.ann, sale.tender, supplier("a"))
     skip_to("12:30")
     expect tender.coverage(ann) == ["short 0 0 100", "short 0 0 100"]
@@ -1565,7 +1605,8 @@ test "a tender that was opened with no bids is sealed again by an extension" {
 test "one opened bid on any line stops an extension, but a bid that's still sealed doesn't" {
   is_second_opened = each(false, true)
   with_server(() => {
-    sale = bid_on_sale(two_lines_due_at_noon(`"max_unit_cost": 0`), [])
+    sale =
+      bid_on_sale(Draft { deadline: noon, lines: [nuts, DraftLine { max_unit_cost: "0" }] }, [])
     a = supplier("a")
     placed = a.put("/lines/2/bid", bid_body("1.00"))
     if not is_second_opened {
@@ -1585,8 +1626,8 @@ test "one opened bid on any line stops an extension, but a bid that's still seal
 test "an overdue tender that has yet to be opened is extended, unless the admin could read a bid" {
   is_taken_over = each(false, true)
   with_server(() => {
-    sale = bid_on_sale(due_at_noon(), [bid_body("1.00")])
-    (other, b) = (publish(sale.ann, due_at_noon()), supplier("b"))
+    sale = bid_on_sale(Draft { deadline: noon }, [bid_body("1.00")])
+    (other, b) = (publish(sale.ann, Draft { deadline: noon }), supplier("b"))
     expect other.bid(b, bid_body("2.00")).status() == 200
     hold_up_rounds()
     skip_to("12:30")
@@ -1608,7 +1649,7 @@ test "an overdue tender that has yet to be opened is extended, unless the admin 
 
 test "a new invitation withdraws a bid until the new deadline, and doesn't stop an extension" {
   with_server(() => {
-    sale = bid_on_sale(due_at_noon(), [bid_body("1.00"), bid_body("2.00")])
+    sale = bid_on_sale(Draft { deadline: noon }, [bid_body("1.00"), bid_body("2.00")])
     expect sale.extend("14:00").status() == 200
     skip_to("13:00")
     impostor = accept("impostor", admin().post("/accounts/{id_of(sale.bidders[0])}/invitation", ""))
@@ -1621,7 +1662,7 @@ test "a new invitation withdraws a bid until the new deadline, and doesn't stop 
 
 test "an extension that races a new invitation never leaves the admin a sealed bid" {
   with_server(() => {
-    sale = bid_on_sale(due_at_noon(), [bid_body("1.00")])
+    sale = bid_on_sale(Draft { deadline: noon }, [bid_body("1.00")])
     path = "/accounts/{id_of(sale.bidders[0])}/invitation"
     hold_up_rounds()
     skip_to("12:30")
@@ -1642,7 +1683,7 @@ const forged_extension: Sql = """
 
 test "the database only moves a deadline later, and opens no line before it" {
   with_server(() => {
-    sale = bid_on_sale(due_at_noon(), [bid_body("1.00")])
+    sale = bid_on_sale(Draft { deadline: noon }, [bid_body("1.00")])
     expect refusal("update tender set deadline = deadline + interval '1 hour'")
       == "original_deadline_is_kept"
     expect sale.extend("14:00").status() == 200
@@ -1683,8 +1724,8 @@ test "a tender from before there were extensions has its own deadline as the ori
 test "a bid that's sent again keeps its time, and its place in a tie" {
   with_server(() => {
     // B's account is the older, so only the times put A first.
-    (b, sale, a) = (supplier("b"), bid_on_sale(due_at_noon(), []), supplier("a"))
-    (tender, keyed) = (sale.tender, a.with_header("idempotency-key", "k"))
+    (b, sale, a) = (supplier("b"), bid_on_sale(Draft { deadline: noon }, []), supplier("a"))
+    (tender, keyed) = (sale.tender, with_key(a))
     body = `{"pack_size": 1, "pack_price": 1.00, "capacity": 1000}`
     skip_to("10:00")
     placed = tender.bid(keyed, body)
@@ -1695,7 +1736,10 @@ test "a bid that's sent again keeps its time, and its place in a tie" {
     skip_to("11:00")
     under_key = tender.bid(keyed, body)
     skip_to("11:30")
-    with_defaults = tender.bid(a, body.replace("}", `, "minimum": 0, "delivery_per_pack": 0}`))
+    with_defaults = tender.bid(
+      a,
+      `{"pack_size": 1, "pack_price": 1.00, "capacity": 1000, "minimum": 0, "delivery_per_pack": 0}`,
+    )
     for again in [under_key, with_defaults] {
       expect again.status() == 200 and again.body == placed.body
     }
@@ -1711,10 +1755,9 @@ test "a bid that's sent again keeps its time, and its place in a tie" {
 
 test "a bid that changes a term, or follows a withdrawal, is placed anew even under its key" {
   with_server(() => {
-    nuts = `{"item": "Nut", "unit": "piece", "quantity": 100}`
-    sale = bid_on_sale(due_at_noon().replace("[", "[{nuts}, {nuts}, "), [])
+    sale = bid_on_sale(Draft { deadline: noon, lines: [nuts, nuts, DraftLine {}] }, [])
     (a, b) = (supplier("a"), supplier("b"))
-    keyed = a.with_header("idempotency-key", "k")
+    keyed = with_key(a)
     for (time_of_day, bidder) in [("10:00", keyed), ("10:30", b)] {
       skip_to(time_of_day)
       for id in 1..=3 {
@@ -1754,7 +1797,7 @@ fn exchange(edit client: TestClient) -> Text {
 
 test "a supplier is told when a new invitation last withdrew its sealed bids" {
   with_server(() => {
-    sale = bid_on_sale(due_at_noon(), [bid_body("1.00")])
+    sale = bid_on_sale(Draft { deadline: noon }, [bid_body("1.00")])
     var clients = [sale.bidders[0], supplier("e"), sale.ann]
     ids = clients.map(client => id_of(client))
     for edit client in clients { expect exchange(edit client) == "null" }
@@ -1780,7 +1823,7 @@ test "every new invitation is told of, whatever became of the supplier's bids" {
   (has_bid, has_withdrawn) = each((false, false), (true, false), (true, true))
   (invited_at, was_invited_before) = (each("11:00", "13:00"), each(false, true))
   with_server(() => {
-    (sale, d) = (bid_on_sale(due_at_noon(), []), supplier("d"))
+    (sale, d) = (bid_on_sale(Draft { deadline: noon }, []), supplier("d"))
     id = id_of(d)
     if has_bid { expect sale.tender.bid(d, bid_body("1.00")).status() == 200 }
     if has_withdrawn { expect d.delete("{sale.tender.line}/bid").status() == 204 }
@@ -1794,47 +1837,43 @@ test "every new invitation is told of, whatever became of the supplier's bids" {
 
 // ## Retrying a tender
 
-fn publish_under(key: Str, by: TestClient, body: Str = tender_body()) -> Reply {
-  by.with_header("idempotency-key", key).post("/tenders", body)
-}
-
 test "a tender's key outlasts its buyer's token" {
   with_server(() => {
     var ann = buyer("ann")
-    (first, old_token) = (publish_under("k", ann), copy ann)
+    (first, old_token) = (post_tender(with_key(ann)), copy ann)
     _ = exchange(edit ann)
-    retried = publish_under("k", ann)
+    retried = post_tender(with_key(ann))
     expect retried.status() == 201 and retried.body == first.body
-    expect publish_under("k", old_token).status() == 401
+    expect post_tender(with_key(old_token)).status() == 401
 
     ann = invite_again(id_of(ann))
-    expect publish_under("k", ann).status() == 403
+    expect post_tender(with_key(ann)).status() == 403
     _ = exchange(edit ann)
-    retried_again = publish_under("k", ann)
+    retried_again = post_tender(with_key(ann))
     expect retried_again.status() == 201 and retried_again.body == first.body
 
-    other = publish_under("k", ann, tender_body(title: "Nails"))
+    other = post_tender(with_key(ann), Draft { title: "Nails" })
     expect other.status() == 409 and other.text_at("code") == "key_reused"
     expect ann.get("/tenders").int_at("items.size") == 1
 
     bo = buyer("bo")
-    expect publish_under("k", bo).int_at("id") != first.int_at("id")
+    expect post_tender(with_key(bo)).int_at("id") != first.int_at("id")
     expect bo.get("/tenders").int_at("items.size") == 1
   })
 }
 
-data FirstTry { body: Text, reply: Text }
+data FirstTry { draft: Draft, reply: Text }
 
 test "whatever happens to an account for a day, each of its keys publishes one tender" {
   set_time_limit(5m)
   seed = each(0..5)
   with_server(() => {
     (began, closes) = (Clock.now(), "2027-03-02T08:00:00Z")
-    bodies = ["Bolts", "Nails"].map(title => tender_body(title: title).replace(deadline, closes))
+    drafts = ["Bolts", "Nails"].map(title => Draft { title, deadline: closes })
     var rng = random.new(seed), buyers = [buyer("ann"), buyer("bo")]
     var first_tries = Map<(Int, Text), FirstTry>()
     for _ in 0..30 {
-      (at, key, body) = (rng.below(2), "k{rng.below(2)}", bodies[rng.below(2)])
+      (at, key, draft) = (rng.below(2), "k{rng.below(2)}", drafts[rng.below(2)])
       match rng.below(5) {
         0 => _ = exchange(edit buyers[at])
         1 => {
@@ -1846,9 +1885,9 @@ test "whatever happens to an account for a day, each of its keys publishes one t
         else => {}
       }
 
-      reply = publish_under(key, buyers[at], body)
-      first = first_tries.get_or_insert((at, key), FirstTry { body, reply: reply.body })
-      if body == first.body {
+      reply = post_tender(with_key(buyers[at], key), draft)
+      first = first_tries.get_or_insert((at, key), FirstTry { draft, reply: reply.body })
+      if draft == first.draft {
         expect reply.status() == 201 and reply.body == first.reply
       } else {
         expect reply.status() == 409 and reply.text_at("code") == "key_reused"
@@ -1858,7 +1897,7 @@ test "whatever happens to an account for a day, each of its keys publishes one t
     // The deadline has passed by then, so the same tender couldn't be published anew.
     skip(began + 24h - 10s - Clock.now())
     for (at, key), first in first_tries {
-      expect publish_under(key, buyers[at], first.body).body == first.reply
+      expect post_tender(with_key(buyers[at], key), first.draft).body == first.reply
     }
 
     for at, client in buyers {
@@ -1874,7 +1913,7 @@ test "a tender that races a new token is published once" {
     retries = simulate(only: [], () => tasks.map_index(2, index => {
       var client = copy ann
       if index == 1 { _ = exchange(edit client) }
-      (publish_under("k", client), client)
+      (post_tender(with_key(client)), client)
     }))
 
     (first, (second, ann_again)) = (retries[0].0, retries[1])
@@ -1888,12 +1927,11 @@ test "the admin can't learn of a withdrawn bid by repeating its supplier's key" 
   with_server(() => {
     (tender, sam) = (publish(buyer("ann")), supplier("sam"))
     if has_bid { _ = tender.bid(sam, bid_body("1.00")) }
-    expect sam.with_header("idempotency-key", "k").delete("{tender.line}/bid").status()
-      == if has_bid { 204 } else { 404 }
+    expect with_key(sam).delete("{tender.line}/bid").status() == if has_bid { 204 } else { 404 }
 
     var impostor = invite_again(id_of(sam))
     _ = exchange(edit impostor)
-    expect impostor.with_header("idempotency-key", "k").delete("{tender.line}/bid").status() == 404
+    expect with_key(impostor).delete("{tender.line}/bid").status() == 404
   })
 }
 
@@ -1907,7 +1945,7 @@ test "after an upgrade, a buyer's keys are filed where its token's earlier ones 
   ]
   earlier_steps = database.Migrations.steps[..steps_before_exact_ceilings]
   test_db.run(main, earlier_steps, inserts: inserts, () => {
-    expect publish_under("k", with_token("ann", "third token")).status() == 201
+    expect post_tender(with_key(with_token("ann", "third token"))).status() == 201
     expect test_db.rows("select who from acted_once") == [[some("1.3")]]
   })
 }
@@ -1941,19 +1979,15 @@ fn Market.publish(edit self, buyer: TestClient, closes_at: Int, line_count: Size
     max_surplus: @rng.below(2) * @rng.below(10),
   })
 
-  lines = models.map(line => """
-    \{"item": "Bolt", "unit": "piece", "quantity": {line.quantity},
-      "max_share_percent": {line.max_share_percent},
-      "max_unit_cost": {ceiling_json(line.ceiling)}, "max_surplus": {line.max_surplus}}
-    """)
-  reply = buyer.post(
-    "/tenders",
-    """
-      \{"title": "Stock", "currency": "EUR", "deadline": "2027-03-01T{9 + closes_at}:00:00Z",
-        "max_share_percent": 100, "answer_hours": {answer_hours}, "lines": [{lines.join(", ")}]}
-      """,
-  )
+  lines = models.map(line => DraftLine {
+    quantity: line.quantity,
+    max_share_percent: line.max_share_percent,
+    max_unit_cost: ceiling_json(line.ceiling),
+    max_surplus: line.max_surplus,
+  })
 
+  reply =
+    post_tender(buyer, Draft { deadline: today_at("{9 + closes_at}:00"), answer_hours, lines })
   for at, line in models {
     (id, tender_id) = (reply.int_at("lines.{at}.id"), reply.int_at("id"))
     @lines.push(ModelLine { id, tender_id, buyer, model: line })
@@ -2190,7 +2224,7 @@ test "a bid that races the deadline is either refused or ranked" {
     ann = buyer("ann")
     suppliers = List.filled_by(8, index => supplier("s{index}"))
     closes = Clock.now() + 2s
-    tender = publish(ann, tender_body().replace(deadline, "{closes}"))
+    tender = publish(ann, Draft { deadline: "{closes}" })
     statuses = tasks.map_index(8, index => {
       wait(closes - Clock.now() - 80ms + 20ms * index)
       tender.bid(suppliers[index], bid_body("1.00", capacity: 10)).status()
@@ -2228,7 +2262,7 @@ test "a bid that races a new invitation is never left for the admin to read" {
 
 test "when extensions and bids come at once, the latest deadline stands and no bid is lost" {
   with_server(() => {
-    (sale, b) = (bid_on_sale(due_at_noon(), [bid_body("2.00")]), supplier("b"))
+    (sale, b) = (bid_on_sale(Draft { deadline: noon }, [bid_body("2.00")]), supplier("b"))
     statuses = simulate(only: [], () => tasks.map_index(3, at => match at {
       0 => sale.extend("13:00").status()
       1 => sale.extend("14:00").status()
@@ -2250,7 +2284,7 @@ test "an extension that races the opening is either refused or obeyed on every l
   set_time_limit(5m)
   delay = 20ms * each(-20..10)
   with_server(() => {
-    sale = bid_on_sale(two_lines_due_at_noon(), [])
+    sale = bid_on_sale(Draft { deadline: noon, lines: [nuts, DraftLine {}] }, [])
     expect supplier("a").put("/lines/2/bid", bid_body("2.00")).status() == 200
     skip(moment_at("12:00") - Clock.now() - 4s)
     wait(moment_at("12:00") - Clock.now() + delay)
@@ -2271,7 +2305,7 @@ test "an extension that races the opening is either refused or obeyed on every l
 test "whatever fails during an extension, the line is opened at the deadline that's shown" {
   set_time_limit(5m)
   with_server(() => {
-    sale = bid_on_sale(due_at_noon(), [bid_body("1.00")])
+    sale = bid_on_sale(Draft { deadline: noon }, [bid_body("1.00")])
     reply = simulate(() => sale.extend("14:00"))
     skip_to("13:00")
     expect (sale.deadlines(), sale.coverage()) == ("14:00 12:00", "sealed 0 0 100 0")
@@ -2302,7 +2336,7 @@ test "whatever fails during a decline, its quantity is passed on once" {
   set_time_limit(5m)
   with_server(() => {
     contest = opened_contest()
-    (sam, path) = (contest.sam.with_header("idempotency-key", "k"), award_of(contest.sam))
+    (sam, path) = (with_key(contest.sam), award_of(contest.sam))
     _ = simulate(() => answer(sam, path, 0))
     expect answer(sam, path, 0).text_at("status") == "declined"
     expect contest.proposed() == ["uma 30", "vic 8", "tia 60"]
@@ -2343,7 +2377,7 @@ test "once a line is opened, its bids are closed by any clock" {
 
 test "a copy with a slow clock doesn't seal opened bids again" {
   with_server(() => {
-    sale = opened_sale(limited_body(`"max_unit_cost": 0`), [bid_body("1.00")])
+    sale = opened_sale(Draft { lines: [DraftLine { max_unit_cost: "0" }] }, [bid_body("1.00")])
     scenarios.move_clock(-1m)
     expect is_too_late(sale.extend("14:00"))
     expect deadlines_in(sale.extend("10:00")) == "10:00 10:00"
@@ -2387,7 +2421,7 @@ test "a bid reaches anyone but its author only once both clocks have passed the 
   is_over = elapsed > if is_server_fast { 70m } else { 60m }
   with_clocks(is_server_fast, () => {
     (ann, sam) = (buyer("ann"), supplier("sam"))
-    tender = publish(ann)
+    tender = publish(ann, Draft { max_share_percent: 60 })
     _ = tender.bid(sam, bid_body("7654.32"))
     skip(elapsed)
 
@@ -2411,10 +2445,10 @@ test "a bid reaches anyone but its author only once both clocks have passed the 
 // A buyer and a supplier, with an answered award, an unanswered one and a sealed bid.
 fn set_up_parties(name: Str) -> Customer {
   (ann, sam) = (buyer("{name} buying"), supplier("{name} selling"))
-  body = tender_body(title: name).replace("M8", name)
+  draft = Draft { title: name, max_share_percent: 60, lines: [DraftLine { item: "{name} bolt" }] }
   soon = "{Clock.now() + 2s}"
-  for closes in [soon, soon, copy deadline] {
-    tender = publish(ann, body.replace(deadline, closes))
+  for closes in [soon, soon, draft.deadline] {
+    tender = publish(ann, Draft { ..draft, deadline: closes })
     _ = tender.bid(sam, bid_body("2.00"))
     _ = sam.delete("{tender.line}/bid")
     _ = tender.bid(sam, bid_body("1.00"))
