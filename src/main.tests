@@ -149,12 +149,16 @@ fn with_key(client: TestClient, key: Str = "k") -> TestClient {
   client.with_header("idempotency-key", key)
 }
 
-data Published { path: Text, line: Text }
+// A published tender. `path` and `line` are its own path and its first line's.
+data Sale { buyer: TestClient, path: Text, line: Text, bidders: Map<Text, TestClient> = Map() }
 
-// Returns the paths of the tender and of its line.
-fn publish(by: TestClient, draft: Draft = Draft {}) -> Published {
+fn publish(by: TestClient, draft: Draft = Draft {}) -> Sale {
   reply = post_tender(by, draft)
-  Published { path: "/tenders/{reply.int_at("id")}", line: "/lines/{reply.int_at("lines.0.id")}" }
+  Sale {
+    buyer: by,
+    path: "/tenders/{reply.int_at("id")}",
+    line: "/lines/{reply.int_at("lines.0.id")}",
+  }
 }
 
 test "a tender is seen by its buyer and every supplier" {
@@ -251,17 +255,19 @@ fn bid_body(price: Str, pack_size: Int = 1, minimum: Int = 0, capacity: Int = 10
     """
 }
 
-fn Published.bid(self, by: TestClient, body: Str) -> Reply { by.put("{@line}/bid", body) }
+fn Sale.bid(self, by: TestClient, body: Str) -> Reply { by.put("{@line}/bid", body) }
 
-fn Published.own_bids(self, by: TestClient) -> Reply { by.get("{@path}/bids") }
+fn Sale.withdraw(self, by: TestClient) -> Reply { by.delete("{@line}/bid") }
+
+fn Sale.own_bids(self, by: TestClient) -> Reply { by.get("{@path}/bids") }
 
 test "a bid can be replaced or withdrawn until the deadline" {
   with_server(() => {
     (ann, sam, tia) = (buyer("ann"), supplier("sam"), supplier("tia"))
     tender = publish(ann)
     expect tender.bid(sam, bid_body("2.00")).status() == 200
-    expect tia.delete("{tender.line}/bid").status() == 404
-    expect sam.delete("{tender.line}/bid").status() == 204
+    expect tender.withdraw(tia).status() == 404
+    expect tender.withdraw(sam).status() == 204
     expect tender.own_bids(sam).int_at("items.size") == 0
     expect tender.bid(sam, bid_body("3.00")).status() == 200
     expect tender.bid(sam, bid_body("2.50")).json_at("pack_price") == "2.50"
@@ -269,7 +275,7 @@ test "a bid can be replaced or withdrawn until the deadline" {
     wait(1h)
     expect tender.bid(sam, bid_body("1.00")).status() == 409
     expect tender.bid(tia, bid_body("1.00")).status() == 409
-    expect sam.delete("{tender.line}/bid").status() == 409
+    expect tender.withdraw(sam).status() == 409
     kept = tender.own_bids(sam)
     expect kept.int_at("items.size") == 1 and kept.json_at("items.0.pack_price") == "2.50"
   })
@@ -306,7 +312,7 @@ test "before the deadline, nobody but its author can tell that a bid exists" {
       outsiders: [ann, tia, admin(), anonymous()],
       () => tender.bid(sam, bid_body("2.00")),
     )
-    expect ann.patch(tender.path, extension(today_at("14:00"))).status() == 200
+    expect tender.extend("14:00").status() == 200
     expect tender.bid(tia, bid_body("3.00")).status() == 200
   })
 }
@@ -326,12 +332,12 @@ test "a sealed bid leaves no trace in the awards and reports of a tender that ha
       owner: sam,
       outsiders: [ann, tia, admin()],
       () => sealed.bid(sam, bid_body("1.50", pack_size: 2)),
-      () => sam.delete("{sealed.line}/bid"),
+      () => sealed.withdraw(sam),
     )
     expect awards_seen_by(ann) == ["sam 60", "tia 40"]
-    expect tia.delete("{sealed.line}/bid").status() == 204
-    expect tia.delete("{sealed.line}/bid").status() == 404
-    expect ann.patch(sealed.path, extension(today_at("14:00"))).status() == 200
+    expect sealed.withdraw(tia).status() == 204
+    expect sealed.withdraw(tia).status() == 404
+    expect sealed.extend("14:00").status() == 200
   })
 }
 
@@ -414,7 +420,7 @@ test "bidding closes at the deadline, even if the line has yet to be opened" {
 
     wait(closes - Clock.now())
     for late in [
-      sam.delete("{tender.line}/bid"),
+      tender.withdraw(sam),
       tender.bid(sam, bid_body("1.00")),
       tender.bid(tia, bid_body("1.00")),
     ] {
@@ -424,7 +430,7 @@ test "bidding closes at the deadline, even if the line has yet to be opened" {
     // Nor does a new invitation withdraw it any more.
     sam_again = accept("sam", admin().post("/accounts/{id_of(sam)}/invitation", ""))
     expect tender.own_bids(sam_again).json_at("items.0") == placed.body
-    expect ann.get("{tender.line}/ranking").text_at("code") == "sealed"
+    expect tender.ranking().text_at("code") == "sealed"
   })
 }
 
@@ -444,7 +450,7 @@ test "a replaced bid keeps none of its old terms, and loses its place in a tie" 
     fields: List<Str> = [
       "supplier", "pack_size", "pack_price", "delivery_per_pack", "minimum", "capacity",
     ]
-    expect described(ann.get("{tender.line}/ranking"), "items", fields)
+    expect described(tender.ranking(), "items", fields)
       == ["tia 1 1.00 0.00 0 1000", "sam 7 7.00 0.00 14 30"]
     expect awards_seen_by(ann) == ["tia 60", "sam 28"]
   })
@@ -484,41 +490,33 @@ test "the database lets no bid be moved onto a line that's open" {
 
 // ## Awards
 
-data Contest {
-  tender: Published,
-  ann: TestClient,
-  sam: TestClient,
-  tia: TestClient,
-  uma: TestClient,
-  vic: TestClient,
+// Ann publishes the tender, and the named suppliers bid on its first line, in this order. Their
+// accounts are added in the order of their names.
+fn bid_on_sale(draft: Draft, bids: [(Str, Text)]) -> Sale {
+  var sale = publish(buyer("ann"), draft)
+  for name in bids.map(bid => bid.0).sorted() { sale.bidders[name] = supplier(name) }
+  for (name, body) in bids { expect sale.bid(sale.bidders[name], body).status() == 200 }
+  sale
 }
 
-// Ann needs 100 bolts, and no more than 60 from one supplier. The bids are in the order of their
-// cost. Sam wins 60, Tia's minimum is over the 40 that are left, Uma wins 30 and Vic 8.
-fn bid_on_contest(name: Str = "") -> Contest {
-  ann = buyer("ann{name}")
-  contest = Contest {
-    tender: publish(ann, Draft { max_share_percent: 60 }),
-    ann,
-    sam: supplier("sam{name}"),
-    tia: supplier("tia{name}"),
-    uma: supplier("uma{name}"),
-    vic: supplier("vic{name}"),
-  }
-
-  for (bidder, body) in [
-    (contest.vic, bid_body("5.60", pack_size: 4)),
-    (contest.sam, bid_body("10.00", pack_size: 10, minimum: 20)),
-    (contest.uma, bid_body("1.30", capacity: 30)),
-    (contest.tia, bid_body("6.00", pack_size: 5, minimum: 45)),
-  ] {
-    expect contest.tender.bid(bidder, body).status() == 200
-  }
-
-  contest
+fn opened_sale(draft: Draft, bids: [(Str, Text)]) -> Sale {
+  sale = bid_on_sale(draft, bids)
+  skip(1h)
+  sale
 }
 
-fn opened_contest() -> Contest {
+// Ann needs 100 bolts, and no more than 60 from one supplier. The bids rank in the order of the
+// names. Sam wins 60, Tia's minimum is over the 40 that are left, Uma wins 30 and Vic 8.
+fn bid_on_contest() -> Sale {
+  bid_on_sale(Draft { max_share_percent: 60 }, [
+    ("vic", bid_body("5.60", pack_size: 4)),
+    ("sam", bid_body("10.00", pack_size: 10, minimum: 20)),
+    ("uma", bid_body("1.30", capacity: 30)),
+    ("tia", bid_body("6.00", pack_size: 5, minimum: 45)),
+  ])
+}
+
+fn opened_contest() -> Sale {
   contest = bid_on_contest()
   skip(1h)
   contest
@@ -541,22 +539,22 @@ fn award_of(winner: TestClient) -> Text {
   "/awards/{awards.int_at("items.{awards.int_at("items.size") - 1}.id")}"
 }
 
-fn Contest.passed_over_for(self, winner: TestClient) -> List<Text> {
-  described(@ann.get(award_of(winner)), "passed_over", ["supplier", "constraint"])
+fn Sale.passed_over_for(self, winner: Str) -> List<Text> {
+  described(@buyer.get(award_of(@bidders[winner])), "passed_over", ["supplier", "constraint"])
 }
 
 test "awards are proposed at the deadline, and name what ruled out each cheaper bid" {
   with_server(() => {
     contest = bid_on_contest()
-    expect awards_seen_by(contest.ann).is_empty()
+    expect awards_seen_by(contest.buyer).is_empty()
 
     skip(1h)
-    expect awards_seen_by(contest.ann) == ["sam 60", "uma 30", "vic 8"]
-    expect contest.passed_over_for(contest.sam).is_empty()
-    expect contest.passed_over_for(contest.uma) == ["sam share_limit", "tia minimum"]
-    expect contest.passed_over_for(contest.vic)
-      == ["sam share_limit", "tia minimum", "uma capacity"]
-    costs = described(contest.ann.get("/awards"), "items", ["packs", "delivered_unit_cost", "cost"])
+    expect awards_seen_by(contest.buyer) == ["sam 60", "uma 30", "vic 8"]
+    expect contest.passed_over_for("sam").is_empty()
+    expect contest.passed_over_for("uma") == ["sam share_limit", "tia minimum"]
+    expect contest.passed_over_for("vic") == ["sam share_limit", "tia minimum", "uma capacity"]
+    costs =
+      described(contest.buyer.get("/awards"), "items", ["packs", "delivered_unit_cost", "cost"])
     expect costs == ["6 1.000000 60.00", "30 1.300000 39.00", "2 1.400000 11.20"]
   })
 }
@@ -566,17 +564,17 @@ test "an award, a ranking and a report say who and what each of their rows is ab
     // This keeps the ids of the contest's tender and line apart.
     _ = publish(buyer("bo"), Draft { lines: [oil, DraftLine {}] })
     contest = opened_contest()
-    (ann, tender) = (contest.ann, contest.tender)
-    award = ann.get(award_of(contest.vic))
+    ann = contest.buyer
+    award = ann.get(award_of(contest.bidders["vic"]))
     expect ["tender_id", "line_id", "supplier_id", "round"].map(field => award.int_at(field))
       == [2, 3, 6, 1]
 
     fields: List<Str> = ["rank", "supplier_id", "delivered_unit_cost"]
-    ranked = described(ann.get("{tender.line}/ranking"), "items", fields)
+    ranked = described(contest.ranking(), "items", fields)
     expect ranked == ["1 3 1.000000", "2 4 1.200000", "3 5 1.300000", "4 6 1.400000"]
     expect described(award, "passed_over", fields) == ranked[..3]
 
-    report = ann.get("{tender.path}/report")
+    report = contest.report()
     expect report.int_at("tender_id") == 2
     expect described(report, "lines", ["line_id", "item", "unit", "quantity"])
       == ["3 M8 bolt piece 100"]
@@ -586,30 +584,31 @@ test "an award, a ranking and a report say who and what each of their rows is ab
 test "an award lists only the bids that were passed over on its own line" {
   with_server(() => {
     contest = bid_on_contest()
-    other = publish(contest.ann, Draft { max_share_percent: 60 })
-    _ = other.bid(contest.uma, bid_body("1.00", capacity: 5))
-    _ = other.bid(contest.tia, bid_body("2.00"))
+    other = publish(contest.buyer, Draft { max_share_percent: 60 })
+    _ = other.bid(contest.bidders["uma"], bid_body("1.00", capacity: 5))
+    _ = other.bid(contest.bidders["tia"], bid_body("2.00"))
     skip(1h)
-    expect contest.passed_over_for(contest.tia) == ["uma capacity"]
-    expect contest.passed_over_for(contest.vic)
-      == ["sam share_limit", "tia minimum", "uma capacity"]
+    expect contest.passed_over_for("tia") == ["uma capacity"]
+    expect contest.passed_over_for("vic") == ["sam share_limit", "tia minimum", "uma capacity"]
   })
 }
 
 test "a winner sees its own award, and nothing of its rivals" {
   with_server(() => {
     contest = opened_contest()
-    path = award_of(contest.vic)
-    expect awards_seen_by(contest.vic) == ["vic 8"] and awards_seen_by(contest.tia).is_empty()
-    expect contest.vic.get(path).int_at("quantity") == 8
-    expect not contest.vic.get(path).contains("passed_over")
-    expect contest.sam.get(path).status() == 404 and buyer("bo").get(path).status() == 404
+    path = award_of(contest.bidders["vic"])
+    expect awards_seen_by(contest.bidders["vic"]) == ["vic 8"]
+      and awards_seen_by(contest.bidders["tia"]).is_empty()
+    expect contest.bidders["vic"].get(path).int_at("quantity") == 8
+    expect not contest.bidders["vic"].get(path).contains("passed_over")
+    expect contest.bidders["sam"].get(path).status() == 404
+      and buyer("bo").get(path).status() == 404
   })
 }
 
 test "awards are filtered and paged" {
   with_server(() => {
-    ann = opened_contest().ann
+    ann = opened_contest().buyer
     for filter in ["tender_id", "line_id"] {
       expect ann.get("/awards?{filter}=1").int_at("items.size") == 3
       expect ann.get("/awards?{filter}=2").int_at("items.size") == 0
@@ -731,36 +730,36 @@ fn answer_latest(winner: TestClient, confirmed: Int) -> Text {
   answer(winner, award_of(winner), confirmed).text_at("status")
 }
 
-fn Contest.proposed(self) -> List<Text> {
-  described(@ann.get("/awards?status=proposed"), "items", ["supplier", "quantity"])
+fn Sale.proposed(self) -> List<Text> {
+  described(@buyer.get("/awards?status=proposed"), "items", ["supplier", "quantity"])
 }
 
 test "a declined quantity passes down the ranking" {
   with_server(() => {
     contest = opened_contest()
-    expect answer_latest(contest.uma, 30) == "confirmed"
-    expect answer_latest(contest.sam, 0) == "declined"
+    expect answer_latest(contest.bidders["uma"], 30) == "confirmed"
+    expect answer_latest(contest.bidders["sam"], 0) == "declined"
     expect contest.proposed() == ["vic 8", "tia 60"]
-    expect contest.passed_over_for(contest.tia) == ["sam declined"]
+    expect contest.passed_over_for("tia") == ["sam declined"]
 
-    expect answer_latest(contest.tia, 45) == "partly_confirmed"
+    expect answer_latest(contest.bidders["tia"], 45) == "partly_confirmed"
     expect contest.proposed() == ["vic 8", "vic 16"]
-    expect contest.passed_over_for(contest.vic) == ["sam declined", "tia declined", "uma capacity"]
-    expect described(contest.ann.get("/awards"), "items", ["confirmed"])
+    expect contest.passed_over_for("vic") == ["sam declined", "tia declined", "uma capacity"]
+    expect described(contest.buyer.get("/awards"), "items", ["confirmed"])
       == ["0", "30", "0", "45", "0"]
 
     // An earlier award keeps the reasons of its own round.
-    expect contest.passed_over_for(contest.uma) == ["sam share_limit", "tia minimum"]
+    expect contest.passed_over_for("uma") == ["sam share_limit", "tia minimum"]
   })
 }
 
 test "a cheaper bid that was passed over wins once enough is open" {
   with_server(() => {
     contest = opened_contest()
-    expect answer_latest(contest.vic, 0) == "declined"
-    expect answer_latest(contest.sam, 50) == "partly_confirmed"
+    expect answer_latest(contest.bidders["vic"], 0) == "declined"
+    expect answer_latest(contest.bidders["sam"], 50) == "partly_confirmed"
     expect contest.proposed() == ["uma 30"]
-    expect answer_latest(contest.uma, 5) == "partly_confirmed"
+    expect answer_latest(contest.bidders["uma"], 5) == "partly_confirmed"
     expect contest.proposed() == ["tia 45"]
   })
 }
@@ -768,17 +767,17 @@ test "a cheaper bid that was passed over wins once enough is open" {
 test "only its winner answers an award, once, and within the bid's terms" {
   with_server(() => {
     contest = opened_contest()
-    path = award_of(contest.sam)
-    expect answer(contest.tia, path, 0).status() == 404
-    expect answer(contest.ann, path, 0).status() == 403
+    path = award_of(contest.bidders["sam"])
+    expect answer(contest.bidders["tia"], path, 0).status() == 404
+    expect answer(contest.buyer, path, 0).status() == 403
     for confirmed in [-10, 10, 25, 70] {
-      expect answer(contest.sam, path, confirmed).status() == 400
+      expect answer(contest.bidders["sam"], path, confirmed).status() == 400
     }
 
-    expect contest.sam.post("{path}/answer", `{}`).status() == 400
+    expect contest.bidders["sam"].post("{path}/answer", `{}`).status() == 400
 
-    expect answer(contest.sam, path, 60).int_at("confirmed") == 60
-    expect answer(contest.sam, path, 0).status() == 409
+    expect answer(contest.bidders["sam"], path, 60).int_at("confirmed") == 60
+    expect answer(contest.bidders["sam"], path, 0).status() == 409
     expect refusal("update award set status = 'declined', held = 0") == "answer_is_final"
     expect refusal("delete from award") == "award_is_kept"
   })
@@ -787,7 +786,7 @@ test "only its winner answers an award, once, and within the bid's terms" {
 test "when winners decline at once, each unit is passed on once" {
   with_server(() => {
     contest = opened_contest()
-    winners = [contest.sam, contest.uma, contest.sam]
+    winners = [contest.bidders["sam"], contest.bidders["uma"], contest.bidders["sam"]]
     paths = winners.map(winner => award_of(winner))
     statuses = tasks.map_index(3, at => answer(winners[at], paths[at], 0).status())
     expect statuses.sorted() == [200, 200, 409]
@@ -803,19 +802,19 @@ test "when winners decline at once, each unit is passed on once" {
 test "an award that isn't answered in time is passed on" {
   with_server(() => {
     contest = opened_contest()
-    late = award_of(contest.sam)
-    expect answer_latest(contest.uma, 30) == "confirmed"
+    late = award_of(contest.bidders["sam"])
+    expect answer_latest(contest.bidders["uma"], 30) == "confirmed"
     skip(71h)
     expect contest.proposed() == ["sam 60", "vic 8"]
 
     // Vic lapses along with Sam, and so isn't offered any of Sam's.
     skip(1h)
-    expect answer(contest.sam, late, 60).status() == 409
+    expect answer(contest.bidders["sam"], late, 60).status() == 409
     expect contest.proposed() == ["tia 60"]
-    expect contest.passed_over_for(contest.tia) == ["sam lapsed"]
+    expect contest.passed_over_for("tia") == ["sam lapsed"]
 
     skip(72h)
-    statuses = described(contest.ann.get("/awards"), "items", ["supplier", "status"])
+    statuses = described(contest.buyer.get("/awards"), "items", ["supplier", "status"])
     expect statuses == ["sam lapsed", "uma confirmed", "vic lapsed", "tia lapsed"]
   })
 }
@@ -823,12 +822,12 @@ test "an award that isn't answered in time is passed on" {
 test "a late answer is refused, even if the award has yet to be marked as lapsed" {
   with_server(() => {
     contest = opened_contest()
-    (sam, path) = (contest.sam, award_of(contest.sam))
+    (sam, path) = (contest.bidders["sam"], award_of(contest.bidders["sam"]))
     answer_by = time.parse(sam.get(path).text_at("answer_by")) else panic("it's a time")
     hold_up_rounds()
     skip(answer_by - Clock.now() - 10s)
     wait(answer_by - Clock.now() - 200ms)
-    expect answer_latest(contest.uma, 30) == "confirmed"
+    expect answer_latest(contest.bidders["uma"], 30) == "confirmed"
 
     wait(answer_by - Clock.now())
     for confirmed in [60, 30, 0] {
@@ -858,27 +857,22 @@ test "each award has the buyer's time to answer, from when it's proposed" {
 
 // ## The report
 
-fn Published.coverage(self, by: TestClient) -> List<Text> {
-  described(by.get("{@path}/report"), "lines", ["state", "confirmed", "awaiting", "uncovered"])
-}
-
 test "the report follows a line until nothing more can be covered" {
   with_server(() => {
     contest = bid_on_contest()
-    (ann, tender) = (contest.ann, contest.tender)
-    expect tender.coverage(ann) == ["sealed 0 0 100"]
+    expect contest.coverage() == ["sealed 0 0 100 0"]
     skip(1h)
-    expect tender.coverage(ann) == ["awaiting_answers 0 98 2"]
-    _ = answer_latest(contest.vic, 8)
-    _ = answer_latest(contest.sam, 50)
-    expect tender.coverage(ann) == ["awaiting_answers 58 42 0"]
-    expect ann.get("{tender.path}/report").json_at("is_final") == "false"
+    expect contest.coverage() == ["awaiting_answers 0 98 2 0"]
+    _ = answer_latest(contest.bidders["vic"], 8)
+    _ = answer_latest(contest.bidders["sam"], 50)
+    expect contest.coverage() == ["awaiting_answers 58 42 0 0"]
+    expect contest.report().json_at("is_final") == "false"
 
     skip(73h)
-    expect tender.coverage(ann) == ["short 58 0 42"]
-    expect ann.get("{tender.path}/report").json_at("is_final") == "true"
-    expect contest.sam.get("{tender.path}/report").status() == 403
-    expect buyer("bo").get("{tender.path}/report").status() == 404
+    expect contest.coverage() == ["short 58 0 42 0"]
+    expect contest.report().json_at("is_final") == "true"
+    expect contest.bidders["sam"].get("{contest.path}/report").status() == 403
+    expect buyer("bo").get("{contest.path}/report").status() == 404
   })
 }
 
@@ -893,59 +887,38 @@ test "each line is awarded by itself, and one with no bids is uncovered" {
     skip(1h)
     for_nuts = sam.get("/awards?line_id=1").int_at("items.0.id")
     expect answer(sam, "/awards/{for_nuts}", 50).status() == 200
-    expect tender.coverage(ann) == ["covered 50 0 0", "short 0 0 7", "awaiting_answers 0 70 30"]
+    expect tender.coverage() == ["covered 50 0 0 0", "short 0 0 7 0", "awaiting_answers 0 70 30 0"]
 
     // The report isn't final until every line is.
-    expect ann.get("{tender.path}/report").json_at("is_final") == "false"
+    expect tender.report().json_at("is_final") == "false"
     for_bolts = sam.get("/awards?line_id=3").int_at("items.0.id")
     expect answer(sam, "/awards/{for_bolts}", 70).status() == 200
-    expect ann.get("{tender.path}/report").json_at("is_final") == "true"
+    expect tender.report().json_at("is_final") == "true"
   })
 }
 
 // ## A line's limits
 
-// Ann's line, and its bidders, who are named a, b, c and d.
-data Sale { tender: Published, ann: TestClient, bidders: List<TestClient> }
-
-fn bid_on_sale(draft: Draft, bids: [Text]) -> Sale {
-  ann = buyer("ann")
-  var sale = Sale { tender: publish(ann, draft), ann, bidders: [] }
-  for at, bid in bids {
-    sale.bidders.push(supplier(["a", "b", "c", "d"][at]))
-    expect sale.tender.bid(sale.bidders[at], bid).status() == 200
-  }
-
-  sale
-}
-
-fn opened_sale(draft: Draft, bids: [Text]) -> Sale {
-  sale = bid_on_sale(draft, bids)
-  skip(1h)
-  sale
-}
-
 // Each award's supplier, quantity and round.
 fn Sale.awards(self) -> List<Text> {
-  described(@ann.get("/awards"), "items", ["supplier", "quantity", "round"])
+  described(@buyer.get("/awards"), "items", ["supplier", "quantity", "round"])
 }
 
-fn Sale.passed_over_for(self, winner: Int) -> List<Text> {
-  described(@ann.get(award_of(@bidders[winner])), "passed_over", ["supplier", "constraint"])
-}
+fn Sale.ranking(self) -> Reply { @buyer.get("{@line}/ranking") }
 
-fn constraints_in(ranking: Reply) -> List<Text> {
+// What the ranking says is stopping each bid, or "null".
+fn Sale.constraints(self) -> List<Text> {
+  ranking = @ranking()
   List.filled_by(ranking.int_at("items.size"), at => {
-    ranking.json_at("items.{at}.constraint").replace("\"", "")
+    ranking.json_at("items.{at}.constraint").trim_chars(`"`)
   })
 }
 
-fn Sale.constraints(self) -> List<Text> { constraints_in(@ann.get("{@tender.line}/ranking")) }
+fn Sale.report(self) -> Reply { @buyer.get("{@path}/report") }
 
-fn Sale.report(self) -> Reply { @ann.get("{@tender.path}/report") }
-
-fn Sale.coverage(self) -> Text {
-  described(@report(), "lines", ["state", "confirmed", "awaiting", "uncovered", "surplus"])[0]
+// Each line's state, and what's confirmed, awaiting, uncovered and surplus.
+fn Sale.coverage(self) -> List<Text> {
+  described(@report(), "lines", ["state", "confirmed", "awaiting", "uncovered", "surplus"])
 }
 
 // What's confirmed and what awaits an answer, which are the same for the line and the whole report.
@@ -960,16 +933,16 @@ test "the last pack may go over, by no more than the surplus" {
   max_surplus = each(0, 19, 20, 50)
   with_server(() => {
     sale = opened_sale(Draft { lines: [DraftLine { max_surplus }] }, [
-      bid_body("30.00", pack_size: 30),
-      bid_body("2.00"),
+      ("a", bid_body("30.00", pack_size: 30)),
+      ("b", bid_body("2.00")),
     ])
-    expect sale.ann.get(sale.tender.path).int_at("lines.0.max_surplus") == max_surplus
+    expect sale.buyer.get(sale.path).int_at("lines.0.max_surplus") == max_surplus
     if max_surplus >= 20 {
-      expect sale.awards() == ["a 120 1"] and sale.coverage() == "awaiting_answers 0 120 0 20"
+      expect sale.awards() == ["a 120 1"] and sale.coverage() == ["awaiting_answers 0 120 0 20"]
       expect sale.constraints() == ["null", "null"]
     } else {
       expect sale.awards() == ["a 90 1", "b 10 1"]
-      expect sale.passed_over_for(1) == ["a whole_packs"]
+      expect sale.passed_over_for("b") == ["a whole_packs"]
     }
   })
 }
@@ -979,27 +952,27 @@ test "surplus units count toward a capacity and a share" {
     each((110, 20, 100, "capacity"), (1000, 50, 99, "share_limit"))
   with_server(() => {
     sale = opened_sale(Draft { max_share_percent, lines: [DraftLine { max_surplus }] }, [
-      bid_body("30.00", pack_size: 30, capacity: capacity),
-      bid_body("2.00"),
+      ("a", bid_body("30.00", pack_size: 30, capacity: capacity)),
+      ("b", bid_body("2.00")),
     ])
-    expect sale.awards() == ["a 90 1", "b 10 1"] and sale.passed_over_for(1) == ["a {constraint}"]
+    expect sale.awards() == ["a 90 1", "b 10 1"] and sale.passed_over_for("b") == ["a {constraint}"]
   })
 }
 
 test "only the shortfall below the quantity is passed on" {
   with_server(() => {
     sale = opened_sale(Draft { lines: [DraftLine { max_surplus: 20 }] }, [
-      bid_body("0.50", capacity: 15),
-      bid_body("50.00", pack_size: 50),
-      bid_body("2.00"),
+      ("a", bid_body("0.50", capacity: 15)),
+      ("b", bid_body("50.00", pack_size: 50)),
+      ("c", bid_body("2.00")),
     ])
     expect sale.awards() == ["a 15 1", "b 100 1"]
-    expect sale.coverage() == "awaiting_answers 0 115 0 15"
+    expect sale.coverage() == ["awaiting_answers 0 115 0 15"]
 
-    expect answer_latest(sale.bidders[0], 0) == "declined"
-    expect sale.awards().size == 2 and sale.coverage() == "awaiting_answers 0 100 0 0"
-    expect answer_latest(sale.bidders[1], 50) == "partly_confirmed"
-    expect sale.awards()[2..] == ["c 50 2"] and sale.coverage() == "awaiting_answers 50 50 0 0"
+    expect answer_latest(sale.bidders["a"], 0) == "declined"
+    expect sale.awards().size == 2 and sale.coverage() == ["awaiting_answers 0 100 0 0"]
+    expect answer_latest(sale.bidders["b"], 50) == "partly_confirmed"
+    expect sale.awards()[2..] == ["c 50 2"] and sale.coverage() == ["awaiting_answers 50 50 0 0"]
     expect sale.costs() == "50.00 100.00"
   })
 }
@@ -1007,22 +980,23 @@ test "only the shortfall below the quantity is passed on" {
 // Only A's and B's bids are within the ceiling, and B's is just at it.
 fn capped_sale() -> Sale {
   opened_sale(Draft { lines: [DraftLine { max_unit_cost: "4.10" }] }, [
-    bid_body("4.00", capacity: 20),
-    `{"pack_size": 10, "pack_price": 40.00, "delivery_per_pack": 1.00, "capacity": 10}`,
-    bid_body("4.50", capacity: 50),
-    bid_body("4000"),
+    ("a", bid_body("4.00", capacity: 20)),
+    ("b", `{"pack_size": 10, "pack_price": 40.00, "delivery_per_pack": 1.00, "capacity": 10}`),
+    ("c", bid_body("4.50", capacity: 50)),
+    ("d", bid_body("4000")),
   ])
 }
 
 test "a bid above the ceiling is ranked, but wins nothing" {
   with_server(() => {
     sale = capped_sale()
-    expect sale.awards() == ["a 20 1", "b 10 1"] and sale.coverage() == "awaiting_answers 0 30 70 0"
+    expect sale.awards() == ["a 20 1", "b 10 1"]
+      and sale.coverage() == ["awaiting_answers 0 30 70 0"]
     expect sale.constraints() == ["capacity", "capacity", "price_ceiling", "price_ceiling"]
     expect sale.costs() == "0.00 121.00"
-    expect sale.ann.get(sale.tender.path).json_at("lines.0.max_unit_cost") == "4.100000"
+    expect sale.buyer.get(sale.path).json_at("lines.0.max_unit_cost") == "4.100000"
 
-    for bidder in sale.bidders {
+    for _, bidder in sale.bidders {
       for path in [
         "/tenders", "/tenders/1", "/tenders/1/bids", "/awards", "/awards/1", "/awards/2",
       ] {
@@ -1049,7 +1023,7 @@ test "the ceiling goes by the exact cost, in the service and in the database" {
   )
   with_server(() => {
     sale = bid_on_sale(Draft { lines: [DraftLine { quantity: 96, max_unit_cost: ceiling }] }, [
-      bid_body(price, pack_size: pack_size),
+      ("a", bid_body(price, pack_size: pack_size)),
     ])
     hold_up_rounds()
     skip(1h)
@@ -1058,7 +1032,7 @@ test "the ceiling goes by the exact cost, in the service and in the database" {
 
     expect refusal("update line set due_at = now()") is none
     skip(1s)
-    expect sale.coverage() == if wins { "awaiting_answers 0 96 0 0" } else { "short 0 0 96 0" }
+    expect sale.coverage() == if wins { ["awaiting_answers 0 96 0 0"] } else { ["short 0 0 96 0"] }
   })
 }
 
@@ -1093,20 +1067,18 @@ test "a supplier can't tell what a line's limits are" {
 test "the ranking says what stops each bid now, and an award what did then" {
   with_server(() => {
     contest = opened_contest()
-    path = "{contest.tender.line}/ranking"
-    expect constraints_in(contest.ann.get(path))
-      == ["share_limit", "whole_packs", "capacity", "whole_packs"]
-    expect contest.passed_over_for(contest.uma) == ["sam share_limit", "tia minimum"]
+    expect contest.constraints() == ["share_limit", "whole_packs", "capacity", "whole_packs"]
+    expect contest.passed_over_for("uma") == ["sam share_limit", "tia minimum"]
 
-    expect answer_latest(contest.vic, 0) == "declined"
+    expect answer_latest(contest.bidders["vic"], 0) == "declined"
     skip(73h)
-    expect constraints_in(contest.ann.get(path)) == ["lapsed", "share_limit", "lapsed", "declined"]
+    expect contest.constraints() == ["lapsed", "share_limit", "lapsed", "declined"]
   })
 }
 
 test "a share of 100 percent is never named as a constraint" {
   with_server(() => {
-    sale = opened_sale(Draft {}, [bid_body("30.00", pack_size: 30)])
+    sale = opened_sale(Draft {}, [("a", bid_body("30.00", pack_size: 30))])
     expect sale.awards() == ["a 90 1"] and sale.constraints() == ["whole_packs"]
   })
 }
@@ -1143,8 +1115,8 @@ test "a limit that's out of range isn't published" {
 test "the database refuses a round that misuses the surplus" {
   with_server(() => {
     _ = bid_on_sale(Draft { lines: [DraftLine { max_surplus: 50 }] }, [
-      bid_body("30.00", pack_size: 30),
-      bid_body("2.00"),
+      ("a", bid_body("30.00", pack_size: 30)),
+      ("b", bid_body("2.00")),
     ])
     hold_up_rounds()
     skip(1h)
@@ -1158,42 +1130,45 @@ test "the database refuses a round that misuses the surplus" {
 
 // ## Changing a line's limits
 
-fn Sale.change(self, body: Str) -> Reply { @ann.patch(@tender.line, body) }
+fn Sale.change_limits(self, body: Str) -> Reply { @buyer.patch(@line, body) }
 
 // The ceiling and the surplus, as the tender shows them.
 fn Sale.limits(self) -> Text {
-  shown = @ann.get(@tender.path)
+  shown = @buyer.get(@path)
   "{shown.json_at("lines.0.max_unit_cost")} {shown.int_at("lines.0.max_surplus")}"
 }
 
 test "a loosening reopens a short line, and a tightening changes nothing" {
   with_server(() => {
     sale = capped_sale()
-    for at, all in [20, 10] { expect answer_latest(sale.bidders[at], all) == "confirmed" }
-    expect sale.coverage() == "short 30 0 70 0" and sale.report().json_at("is_final") == "true"
-    earlier = sale.ann.get(award_of(sale.bidders[1])).body
-
-    raised = sale.change(`{"max_unit_cost": 4.50}`)
-    expect raised.body == sale.ann.get(sale.tender.path).json_at("lines.0")
-    expect sale.awards()[2..] == ["c 50 2"]
-      and sale.passed_over_for(2) == ["a capacity", "b capacity"]
-    expect sale.coverage() == "awaiting_answers 30 50 20 0" and sale.costs() == "121.00 225.00"
-    expect sale.report().json_at("is_final") == "false"
-
-    refused = sale.change(`{"max_unit_cost": 4.10, "max_surplus": 5}`)
-    expect refused.status() == 409 and refused.text_at("code") == "cannot_tighten"
-    expect sale.limits() == "4.500000 0"
-    expect sale.change(`{"max_surplus": 5}`).status() == 200
-    expect sale.limits() == "4.500000 5" and sale.awards().size == 3
-
-    expect sale.change(`{"max_unit_cost": null}`).json_at("max_unit_cost") == "null"
-    expect sale.awards()[3..] == ["d 20 3"]
-    for tighter in [`{"max_unit_cost": 20000000}`, `{"max_surplus": 4}`] {
-      expect sale.change(tighter).text_at("code") == "cannot_tighten"
+    for (name, all) in [("a", 20), ("b", 10)] {
+      expect answer_latest(sale.bidders[name], all) == "confirmed"
     }
 
-    expect sale.change(`{}`).status() == 200 and sale.limits() == "null 5"
-    expect sale.ann.get(award_of(sale.bidders[1])).body == earlier
+    expect sale.coverage() == ["short 30 0 70 0"] and sale.report().json_at("is_final") == "true"
+    earlier = sale.buyer.get(award_of(sale.bidders["b"])).body
+
+    raised = sale.change_limits(`{"max_unit_cost": 4.50}`)
+    expect raised.body == sale.buyer.get(sale.path).json_at("lines.0")
+    expect sale.awards()[2..] == ["c 50 2"]
+      and sale.passed_over_for("c") == ["a capacity", "b capacity"]
+    expect sale.coverage() == ["awaiting_answers 30 50 20 0"] and sale.costs() == "121.00 225.00"
+    expect sale.report().json_at("is_final") == "false"
+
+    refused = sale.change_limits(`{"max_unit_cost": 4.10, "max_surplus": 5}`)
+    expect refused.status() == 409 and refused.text_at("code") == "cannot_tighten"
+    expect sale.limits() == "4.500000 0"
+    expect sale.change_limits(`{"max_surplus": 5}`).status() == 200
+    expect sale.limits() == "4.500000 5" and sale.awards().size == 3
+
+    expect sale.change_limits(`{"max_unit_cost": null}`).json_at("max_unit_cost") == "null"
+    expect sale.awards()[3..] == ["d 20 3"]
+    for tighter in [`{"max_unit_cost": 20000000}`, `{"max_surplus": 4}`] {
+      expect sale.change_limits(tighter).text_at("code") == "cannot_tighten"
+    }
+
+    expect sale.change_limits(`{}`).status() == 200 and sale.limits() == "null 5"
+    expect sale.buyer.get(award_of(sale.bidders["b"])).body == earlier
   })
 }
 
@@ -1202,10 +1177,10 @@ test "until a line is opened, its limits may be lowered" {
   with_server(() => {
     sale = bid_on_sale(
       Draft { lines: [DraftLine { quantity: 99, max_unit_cost: "0.333334", max_surplus: 9 }] },
-      [bid_body("1.00", pack_size: 3)],
+      [("a", bid_body("1.00", pack_size: 3))],
     )
     if is_lowered {
-      expect sale.change(`{"max_unit_cost": 0.333333, "max_surplus": 0}`).status() == 200
+      expect sale.change_limits(`{"max_unit_cost": 0.333333, "max_surplus": 0}`).status() == 200
     }
 
     skip(1h)
@@ -1220,30 +1195,33 @@ test "until a line is opened, its limits may be lowered" {
 test "a surplus makes room for a minimum, and the line is then covered" {
   with_server(() => {
     sale = opened_sale(Draft {}, [
-      bid_body("1.00", capacity: 90),
-      bid_body("10.00", pack_size: 5, minimum: 22),
+      ("a", bid_body("1.00", capacity: 90)),
+      ("b", bid_body("10.00", pack_size: 5, minimum: 22)),
     ])
     expect sale.awards() == ["a 90 1"] and sale.constraints() == ["capacity", "minimum"]
-    expect sale.change(`{"max_surplus": 14}`).status() == 200 and sale.awards() == ["a 90 1"]
-    expect sale.change(`{"max_surplus": 15}`).status() == 200
+    expect sale.change_limits(`{"max_surplus": 14}`).status() == 200 and sale.awards() == ["a 90 1"]
+    expect sale.change_limits(`{"max_surplus": 15}`).status() == 200
     expect sale.awards() == ["a 90 1", "b 25 2"]
-    for at, all in [90, 25] { expect answer_latest(sale.bidders[at], all) == "confirmed" }
-    expect sale.coverage() == "covered 115 0 0 15" and sale.costs() == "140.00 0.00"
+    for (name, all) in [("a", 90), ("b", 25)] {
+      expect answer_latest(sale.bidders[name], all) == "confirmed"
+    }
+
+    expect sale.coverage() == ["covered 115 0 0 15"] and sale.costs() == "140.00 0.00"
   })
 }
 
 test "only its buyer changes a line, and only its limits, within their ranges" {
   with_server(() => {
-    sale = bid_on_sale(Draft { lines: [DraftLine { max_surplus: 3 }] }, [bid_body("1.00")])
-    (line, body) = (sale.tender.line, `{"max_surplus": 5}`)
-    expect sale.bidders[0].patch(line, body).status() == 403
+    sale = bid_on_sale(Draft { lines: [DraftLine { max_surplus: 3 }] }, [("a", bid_body("1.00"))])
+    (line, body) = (sale.line, `{"max_surplus": 5}`)
+    expect sale.bidders["a"].patch(line, body).status() == 403
     expect buyer("bo").patch(line, body).status() == 404
-    expect sale.ann.patch("/lines/99", body).status() == 404
+    expect sale.buyer.patch("/lines/99", body).status() == 404
     for (name, value) in limits_out_of_range {
-      expect sale.change(json.object().raw(name, value).finish()).status() == 400
+      expect sale.change_limits(json.object().raw(name, value).finish()).status() == 400
     }
 
-    for bad in [`{"quantity": 5}`, "null", "[]"] { expect sale.change(bad).status() == 400 }
+    for bad in [`{"quantity": 5}`, "null", "[]"] { expect sale.change_limits(bad).status() == 400 }
     expect sale.limits() == "null 3"
   })
 }
@@ -1251,11 +1229,11 @@ test "only its buyer changes a line, and only its limits, within their ranges" {
 test "the database refuses a tightening, and a loosening without its round" {
   with_server(() => {
     sale = capped_sale()
-    expect sale.change(`{"max_surplus": 5}`).status() == 200
+    expect sale.change_limits(`{"max_surplus": 5}`).status() == 200
     expect refusal("update line set max_unit_cost = 4.09") == "opened_line_only_loosens"
     expect refusal("update line set max_surplus = 4") == "opened_line_only_loosens"
     expect refusal("update line set max_unit_cost = 4.50") == "shortfall_is_offered"
-    expect sale.change(`{"max_unit_cost": null}`).status() == 200
+    expect sale.change_limits(`{"max_unit_cost": null}`).status() == 200
     expect refusal("update line set max_unit_cost = 5000") == "opened_line_only_loosens"
   })
 }
@@ -1263,11 +1241,11 @@ test "the database refuses a tightening, and a loosening without its round" {
 test "when loosenings and a decline come at once, none is lost and each unit is offered once" {
   with_server(() => {
     sale = capped_sale()
-    path = award_of(sale.bidders[0])
+    path = award_of(sale.bidders["a"])
     statuses = tasks.map_index(4, at => match at {
-      0 => answer(sale.bidders[0], path, 0).status()
-      1 => sale.change(`{"max_surplus": 5}`).status()
-      else => sale.change(`{"max_unit_cost": 4.50}`).status()
+      0 => answer(sale.bidders["a"], path, 0).status()
+      1 => sale.change_limits(`{"max_surplus": 5}`).status()
+      else => sale.change_limits(`{"max_unit_cost": 4.50}`).status()
     })
 
     expect statuses == [200, 200, 200, 200] and sale.limits() == "4.500000 5"
@@ -1279,12 +1257,12 @@ test "a tightening that races the opening is either refused or obeyed" {
   delay = each(-20ms, 0ms, 20ms, 2s)
   with_server(() => {
     closes = Clock.now() + 2s
-    sale = bid_on_sale(Draft { deadline: "{closes}" }, [bid_body("2.00")])
+    sale = bid_on_sale(Draft { deadline: "{closes}" }, [("a", bid_body("2.00"))])
     wait(closes - Clock.now() + delay)
-    status = sale.change(`{"max_unit_cost": 1}`).status()
+    status = sale.change_limits(`{"max_unit_cost": 1}`).status()
     wait(3s)
-    expect (status, sale.coverage()) == (200, "short 0 0 100 0")
-      or (status, sale.coverage()) == (409, "awaiting_answers 0 100 0 0")
+    expect (status, sale.coverage()) == (200, ["short 0 0 100 0"])
+      or (status, sale.coverage()) == (409, ["awaiting_answers 0 100 0 0"])
   })
 }
 
@@ -1308,10 +1286,11 @@ test "a line from before there were limits has none, and keeps its recorded reas
   ]
   test_db.run(main, database.Migrations.steps[..steps_before_limits], inserts: inserts, () => {
     ann = accept("ann", admin().post("/accounts/1/invitation", ""))
-    sale = Sale { tender: Published { path: "/tenders/1", line: "/lines/1" }, ann, bidders: [] }
+    sale = Sale { buyer: ann, path: "/tenders/1", line: "/lines/1" }
     expect sale.limits() == "null 0" and sale.constraints() == ["whole_packs", "capacity"]
-    expect sale.coverage() == "short 94 0 6 0" and sale.costs() == "98.00 0.00"
-    expect sale.change(`{"max_surplus": 24}`).status() == 200 and sale.awards()[2..] == ["a 30 2"]
+    expect sale.coverage() == ["short 94 0 6 0"] and sale.costs() == "98.00 0.00"
+    expect sale.change_limits(`{"max_surplus": 24}`).status() == 200
+      and sale.awards()[2..] == ["a 30 2"]
     expect ann.get("/awards/2").text_at("passed_over.0.constraint") == "share_limit"
   })
 }
@@ -1319,26 +1298,26 @@ test "a line from before there were limits has none, and keeps its recorded reas
 // ## Bids that are barely above the ceiling
 
 // Each bid's supplier and delivered unit cost.
-fn Sale.ranking(self) -> List<Text> {
-  described(@ann.get("{@tender.line}/ranking"), "items", ["supplier", "delivered_unit_cost"])
+fn unit_costs(sale: Sale) -> List<Text> {
+  described(sale.ranking(), "items", ["supplier", "delivered_unit_cost"])
 }
 
 fn Sale.priced_awards(self) -> List<Text> {
-  described(@ann.get("/awards"), "items", ["supplier", "quantity", "delivered_unit_cost", "cost"])
+  described(@buyer.get("/awards"), "items", ["supplier", "quantity", "delivered_unit_cost", "cost"])
 }
 
 test "only a free bid wins under a ceiling of 0" {
   with_server(() => {
     most = 1_000_000_000
     sale = opened_sale(Draft { lines: [DraftLine { quantity: most, max_unit_cost: "0" }] }, [
-      bid_body("0.40", pack_size: 1_000_000, capacity: most),
-      bid_body("0.00", capacity: 10),
+      ("a", bid_body("0.40", pack_size: 1_000_000, capacity: most)),
+      ("b", bid_body("0.00", capacity: 10)),
     ])
     expect sale.priced_awards() == ["b 10 0.000000 0.00"]
-    expect sale.ranking() == ["b 0.000000", "a 0.000001"]
+    expect unit_costs(sale) == ["b 0.000000", "a 0.000001"]
     expect sale.constraints() == ["capacity", "price_ceiling"]
 
-    expect sale.change(`{"max_unit_cost": 0.000001}`).status() == 200
+    expect sale.change_limits(`{"max_unit_cost": 0.000001}`).status() == 200
     expect sale.priced_awards()[1..] == ["a 999000000 0.000001 399.60"]
   })
 }
@@ -1348,14 +1327,17 @@ test "the least delivery charge can put a bid above the ceiling" {
     sale = opened_sale(
       Draft { lines: [DraftLine { quantity: 25_000_000, max_unit_cost: "0.000012" }] },
       [
-        `{"pack_size": 1000000, "pack_price": 12.00, "delivery_per_pack": 0.49, "capacity": 25000000}`,
-        bid_body("12.00", pack_size: 1_000_000, capacity: 10_000_000),
+        (
+          "a",
+          `{"pack_size": 1000000, "pack_price": 12.00, "delivery_per_pack": 0.49, "capacity": 25000000}`,
+        ),
+        ("b", bid_body("12.00", pack_size: 1_000_000, capacity: 10_000_000)),
       ],
     )
     expect sale.priced_awards() == ["b 10000000 0.000012 120.00"]
-    expect sale.ranking() == ["b 0.000012", "a 0.000013"]
+    expect unit_costs(sale) == ["b 0.000012", "a 0.000013"]
 
-    expect sale.change(`{"max_unit_cost": 0.000013}`).status() == 200
+    expect sale.change_limits(`{"max_unit_cost": 0.000013}`).status() == 200
     expect sale.priced_awards()[1..] == ["a 15000000 0.000013 187.35"]
   })
 }
@@ -1363,12 +1345,12 @@ test "the least delivery charge can put a bid above the ceiling" {
 test "a ceiling that's copied from the ranking admits that bid" {
   with_server(() => {
     sale = opened_sale(Draft { lines: [DraftLine { quantity: 99, max_unit_cost: "0.333333" }] }, [
-      bid_body("1.00", pack_size: 3),
+      ("a", bid_body("1.00", pack_size: 3)),
     ])
     expect sale.awards().is_empty()
-    expect sale.ranking() == ["a 0.333334"] and sale.constraints() == ["price_ceiling"]
+    expect unit_costs(sale) == ["a 0.333334"] and sale.constraints() == ["price_ceiling"]
 
-    expect sale.change(`{"max_unit_cost": 0.333334}`).status() == 200
+    expect sale.change_limits(`{"max_unit_cost": 0.333334}`).status() == 200
     expect sale.priced_awards() == ["a 99 0.333334 33.00"]
   })
 }
@@ -1396,14 +1378,14 @@ test "an award that was made under a rounded ceiling stands, but later rounds ar
   test_db.run(main, earlier_steps, inserts: inserts, () => {
     ann = accept("ann", admin().post("/accounts/1/invitation", ""))
     a = accept("a", admin().post("/accounts/2/invitation", ""))
-    sale = Sale { tender: Published { path: "/tenders/1", line: "/lines/1" }, ann, bidders: [a] }
+    sale = Sale { buyer: ann, path: "/tenders/1", line: "/lines/1" }
     expect described(a.get("/awards"), "items", ["status", "quantity"]) == ["proposed 99"]
 
     expect answer_latest(a, 60) == "partly_confirmed"
-    expect sale.awards() == ["a 99 1"] and sale.coverage() == "short 60 0 39 0"
+    expect sale.awards() == ["a 99 1"] and sale.coverage() == ["short 60 0 39 0"]
     expect sale.constraints() == ["declined", "price_ceiling"]
 
-    expect sale.change(`{"max_unit_cost": 0.333334}`).status() == 200
+    expect sale.change_limits(`{"max_unit_cost": 0.333334}`).status() == 200
     expect sale.awards() == ["a 99 1", "b 39 2"]
     expect described(ann.get("/awards/2"), "passed_over", ["delivered_unit_cost", "constraint"])
       == ["0.333334 declined"]
@@ -1426,7 +1408,7 @@ const noon = today_at("12:00")
 fn extension(to: Str) -> Text { json.object().text("deadline", to).finish() }
 
 fn Sale.extend(self, time_of_day: Str) -> Reply {
-  @ann.patch(@tender.path, extension(today_at(time_of_day)))
+  @buyer.patch(@path, extension(today_at(time_of_day)))
 }
 
 // The times of day of a tender's deadline and of its original one.
@@ -1438,7 +1420,7 @@ fn deadlines_in(reply: Reply, prefix: Str = "") -> Text {
     .join(" ")
 }
 
-fn Sale.deadlines(self) -> Text { deadlines_in(@ann.get(@tender.path)) }
+fn Sale.deadlines(self) -> Text { deadlines_in(@buyer.get(@path)) }
 
 fn is_too_late(reply: Reply) -> Bool {
   reply.status() == 409 and reply.text_at("code") == "cannot_extend"
@@ -1446,25 +1428,25 @@ fn is_too_late(reply: Reply) -> Bool {
 
 test "an extension keeps the bidding open, and suppliers see that the date has moved" {
   with_server(() => {
-    sale = bid_on_sale(Draft { deadline: noon }, [bid_body("2.00")])
-    (tender, b) = (sale.tender, supplier("b"))
+    sale = bid_on_sale(Draft { deadline: noon }, [("a", bid_body("2.00"))])
+    b = supplier("b")
     skip_to("11:00")
     extended = sale.extend("14:00")
     expect deadlines_in(extended) == "14:00 12:00"
-      and extended.body == sale.ann.get(tender.path).body
-    expect deadlines_in(b.get(tender.path)) == "14:00 12:00"
+      and extended.body == sale.buyer.get(sale.path).body
+    expect deadlines_in(b.get(sale.path)) == "14:00 12:00"
     expect deadlines_in(b.get("/tenders"), "items.0.") == "14:00 12:00"
 
     skip_to("13:00")
     expect b.get("/tenders?open=true").int_at("items.size") == 1
     expect b.get("/tenders?open=false").int_at("items.size") == 0
-    expect sale.coverage() == "sealed 0 0 100 0" and sale.awards().is_empty()
-    expect sale.ann.get("{tender.line}/ranking").text_at("code") == "sealed"
-    expect tender.bid(b, bid_body("1.00", capacity: 60)).status() == 200
+    expect sale.coverage() == ["sealed 0 0 100 0"] and sale.awards().is_empty()
+    expect sale.ranking().text_at("code") == "sealed"
+    expect sale.bid(b, bid_body("1.00", capacity: 60)).status() == 200
 
     skip_to("14:00")
     expect sale.awards() == ["b 60 1", "a 40 1"]
-    late = tender.bid(b, bid_body("0.50"))
+    late = sale.bid(b, bid_body("0.50"))
     expect late.status() == 409 and late.text_at("code") == "bidding_closed"
     expect b.get("/tenders?open=true").int_at("items.size") == 0
   })
@@ -1473,15 +1455,15 @@ test "an extension keeps the bidding open, and suppliers see that the date has m
 test "bids keep their place in a tie, however often the deadline is extended" {
   with_server(() => {
     // B's account is the older, so only the times put A first.
-    (b, sale) = (supplier("b"), bid_on_sale(Draft { deadline: noon }, [bid_body("1.00")]))
-    placed = sale.tender.own_bids(sale.bidders[0]).body
+    (b, sale) = (supplier("b"), bid_on_sale(Draft { deadline: noon }, [("a", bid_body("1.00"))]))
+    placed = sale.own_bids(sale.bidders["a"]).body
     skip_to("10:30")
-    expect sale.tender.bid(b, bid_body("1.00")).status() == 200
+    expect sale.bid(b, bid_body("1.00")).status() == 200
     skip_to("11:00")
     expect deadlines_in(sale.extend("13:00")) == "13:00 12:00"
     skip_to("12:30")
     expect deadlines_in(sale.extend("14:00")) == "14:00 12:00"
-    expect sale.tender.own_bids(sale.bidders[0]).body == placed
+    expect sale.own_bids(sale.bidders["a"]).body == placed
 
     skip_to("14:00")
     expect sale.awards() == ["a 100 1"]
@@ -1490,22 +1472,23 @@ test "bids keep their place in a tie, however often the deadline is extended" {
 
 test "an extension covers every line of its tender, and no other tender" {
   with_server(() => {
-    sale = bid_on_sale(Draft { deadline: noon, lines: [nuts, DraftLine {}] }, [bid_body("2.00")])
-    (ann, a) = (sale.ann, sale.bidders[0])
+    sale =
+      bid_on_sale(Draft { deadline: noon, lines: [nuts, DraftLine {}] }, [("a", bid_body("2.00"))])
+    (ann, a) = (sale.buyer, sale.bidders["a"])
     expect a.put("/lines/2/bid", bid_body("2.00")).status() == 200
     other = publish(ann, Draft { deadline: noon })
     skip_to("11:00")
     expect sale.extend("14:00").status() == 200
 
     skip_to("12:00")
-    expect other.coverage(ann) == ["short 0 0 100"]
+    expect other.coverage() == ["short 0 0 100 0"]
     expect deadlines_in(ann.get(other.path)) == "12:00 12:00"
 
     skip_to("13:00")
     expect a.delete("/lines/1/bid").status() == 204
     expect a.put("/lines/2/bid", bid_body("3.00")).status() == 200
     skip_to("14:00")
-    expect sale.tender.coverage(ann) == ["short 0 0 100", "awaiting_answers 0 100 0"]
+    expect sale.coverage() == ["short 0 0 100 0", "awaiting_answers 0 100 0 0"]
     expect described(ann.get("/awards"), "items", ["line_id", "supplier", "quantity", "cost"])
       == ["2 a 100 300.00"]
   })
@@ -1515,13 +1498,13 @@ test "an extension keeps a line's limits, which may be lowered until the new dea
   with_server(() => {
     sale = bid_on_sale(
       Draft { deadline: noon, lines: [DraftLine { max_unit_cost: "5.00", max_surplus: 7 }] },
-      [bid_body("4.00")],
+      [("a", bid_body("4.00"))],
     )
     skip_to("11:00")
     expect described(sale.extend("14:00"), "lines", ["max_unit_cost", "max_surplus"])
       == ["5.000000 7"]
     skip_to("13:00")
-    expect sale.change(`{"max_unit_cost": 3.00}`).status() == 200
+    expect sale.change_limits(`{"max_unit_cost": 3.00}`).status() == 200
     skip_to("14:00")
     expect sale.awards().is_empty() and sale.constraints() == ["price_ceiling"]
   })
@@ -1529,8 +1512,8 @@ test "an extension keeps a line's limits, which may be lowered until the new dea
 
 test "only its buyer changes a tender, and only its deadline, to one that's no earlier" {
   with_server(() => {
-    sale = bid_on_sale(Draft { deadline: noon }, [bid_body("1.00")])
-    (path, later) = (sale.tender.path, extension(today_at("14:00")))
+    sale = bid_on_sale(Draft { deadline: noon }, [("a", bid_body("1.00"))])
+    (path, later) = (sale.path, extension(today_at("14:00")))
     skip_to("11:00")
     expect deadlines_in(sale.extend("12:00")) == "12:00 12:00"
     for bad in [
@@ -1544,12 +1527,12 @@ test "only its buyer changes a tender, and only its deadline, to one that's no e
       `{}`,
       `{"deadline": "2027-03-01T14:00:00Z", "title": "Nails"}`,
     ] {
-      expect sale.ann.patch(path, bad).status() == 400
+      expect sale.buyer.patch(path, bad).status() == 400
     }
 
-    expect sale.bidders[0].patch(path, later).status() == 403
+    expect sale.bidders["a"].patch(path, later).status() == 403
     expect buyer("bo").patch(path, later).status() == 404
-    expect sale.ann.patch("/tenders/99", later).status() == 404
+    expect sale.buyer.patch("/tenders/99", later).status() == 404
     expect sale.deadlines() == "12:00 12:00"
     skip_to("12:00")
     expect sale.awards() == ["a 100 1"]
@@ -1558,11 +1541,11 @@ test "only its buyer changes a tender, and only its deadline, to one that's no e
 
 test "after the first award it's too late to extend, even if that's declined" {
   with_server(() => {
-    sale = bid_on_sale(Draft { deadline: noon }, [bid_body("1.00")])
+    sale = bid_on_sale(Draft { deadline: noon }, [("a", bid_body("1.00"))])
     skip_to("12:30")
     expect sale.awards() == ["a 100 1"] and is_too_late(sale.extend("14:00"))
     for past in ["12:15", "12:00"] { expect sale.extend(past).status() == 400 }
-    expect answer_latest(sale.bidders[0], 0) == "declined"
+    expect answer_latest(sale.bidders["a"], 0) == "declined"
     expect is_too_late(sale.extend("14:00")) and sale.deadlines() == "12:00 12:00"
   })
 }
@@ -1570,31 +1553,31 @@ test "after the first award it's too late to extend, even if that's declined" {
 test "a buyer that could read the bids can't extend, even if none has won" {
   with_server(() => {
     sale = bid_on_sale(Draft { deadline: noon, lines: [DraftLine { max_unit_cost: "0" }] }, [
-      bid_body("1.00"),
+      ("a", bid_body("1.00")),
     ])
     skip_to("12:30")
     expect sale.awards().is_empty() and sale.constraints() == ["price_ceiling"]
     expect is_too_late(sale.extend("14:00")) and sale.deadlines() == "12:00 12:00"
-    expect sale.tender.bid(supplier("b"), bid_body("0.99")).text_at("code") == "bidding_closed"
+    expect sale.bid(supplier("b"), bid_body("0.99")).text_at("code") == "bidding_closed"
   })
 }
 
 test "a tender that was opened with no bids is sealed again by an extension" {
   with_server(() => {
-    sale = bid_on_sale(Draft { deadline: noon, lines: [nuts, DraftLine {}] }, [])
-    (ann, tender, a) = (sale.ann, sale.tender, supplier("a"))
+    sale = publish(buyer("ann"), Draft { deadline: noon, lines: [nuts, DraftLine {}] })
+    a = supplier("a")
     skip_to("12:30")
-    expect tender.coverage(ann) == ["short 0 0 100", "short 0 0 100"]
+    expect sale.coverage() == ["short 0 0 100 0", "short 0 0 100 0"]
     expect refusal("update line set opened_at = null") == "line_opens_after_deadline"
 
     expect deadlines_in(sale.extend("14:00")) == "14:00 12:00"
     expect sale.report().json_at("is_final") == "false"
     expect a.get("/tenders?open=true").int_at("items.size") == 1
-    expect tender.bid(a, bid_body("2.00")).status() == 200
-    expect ann.get("{tender.line}/ranking").text_at("code") == "sealed"
-    expect sale.change(`{"max_unit_cost": 2.00}`).status() == 200
+    expect sale.bid(a, bid_body("2.00")).status() == 200
+    expect sale.ranking().text_at("code") == "sealed"
+    expect sale.change_limits(`{"max_unit_cost": 2.00}`).status() == 200
     skip_to("13:59")
-    expect tender.coverage(ann) == ["sealed 0 0 100", "sealed 0 0 100"]
+    expect sale.coverage() == ["sealed 0 0 100 0", "sealed 0 0 100 0"]
 
     skip_to("14:00")
     expect sale.awards() == ["a 100 1"] and is_too_late(sale.extend("15:00"))
@@ -1605,8 +1588,11 @@ test "a tender that was opened with no bids is sealed again by an extension" {
 test "one opened bid on any line stops an extension, but a bid that's still sealed doesn't" {
   is_second_opened = each(false, true)
   with_server(() => {
-    sale =
-      bid_on_sale(Draft { deadline: noon, lines: [nuts, DraftLine { max_unit_cost: "0" }] }, [])
+    sale = publish(buyer("ann"), Draft {
+      deadline: noon,
+      lines: [nuts, DraftLine { max_unit_cost: "0" }],
+    })
+
     a = supplier("a")
     placed = a.put("/lines/2/bid", bid_body("1.00"))
     if not is_second_opened {
@@ -1617,23 +1603,23 @@ test "one opened bid on any line stops an extension, but a bid that's still seal
 
     extended = sale.extend("14:00")
     expect if is_second_opened { is_too_late(extended) } else { extended.status() == 200 }
-    expect sale.tender.coverage(sale.ann)
-      == List.filled(2, if is_second_opened { "short 0 0 100" } else { "sealed 0 0 100" })
-    expect sale.tender.own_bids(a).json_at("items.0") == placed.body
+    expect sale.coverage()
+      == List.filled(2, if is_second_opened { "short 0 0 100 0" } else { "sealed 0 0 100 0" })
+    expect sale.own_bids(a).json_at("items.0") == placed.body
   })
 }
 
 test "an overdue tender that has yet to be opened is extended, unless the admin could read a bid" {
   is_taken_over = each(false, true)
   with_server(() => {
-    sale = bid_on_sale(Draft { deadline: noon }, [bid_body("1.00")])
-    (other, b) = (publish(sale.ann, Draft { deadline: noon }), supplier("b"))
+    sale = bid_on_sale(Draft { deadline: noon }, [("a", bid_body("1.00"))])
+    (other, b) = (publish(sale.buyer, Draft { deadline: noon }), supplier("b"))
     expect other.bid(b, bid_body("2.00")).status() == 200
     hold_up_rounds()
     skip_to("12:30")
 
     // B's bid is on the other tender.
-    taken_over = id_of(if is_taken_over { sale.bidders[0] } else { b })
+    taken_over = id_of(if is_taken_over { sale.bidders["a"] } else { b })
     expect admin().post("/accounts/{taken_over}/invitation", "").status() == 201
     if is_taken_over {
       expect is_too_late(sale.extend("14:00")) and sale.deadlines() == "12:00 12:00"
@@ -1649,11 +1635,12 @@ test "an overdue tender that has yet to be opened is extended, unless the admin 
 
 test "a new invitation withdraws a bid until the new deadline, and doesn't stop an extension" {
   with_server(() => {
-    sale = bid_on_sale(Draft { deadline: noon }, [bid_body("1.00"), bid_body("2.00")])
+    sale = bid_on_sale(Draft { deadline: noon }, [("a", bid_body("1.00")), ("b", bid_body("2.00"))])
     expect sale.extend("14:00").status() == 200
     skip_to("13:00")
-    impostor = accept("impostor", admin().post("/accounts/{id_of(sale.bidders[0])}/invitation", ""))
-    expect sale.tender.own_bids(impostor).int_at("items.size") == 0
+    impostor =
+      accept("impostor", admin().post("/accounts/{id_of(sale.bidders["a"])}/invitation", ""))
+    expect sale.own_bids(impostor).int_at("items.size") == 0
     expect sale.extend("15:00").status() == 200
     skip_to("15:00")
     expect sale.awards() == ["b 100 1"]
@@ -1662,15 +1649,15 @@ test "a new invitation withdraws a bid until the new deadline, and doesn't stop 
 
 test "an extension that races a new invitation never leaves the admin a sealed bid" {
   with_server(() => {
-    sale = bid_on_sale(Draft { deadline: noon }, [bid_body("1.00")])
-    path = "/accounts/{id_of(sale.bidders[0])}/invitation"
+    sale = bid_on_sale(Draft { deadline: noon }, [("a", bid_body("1.00"))])
+    path = "/accounts/{id_of(sale.bidders["a"])}/invitation"
     hold_up_rounds()
     skip_to("12:30")
     replies = simulate(only: [], () => tasks.map_index(2, index => {
       if index == 0 { sale.extend("14:00") } else { admin().post(path, "") }
     }))
 
-    left = sale.tender.own_bids(accept("impostor", replies[1])).int_at("items.size")
+    left = sale.own_bids(accept("impostor", replies[1])).int_at("items.size")
     expect (replies[0].status(), left) is (200, 0) | (409, 1)
   })
 }
@@ -1683,7 +1670,7 @@ const forged_extension: Sql = """
 
 test "the database only moves a deadline later, and opens no line before it" {
   with_server(() => {
-    sale = bid_on_sale(Draft { deadline: noon }, [bid_body("1.00")])
+    sale = bid_on_sale(Draft { deadline: noon }, [("a", bid_body("1.00"))])
     expect refusal("update tender set deadline = deadline + interval '1 hour'")
       == "original_deadline_is_kept"
     expect sale.extend("14:00").status() == 200
@@ -1712,7 +1699,7 @@ test "a tender from before there were extensions has its own deadline as the ori
   ]
   test_db.run(main, database.Migrations.steps[..steps_before_extensions], inserts: inserts, () => {
     ann = accept("ann", admin().post("/accounts/1/invitation", ""))
-    sale = Sale { tender: Published { path: "/tenders/1", line: "/lines/1" }, ann, bidders: [] }
+    sale = Sale { buyer: ann, path: "/tenders/1", line: "/lines/1" }
     expect sale.deadlines() == "12:00 12:00" and deadlines_in(sale.extend("14:00")) == "14:00 12:00"
     skip_to("14:00")
     expect sale.awards() == ["a 100 1"]
@@ -1724,19 +1711,19 @@ test "a tender from before there were extensions has its own deadline as the ori
 test "a bid that's sent again keeps its time, and its place in a tie" {
   with_server(() => {
     // B's account is the older, so only the times put A first.
-    (b, sale, a) = (supplier("b"), bid_on_sale(Draft { deadline: noon }, []), supplier("a"))
-    (tender, keyed) = (sale.tender, with_key(a))
+    (b, sale, a) = (supplier("b"), publish(buyer("ann"), Draft { deadline: noon }), supplier("a"))
+    keyed = with_key(a)
     body = `{"pack_size": 1, "pack_price": 1.00, "capacity": 1000}`
     skip_to("10:00")
-    placed = tender.bid(keyed, body)
+    placed = sale.bid(keyed, body)
     expect placed.text_at("placed_at").starts_with("2027-03-01T10:00:")
     skip_to("10:30")
-    expect tender.bid(b, body).status() == 200
+    expect sale.bid(b, body).status() == 200
 
     skip_to("11:00")
-    under_key = tender.bid(keyed, body)
+    under_key = sale.bid(keyed, body)
     skip_to("11:30")
-    with_defaults = tender.bid(
+    with_defaults = sale.bid(
       a,
       `{"pack_size": 1, "pack_price": 1.00, "capacity": 1000, "minimum": 0, "delivery_per_pack": 0}`,
     )
@@ -1744,18 +1731,18 @@ test "a bid that's sent again keeps its time, and its place in a tie" {
       expect again.status() == 200 and again.body == placed.body
     }
 
-    expect tender.own_bids(a).json_at("items.0") == placed.body
+    expect sale.own_bids(a).json_at("items.0") == placed.body
 
     skip_to("12:00")
     expect sale.awards() == ["a 100 1"]
-    late = tender.bid(keyed, body)
+    late = sale.bid(keyed, body)
     expect late.status() == 409 and late.text_at("code") == "bidding_closed"
   })
 }
 
 test "a bid that changes a term, or follows a withdrawal, is placed anew even under its key" {
   with_server(() => {
-    sale = bid_on_sale(Draft { deadline: noon, lines: [nuts, nuts, DraftLine {}] }, [])
+    sale = publish(buyer("ann"), Draft { deadline: noon, lines: [nuts, nuts, DraftLine {}] })
     (a, b) = (supplier("a"), supplier("b"))
     keyed = with_key(a)
     for (time_of_day, bidder) in [("10:00", keyed), ("10:30", b)] {
@@ -1772,7 +1759,7 @@ test "a bid that changes a term, or follows a withdrawal, is placed anew even un
       expect keyed.put("/lines/{id}/bid", bid_body(price)).status() == 200
     }
 
-    times = described(sale.tender.own_bids(a), "items", ["placed_at"])
+    times = described(sale.own_bids(a), "items", ["placed_at"])
     expect times.map(placed_at => placed_at.starts_with("2027-03-01T11:00:")) == [true, true, true]
     skip_to("12:00")
     expect sale.awards() == ["b 100 1", "b 100 1", "b 100 1"]
@@ -1797,8 +1784,8 @@ fn exchange(edit client: TestClient) -> Text {
 
 test "a supplier is told when a new invitation last withdrew its sealed bids" {
   with_server(() => {
-    sale = bid_on_sale(Draft { deadline: noon }, [bid_body("1.00")])
-    var clients = [sale.bidders[0], supplier("e"), sale.ann]
+    sale = bid_on_sale(Draft { deadline: noon }, [("a", bid_body("1.00"))])
+    var clients = [sale.bidders["a"], supplier("e"), sale.buyer]
     ids = clients.map(client => id_of(client))
     for edit client in clients { expect exchange(edit client) == "null" }
 
@@ -1808,9 +1795,9 @@ test "a supplier is told when a new invitation last withdrew its sealed bids" {
     expect exchange(edit d) == "10:00" and exchange(edit e) == "10:00"
     expect exchange(edit ann) == "null"
 
-    placed = sale.tender.bid(d, bid_body("1.00"))
+    placed = sale.bid(d, bid_body("1.00"))
     skip_to("10:30")
-    expect exchange(edit d) == "10:00" and sale.tender.own_bids(d).json_at("items.0") == placed.body
+    expect exchange(edit d) == "10:00" and sale.own_bids(d).json_at("items.0") == placed.body
 
     skip_to("11:00")
     d = invite_again(ids[0])
@@ -1823,10 +1810,10 @@ test "every new invitation is told of, whatever became of the supplier's bids" {
   (has_bid, has_withdrawn) = each((false, false), (true, false), (true, true))
   (invited_at, was_invited_before) = (each("11:00", "13:00"), each(false, true))
   with_server(() => {
-    (sale, d) = (bid_on_sale(Draft { deadline: noon }, []), supplier("d"))
+    (sale, d) = (publish(buyer("ann"), Draft { deadline: noon }), supplier("d"))
     id = id_of(d)
-    if has_bid { expect sale.tender.bid(d, bid_body("1.00")).status() == 200 }
-    if has_withdrawn { expect d.delete("{sale.tender.line}/bid").status() == 204 }
+    if has_bid { expect sale.bid(d, bid_body("1.00")).status() == 200 }
+    if has_withdrawn { expect sale.withdraw(d).status() == 204 }
     if was_invited_before { _ = invite_again(id) }
 
     skip_to(invited_at)
@@ -1927,11 +1914,11 @@ test "the admin can't learn of a withdrawn bid by repeating its supplier's key" 
   with_server(() => {
     (tender, sam) = (publish(buyer("ann")), supplier("sam"))
     if has_bid { _ = tender.bid(sam, bid_body("1.00")) }
-    expect with_key(sam).delete("{tender.line}/bid").status() == if has_bid { 204 } else { 404 }
+    expect tender.withdraw(with_key(sam)).status() == if has_bid { 204 } else { 404 }
 
     var impostor = invite_again(id_of(sam))
     _ = exchange(edit impostor)
-    expect with_key(impostor).delete("{tender.line}/bid").status() == 404
+    expect tender.withdraw(with_key(impostor)).status() == 404
   })
 }
 
@@ -1952,7 +1939,7 @@ test "after an upgrade, a buyer's keys are filed where its token's earlier ones 
 
 // ## Against a plain model
 
-data ModelLine { id: Int, tender_id: Int, buyer: TestClient, model: model.Line }
+data ModelLine { id: Int, sale: Sale, model: model.Line }
 
 // The server's lines, each beside its model. The same suppliers bid on all of them.
 data Market { rng: random.Rng, suppliers: Map<Text, TestClient>, lines: List<ModelLine> = [] }
@@ -1989,8 +1976,9 @@ fn Market.publish(edit self, buyer: TestClient, closes_at: Int, line_count: Size
   reply =
     post_tender(buyer, Draft { deadline: today_at("{9 + closes_at}:00"), answer_hours, lines })
   for at, line in models {
-    (id, tender_id) = (reply.int_at("lines.{at}.id"), reply.int_at("id"))
-    @lines.push(ModelLine { id, tender_id, buyer, model: line })
+    id = reply.int_at("lines.{at}.id")
+    sale = Sale { buyer, path: "/tenders/{reply.int_at("id")}", line: "/lines/{id}" }
+    @lines.push(ModelLine { id, sale, model: line })
   }
 }
 
@@ -2008,13 +1996,12 @@ fn Market.send(edit self, at: Int, offer: model.Offer) {
     .int("delivery_per_pack", offer.delivery)
     .int("minimum", offer.minimum)
     .int("capacity", offer.capacity)
-  expect @suppliers[offer.name].put("/lines/{@lines[at].id}/bid", body.finish()).status()
+  expect @lines[at].sale.bid(@suppliers[offer.name], body.finish()).status()
     == @lines[at].model.place(offer)
 }
 
 fn Market.withdraw(edit self, at: Int, name: Str) {
-  expect @suppliers[name].delete("/lines/{@lines[at].id}/bid").status()
-    == @lines[at].model.withdraw(name)
+  expect @lines[at].sale.withdraw(@suppliers[name]).status() == @lines[at].model.withdraw(name)
 }
 
 // Places, replaces or withdraws a bid, whether or not it's too late to.
@@ -2028,8 +2015,7 @@ fn Market.change_limits(edit self) {
   edit line = @lines[@rng.below(@lines.size)]
   max_surplus = max(0, line.model.max_surplus + @rng.below(6) - 1)
   body = "\{\"max_unit_cost\": {ceiling_json(ceiling)}, \"max_surplus\": {max_surplus}}"
-  expect line.buyer.patch("/lines/{line.id}", body).status()
-    == line.model.change_limits(ceiling, max_surplus)
+  expect line.sale.change_limits(body).status() == line.model.change_limits(ceiling, max_surplus)
   line.expect_same_awards()
 }
 
@@ -2037,16 +2023,15 @@ fn Market.change_limits(edit self) {
 fn Market.extend(edit self) {
   chosen = copy @lines[@rng.below(@lines.size)]
   closes_at = chosen.model.hour + @rng.below(4) - 1
-  models = @lines.filter(line => line.tender_id == chosen.tender_id).map(line => line.model)
+  models = @lines.filter(line => line.sale.path == chosen.sale.path).map(line => line.model)
   status = model.extension_status(models, closes_at)
-  body = extension(today_at("{(9 + closes_at).zero_pad(2)}:00"))
-  expect chosen.buyer.patch("/tenders/{chosen.tender_id}", body).status() == status
+  expect chosen.sale.extend("{(9 + closes_at).zero_pad(2)}:00").status() == status
   for edit line in @lines {
-    if status == 200 and line.tender_id == chosen.tender_id { line.model.closes_at = closes_at }
+    if status == 200 and line.sale.path == chosen.sale.path { line.model.closes_at = closes_at }
   }
 }
 
-fn ModelLine.awards(self) -> Reply { @buyer.get("/awards?line_id={@id}") }
+fn ModelLine.awards(self) -> Reply { @sale.buyer.get("/awards?line_id={@id}") }
 
 fn Market.answer_an_award(edit self) {
   edit line = @lines[@rng.below(@lines.size)]
@@ -2070,10 +2055,9 @@ fn ModelLine.expect_same_awards(self) {
 }
 
 fn Market.expect_same_reports(self) {
-  for lines in @lines.chunks_by(line => line.tender_id) {
-    report = lines[0].buyer.get("/tenders/{lines[0].tender_id}/report")
-    expect described(report, "lines", ["state", "confirmed", "awaiting", "uncovered", "surplus"])
-      == lines.map(line => line.model.coverage())
+  for lines in @lines.chunks_by(line => line.sale.path) {
+    expect lines[0].sale.coverage() == lines.map(line => line.model.coverage())
+    report = lines[0].sale.report()
     expect report.json_at("is_final") == "{lines.all(line => line.model.is_final())}"
     for (field, is_awaiting) in [("confirmed_cost", false), ("awaiting_cost", true)] {
       costs = lines.map(line => line.model.cost(is_awaiting))
@@ -2097,19 +2081,17 @@ fn ModelLine.expect_same_ranking_and_reasons(self) {
   fields: List<Str> = [
     "supplier", "pack_size", "pack_price", "delivery_per_pack", "minimum", "capacity",
   ]
-  expect described(@buyer.get("/lines/{@id}/ranking"), "items", fields)
-    == @model.ranked().map(bid => {
-      "{bid.name} {bid.pack_size} {bid.price}.00 {bid.delivery}.00 {bid.minimum} {bid.capacity}"
-    })
+  expect described(@sale.ranking(), "items", fields) == @model.ranked().map(bid => {
+    "{bid.name} {bid.pack_size} {bid.price}.00 {bid.delivery}.00 {bid.minimum} {bid.capacity}"
+  })
 
-  expect described(@buyer.get("/lines/{@id}/ranking"), "items", ["delivered_unit_cost"])
+  expect described(@sale.ranking(), "items", ["delivered_unit_cost"])
     == @model.ranked().map(bid => ceiling_json(bid.shown_cost()))
-  expect constraints_in(@buyer.get("/lines/{@id}/ranking"))
-    == @model.ranked().map(bid => @model.constraint(bid))
+  expect @sale.constraints() == @model.ranked().map(bid => @model.constraint(bid))
 
   listed = @awards()
   for at, award in @model.awards {
-    shown = @buyer.get("/awards/{listed.int_at("items.{at}.id")}")
+    shown = @sale.buyer.get("/awards/{listed.int_at("items.{at}.id")}")
     expect described(shown, "passed_over", ["supplier", "constraint"]) == award.passed_over
   }
 }
@@ -2175,7 +2157,7 @@ test "the server extends tenders as a plain model does" {
 }
 
 fn Market.times_of_bids(self, name: Str) -> List<Text> {
-  described(@suppliers[name].get("/tenders/1/bids"), "items", ["placed_at"])
+  described(@lines[0].sale.own_bids(@suppliers[name]), "items", ["placed_at"])
 }
 
 // Each term has only two values, so that bids often tie, or go back to what they were.
@@ -2233,7 +2215,7 @@ test "a bid that races the deadline is either refused or ranked" {
     wait(3s)
     taken = statuses.count(status => status == 200)
     expect 0 < taken < 8 and statuses.count(status => status == 409) == 8 - taken
-    expect ann.get("{tender.line}/ranking").int_at("items.size") == taken
+    expect tender.ranking().int_at("items.size") == taken
     expect awards_seen_by(ann).size == taken
   })
 }
@@ -2262,17 +2244,17 @@ test "a bid that races a new invitation is never left for the admin to read" {
 
 test "when extensions and bids come at once, the latest deadline stands and no bid is lost" {
   with_server(() => {
-    (sale, b) = (bid_on_sale(Draft { deadline: noon }, [bid_body("2.00")]), supplier("b"))
+    (sale, b) = (bid_on_sale(Draft { deadline: noon }, [("a", bid_body("2.00"))]), supplier("b"))
     statuses = simulate(only: [], () => tasks.map_index(3, at => match at {
       0 => sale.extend("13:00").status()
       1 => sale.extend("14:00").status()
-      else => sale.tender.bid(b, bid_body("1.00", capacity: 60)).status()
+      else => sale.bid(b, bid_body("1.00", capacity: 60)).status()
     }))
 
     expect statuses == [200, 200, 200] or statuses == [400, 200, 200]
     expect sale.deadlines() == "14:00 12:00"
     skip_to("13:30")
-    expect sale.coverage() == "sealed 0 0 100 0"
+    expect sale.coverage() == ["sealed 0 0 100 0"]
     skip_to("14:00")
     expect sale.awards() == ["b 60 1", "a 40 1"]
   })
@@ -2284,7 +2266,7 @@ test "an extension that races the opening is either refused or obeyed on every l
   set_time_limit(5m)
   delay = 20ms * each(-20..10)
   with_server(() => {
-    sale = bid_on_sale(Draft { deadline: noon, lines: [nuts, DraftLine {}] }, [])
+    sale = publish(buyer("ann"), Draft { deadline: noon, lines: [nuts, DraftLine {}] })
     expect supplier("a").put("/lines/2/bid", bid_body("2.00")).status() == 200
     skip(moment_at("12:00") - Clock.now() - 4s)
     wait(moment_at("12:00") - Clock.now() + delay)
@@ -2292,25 +2274,25 @@ test "an extension that races the opening is either refused or obeyed on every l
 
     wait(3s)
     if status == 200 {
-      expect sale.tender.coverage(sale.ann) == ["sealed 0 0 100", "sealed 0 0 100"]
+      expect sale.coverage() == ["sealed 0 0 100 0", "sealed 0 0 100 0"]
       skip_to("14:00")
     } else {
       expect status == 409 and sale.deadlines() == "12:00 12:00"
     }
 
-    expect sale.tender.coverage(sale.ann) == ["short 0 0 100", "awaiting_answers 0 100 0"]
+    expect sale.coverage() == ["short 0 0 100 0", "awaiting_answers 0 100 0 0"]
   })
 }
 
 test "whatever fails during an extension, the line is opened at the deadline that's shown" {
   set_time_limit(5m)
   with_server(() => {
-    sale = bid_on_sale(Draft { deadline: noon }, [bid_body("1.00")])
+    sale = bid_on_sale(Draft { deadline: noon }, [("a", bid_body("1.00"))])
     reply = simulate(() => sale.extend("14:00"))
     skip_to("13:00")
-    expect (sale.deadlines(), sale.coverage()) == ("14:00 12:00", "sealed 0 0 100 0")
+    expect (sale.deadlines(), sale.coverage()) == ("14:00 12:00", ["sealed 0 0 100 0"])
       or (reply.end is not :status(200)
-        and (sale.deadlines(), sale.coverage()) == ("12:00 12:00", "awaiting_answers 0 100 0 0"))
+        and (sale.deadlines(), sale.coverage()) == ("12:00 12:00", ["awaiting_answers 0 100 0 0"]))
     skip_to("14:00")
     expect sale.awards() == ["a 100 1"]
   })
@@ -2327,8 +2309,8 @@ test "whatever fails at the deadline, the awards are proposed once" {
       wait(1s)
     })
 
-    expect becomes_true(5m, () => not awards_seen_by(contest.ann).is_empty())
-    expect awards_seen_by(contest.ann) == ["sam 60", "uma 30", "vic 8"]
+    expect becomes_true(5m, () => not awards_seen_by(contest.buyer).is_empty())
+    expect awards_seen_by(contest.buyer) == ["sam 60", "uma 30", "vic 8"]
   })
 }
 
@@ -2336,7 +2318,7 @@ test "whatever fails during a decline, its quantity is passed on once" {
   set_time_limit(5m)
   with_server(() => {
     contest = opened_contest()
-    (sam, path) = (with_key(contest.sam), award_of(contest.sam))
+    (sam, path) = (with_key(contest.bidders["sam"]), award_of(contest.bidders["sam"]))
     _ = simulate(() => answer(sam, path, 0))
     expect answer(sam, path, 0).text_at("status") == "declined"
     expect contest.proposed() == ["uma 30", "vic 8", "tia 60"]
@@ -2349,8 +2331,8 @@ test "a stolen token is ended, even by a copy whose clock has yet to reach an op
   with_server(() => {
     contest = opened_contest()
     scenarios.move_clock(-1m)
-    expect admin().post("/accounts/{id_of(contest.sam)}/invitation", "").status() == 201
-    expect contest.sam.get("/me").status() == 401
+    expect admin().post("/accounts/{id_of(contest.bidders["sam"])}/invitation", "").status() == 201
+    expect contest.bidders["sam"].get("/me").status() == 401
   })
 }
 
@@ -2358,30 +2340,30 @@ test "once a line is opened, its bids are closed by any clock" {
   (is_clock_slow, at) = (each(false, true), each(0..3))
   with_server(() => {
     contest = opened_contest()
-    (ann, tender) = (contest.ann, contest.tender)
 
     // A winner, a loser, and a supplier that didn't bid.
-    bidder = [contest.sam, contest.tia, supplier("wyn")][at]
-    ranked = ann.get("{tender.line}/ranking").body
+    bidder = [contest.bidders["sam"], contest.bidders["tia"], supplier("wyn")][at]
+    ranked = contest.ranking().body
     if is_clock_slow { scenarios.move_clock(-1m) }
 
-    for late in [tender.bid(bidder, bid_body("0.01")), bidder.delete("{tender.line}/bid")] {
+    for late in [contest.bid(bidder, bid_body("0.01")), contest.withdraw(bidder)] {
       expect late.status() == 409 and late.text_at("code") == "bidding_closed"
     }
 
     expect admin().post("/accounts/{id_of(bidder)}/invitation", "").status() == 201
     expect bidder.get("/me").status() == 401
-    expect ann.get("{tender.line}/ranking").body == ranked
+    expect contest.ranking().body == ranked
   })
 }
 
 test "a copy with a slow clock doesn't seal opened bids again" {
   with_server(() => {
-    sale = opened_sale(Draft { lines: [DraftLine { max_unit_cost: "0" }] }, [bid_body("1.00")])
+    sale =
+      opened_sale(Draft { lines: [DraftLine { max_unit_cost: "0" }] }, [("a", bid_body("1.00"))])
     scenarios.move_clock(-1m)
     expect is_too_late(sale.extend("14:00"))
     expect deadlines_in(sale.extend("10:00")) == "10:00 10:00"
-    expect sale.coverage() == "short 0 0 100 0"
+    expect sale.coverage() == ["short 0 0 100 0"]
   })
 }
 
@@ -2410,7 +2392,7 @@ test "a copy with a fast clock doesn't let the admin read a sealed bid" {
     expect tender.bid(sam, bid_body("2.00")).status() == 200
 
     skip(65m)
-    expect ann.get("{tender.line}/ranking").text_at("code") == "sealed"
+    expect tender.ranking().text_at("code") == "sealed"
     impostor = accept("impostor", admin().post("/accounts/{id_of(sam)}/invitation", ""))
     expect tender.own_bids(impostor).int_at("items.size") == 0
   })
@@ -2427,7 +2409,7 @@ test "a bid reaches anyone but its author only once both clocks have passed the 
 
     impostor = accept("impostor", admin().post("/accounts/{id_of(sam)}/invitation", ""))
     for reply in [
-      ann.get("{tender.line}/ranking"),
+      tender.ranking(),
       ann.get("/awards"),
       tender.own_bids(impostor),
       impostor.get("/awards"),
@@ -2435,8 +2417,8 @@ test "a bid reaches anyone but its author only once both clocks have passed the 
       expect reply.contains("7654.32") == is_over
     }
 
-    expect tender.coverage(ann)
-      == [if is_over { "awaiting_answers 0 60 40" } else { "sealed 0 0 100" }]
+    expect tender.coverage()
+      == [if is_over { "awaiting_answers 0 60 40 0" } else { "sealed 0 0 100 0" }]
   })
 }
 
@@ -2450,9 +2432,9 @@ fn set_up_parties(name: Str) -> Customer {
   for closes in [soon, soon, draft.deadline] {
     tender = publish(ann, Draft { ..draft, deadline: closes })
     _ = tender.bid(sam, bid_body("2.00"))
-    _ = sam.delete("{tender.line}/bid")
+    _ = tender.withdraw(sam)
     _ = tender.bid(sam, bid_body("1.00"))
-    _ = ann.patch(tender.line, `{"max_unit_cost": 1234.567891, "max_surplus": 5}`)
+    _ = tender.change_limits(`{"max_unit_cost": 1234.567891, "max_surplus": 5}`)
     _ = ann.patch(tender.path, extension(closes))
   }
 
