@@ -334,7 +334,7 @@ test "a sealed bid leaves no trace in the awards and reports of a tender that ha
       () => sealed.bid(sam, bid_body("1.50", pack_size: 2)),
       () => sealed.withdraw(sam),
     )
-    expect awards_seen_by(ann) == ["sam 60", "tia 40"]
+    expect awards_seen_by(ann) == ["sam 60 1", "tia 40 1"]
     expect sealed.withdraw(tia).status() == 204
     expect sealed.withdraw(tia).status() == 404
     expect sealed.extend("14:00").status() == 200
@@ -424,13 +424,13 @@ test "bidding closes at the deadline, even if the line has yet to be opened" {
       tender.bid(sam, bid_body("1.00")),
       tender.bid(tia, bid_body("1.00")),
     ] {
-      expect late.status() == 409 and late.text_at("code") == "bidding_closed"
+      expect is_conflict(late, "bidding_closed")
     }
 
     // Nor does a new invitation withdraw it any more.
     sam_again = accept("sam", admin().post("/accounts/{id_of(sam)}/invitation", ""))
     expect tender.own_bids(sam_again).json_at("items.0") == placed.body
-    expect tender.ranking().text_at("code") == "sealed"
+    expect is_conflict(tender.ranking(), "sealed")
   })
 }
 
@@ -452,7 +452,7 @@ test "a replaced bid keeps none of its old terms, and loses its place in a tie" 
     ]
     expect described(tender.ranking(), "items", fields)
       == ["tia 1 1.00 0.00 0 1000", "sam 7 7.00 0.00 14 30"]
-    expect awards_seen_by(ann) == ["tia 60", "sam 28"]
+    expect awards_seen_by(ann) == ["tia 60 1", "sam 28 1"]
   })
 }
 
@@ -529,14 +529,22 @@ fn described(reply: Reply, list: Str, fields: [Str]) -> List<Text> {
   })
 }
 
-fn awards_seen_by(client: TestClient) -> List<Text> {
-  described(client.get("/awards"), "items", ["supplier", "quantity"])
+// Describes each award that GET /awards lists, as in "sam 60 1".
+fn awards_seen_by(
+  client: TestClient,
+  fields: [Str] = ["supplier", "quantity", "round"],
+  query: Str = "",
+) -> List<Text> {
+  described(client.get("/awards?{query}"), "items", fields)
 }
 
 // The path of the supplier's latest award.
 fn award_of(winner: TestClient) -> Text {
-  awards = winner.get("/awards")
-  "/awards/{awards.int_at("items.{awards.int_at("items.size") - 1}.id")}"
+  "/awards/{awards_seen_by(winner, ["id"]).last() else panic("the supplier has won nothing")}"
+}
+
+fn is_conflict(reply: Reply, code: Str) -> Bool {
+  reply.status() == 409 and reply.text_at("code") == code
 }
 
 fn Sale.passed_over_for(self, winner: Str) -> List<Text> {
@@ -549,12 +557,11 @@ test "awards are proposed at the deadline, and name what ruled out each cheaper 
     expect awards_seen_by(contest.buyer).is_empty()
 
     skip(1h)
-    expect awards_seen_by(contest.buyer) == ["sam 60", "uma 30", "vic 8"]
+    expect awards_seen_by(contest.buyer) == ["sam 60 1", "uma 30 1", "vic 8 1"]
     expect contest.passed_over_for("sam").is_empty()
     expect contest.passed_over_for("uma") == ["sam share_limit", "tia minimum"]
     expect contest.passed_over_for("vic") == ["sam share_limit", "tia minimum", "uma capacity"]
-    costs =
-      described(contest.buyer.get("/awards"), "items", ["packs", "delivered_unit_cost", "cost"])
+    costs = awards_seen_by(contest.buyer, ["packs", "delivered_unit_cost", "cost"])
     expect costs == ["6 1.000000 60.00", "30 1.300000 39.00", "2 1.400000 11.20"]
   })
 }
@@ -597,7 +604,7 @@ test "a winner sees its own award, and nothing of its rivals" {
   with_server(() => {
     contest = opened_contest()
     path = award_of(contest.bidders["vic"])
-    expect awards_seen_by(contest.bidders["vic"]) == ["vic 8"]
+    expect awards_seen_by(contest.bidders["vic"]) == ["vic 8 1"]
       and awards_seen_by(contest.bidders["tia"]).is_empty()
     expect contest.bidders["vic"].get(path).int_at("quantity") == 8
     expect not contest.bidders["vic"].get(path).contains("passed_over")
@@ -610,12 +617,12 @@ test "awards are filtered and paged" {
   with_server(() => {
     ann = opened_contest().buyer
     for filter in ["tender_id", "line_id"] {
-      expect ann.get("/awards?{filter}=1").int_at("items.size") == 3
-      expect ann.get("/awards?{filter}=2").int_at("items.size") == 0
+      expect awards_seen_by(ann, query: "{filter}=1").size == 3
+      expect awards_seen_by(ann, query: "{filter}=2").is_empty()
     }
 
-    rest = ann.get("/awards?after={ann.get("/awards?limit=2").text_at("next")}")
-    expect described(rest, "items", ["supplier"]) == ["vic"]
+    next = ann.get("/awards?limit=2").text_at("next")
+    expect awards_seen_by(ann, query: "after={next}") == ["vic 8 1"]
   })
 }
 
@@ -699,7 +706,7 @@ test "the database ranks as the service does, even at the least difference in co
     expect refusal("update bid set placed_at = now()") is none
     skip(1h)
     for winner in [sam, uma] { expect answer_latest(winner, 0) == "declined" }
-    expect awards_seen_by(ann) == ["sam {most - 1}", "uma {most - 1}", "tia {most}"]
+    expect awards_seen_by(ann) == ["sam {most - 1} 1", "uma {most - 1} 2", "tia {most} 3"]
   })
 }
 
@@ -730,23 +737,18 @@ fn answer_latest(winner: TestClient, confirmed: Int) -> Text {
   answer(winner, award_of(winner), confirmed).text_at("status")
 }
 
-fn Sale.proposed(self) -> List<Text> {
-  described(@buyer.get("/awards?status=proposed"), "items", ["supplier", "quantity"])
-}
-
 test "a declined quantity passes down the ranking" {
   with_server(() => {
     contest = opened_contest()
     expect answer_latest(contest.bidders["uma"], 30) == "confirmed"
     expect answer_latest(contest.bidders["sam"], 0) == "declined"
-    expect contest.proposed() == ["vic 8", "tia 60"]
+    expect awards_seen_by(contest.buyer, query: "status=proposed") == ["vic 8 1", "tia 60 2"]
     expect contest.passed_over_for("tia") == ["sam declined"]
 
     expect answer_latest(contest.bidders["tia"], 45) == "partly_confirmed"
-    expect contest.proposed() == ["vic 8", "vic 16"]
+    expect awards_seen_by(contest.buyer, query: "status=proposed") == ["vic 8 1", "vic 16 3"]
     expect contest.passed_over_for("vic") == ["sam declined", "tia declined", "uma capacity"]
-    expect described(contest.buyer.get("/awards"), "items", ["confirmed"])
-      == ["0", "30", "0", "45", "0"]
+    expect awards_seen_by(contest.buyer, ["confirmed"]) == ["0", "30", "0", "45", "0"]
 
     // An earlier award keeps the reasons of its own round.
     expect contest.passed_over_for("uma") == ["sam share_limit", "tia minimum"]
@@ -758,9 +760,9 @@ test "a cheaper bid that was passed over wins once enough is open" {
     contest = opened_contest()
     expect answer_latest(contest.bidders["vic"], 0) == "declined"
     expect answer_latest(contest.bidders["sam"], 50) == "partly_confirmed"
-    expect contest.proposed() == ["uma 30"]
+    expect awards_seen_by(contest.buyer, query: "status=proposed") == ["uma 30 1"]
     expect answer_latest(contest.bidders["uma"], 5) == "partly_confirmed"
-    expect contest.proposed() == ["tia 45"]
+    expect awards_seen_by(contest.buyer, query: "status=proposed") == ["tia 45 2"]
   })
 }
 
@@ -805,16 +807,16 @@ test "an award that isn't answered in time is passed on" {
     late = award_of(contest.bidders["sam"])
     expect answer_latest(contest.bidders["uma"], 30) == "confirmed"
     skip(71h)
-    expect contest.proposed() == ["sam 60", "vic 8"]
+    expect awards_seen_by(contest.buyer, query: "status=proposed") == ["sam 60 1", "vic 8 1"]
 
     // Vic lapses along with Sam, and so isn't offered any of Sam's.
     skip(1h)
     expect answer(contest.bidders["sam"], late, 60).status() == 409
-    expect contest.proposed() == ["tia 60"]
+    expect awards_seen_by(contest.buyer, query: "status=proposed") == ["tia 60 2"]
     expect contest.passed_over_for("tia") == ["sam lapsed"]
 
     skip(72h)
-    statuses = described(contest.buyer.get("/awards"), "items", ["supplier", "status"])
+    statuses = awards_seen_by(contest.buyer, ["supplier", "status"])
     expect statuses == ["sam lapsed", "uma confirmed", "vic lapsed", "tia lapsed"]
   })
 }
@@ -832,7 +834,7 @@ test "a late answer is refused, even if the award has yet to be marked as lapsed
     wait(answer_by - Clock.now())
     for confirmed in [60, 30, 0] {
       late = answer(sam, path, confirmed)
-      expect late.status() == 409 and late.text_at("code") == "lapsed"
+      expect is_conflict(late, "lapsed")
     }
 
     expect sam.get(path).text_at("status") == "proposed"
@@ -885,24 +887,19 @@ test "each line is awarded by itself, and one with no bids is uncovered" {
     }
 
     skip(1h)
-    for_nuts = sam.get("/awards?line_id=1").int_at("items.0.id")
+    for_nuts = awards_seen_by(sam, ["id"], "line_id=1")[0]
     expect answer(sam, "/awards/{for_nuts}", 50).status() == 200
     expect tender.coverage() == ["covered 50 0 0 0", "short 0 0 7 0", "awaiting_answers 0 70 30 0"]
 
     // The report isn't final until every line is.
     expect tender.report().json_at("is_final") == "false"
-    for_bolts = sam.get("/awards?line_id=3").int_at("items.0.id")
+    for_bolts = awards_seen_by(sam, ["id"], "line_id=3")[0]
     expect answer(sam, "/awards/{for_bolts}", 70).status() == 200
     expect tender.report().json_at("is_final") == "true"
   })
 }
 
 // ## A line's limits
-
-// Each award's supplier, quantity and round.
-fn Sale.awards(self) -> List<Text> {
-  described(@buyer.get("/awards"), "items", ["supplier", "quantity", "round"])
-}
 
 fn Sale.ranking(self) -> Reply { @buyer.get("{@line}/ranking") }
 
@@ -938,10 +935,11 @@ test "the last pack may go over, by no more than the surplus" {
     ])
     expect sale.buyer.get(sale.path).int_at("lines.0.max_surplus") == max_surplus
     if max_surplus >= 20 {
-      expect sale.awards() == ["a 120 1"] and sale.coverage() == ["awaiting_answers 0 120 0 20"]
+      expect awards_seen_by(sale.buyer) == ["a 120 1"]
+        and sale.coverage() == ["awaiting_answers 0 120 0 20"]
       expect sale.constraints() == ["null", "null"]
     } else {
-      expect sale.awards() == ["a 90 1", "b 10 1"]
+      expect awards_seen_by(sale.buyer) == ["a 90 1", "b 10 1"]
       expect sale.passed_over_for("b") == ["a whole_packs"]
     }
   })
@@ -955,7 +953,8 @@ test "surplus units count toward a capacity and a share" {
       ("a", bid_body("30.00", pack_size: 30, capacity: capacity)),
       ("b", bid_body("2.00")),
     ])
-    expect sale.awards() == ["a 90 1", "b 10 1"] and sale.passed_over_for("b") == ["a {constraint}"]
+    expect awards_seen_by(sale.buyer) == ["a 90 1", "b 10 1"]
+      and sale.passed_over_for("b") == ["a {constraint}"]
   })
 }
 
@@ -966,13 +965,15 @@ test "only the shortfall below the quantity is passed on" {
       ("b", bid_body("50.00", pack_size: 50)),
       ("c", bid_body("2.00")),
     ])
-    expect sale.awards() == ["a 15 1", "b 100 1"]
+    expect awards_seen_by(sale.buyer) == ["a 15 1", "b 100 1"]
     expect sale.coverage() == ["awaiting_answers 0 115 0 15"]
 
     expect answer_latest(sale.bidders["a"], 0) == "declined"
-    expect sale.awards().size == 2 and sale.coverage() == ["awaiting_answers 0 100 0 0"]
+    expect awards_seen_by(sale.buyer).size == 2
+      and sale.coverage() == ["awaiting_answers 0 100 0 0"]
     expect answer_latest(sale.bidders["b"], 50) == "partly_confirmed"
-    expect sale.awards()[2..] == ["c 50 2"] and sale.coverage() == ["awaiting_answers 50 50 0 0"]
+    expect awards_seen_by(sale.buyer)[2..] == ["c 50 2"]
+      and sale.coverage() == ["awaiting_answers 50 50 0 0"]
     expect sale.costs() == "50.00 100.00"
   })
 }
@@ -990,7 +991,7 @@ fn capped_sale() -> Sale {
 test "a bid above the ceiling is ranked, but wins nothing" {
   with_server(() => {
     sale = capped_sale()
-    expect sale.awards() == ["a 20 1", "b 10 1"]
+    expect awards_seen_by(sale.buyer) == ["a 20 1", "b 10 1"]
       and sale.coverage() == ["awaiting_answers 0 30 70 0"]
     expect sale.constraints() == ["capacity", "capacity", "price_ceiling", "price_ceiling"]
     expect sale.costs() == "0.00 121.00"
@@ -1060,7 +1061,7 @@ test "a supplier can't tell what a line's limits are" {
     expect sam.put("/lines/1/bid", bid_body("1.00", capacity: 40)).status() == 200
     expect tia.put("/lines/1/bid", bid_body("2.00")).status() == 200
     wait(4s)
-    expect awards_seen_by(sam) == ["sam 40"] and awards_seen_by(tia).is_empty()
+    expect awards_seen_by(sam) == ["sam 40 1"] and awards_seen_by(tia).is_empty()
   })
 }
 
@@ -1079,7 +1080,7 @@ test "the ranking says what stops each bid now, and an award what did then" {
 test "a share of 100 percent is never named as a constraint" {
   with_server(() => {
     sale = opened_sale(Draft {}, [("a", bid_body("30.00", pack_size: 30))])
-    expect sale.awards() == ["a 90 1"] and sale.constraints() == ["whole_packs"]
+    expect awards_seen_by(sale.buyer) == ["a 90 1"] and sale.constraints() == ["whole_packs"]
   })
 }
 
@@ -1150,21 +1151,21 @@ test "a loosening reopens a short line, and a tightening changes nothing" {
 
     raised = sale.change_limits(`{"max_unit_cost": 4.50}`)
     expect raised.body == sale.buyer.get(sale.path).json_at("lines.0")
-    expect sale.awards()[2..] == ["c 50 2"]
+    expect awards_seen_by(sale.buyer)[2..] == ["c 50 2"]
       and sale.passed_over_for("c") == ["a capacity", "b capacity"]
     expect sale.coverage() == ["awaiting_answers 30 50 20 0"] and sale.costs() == "121.00 225.00"
     expect sale.report().json_at("is_final") == "false"
 
     refused = sale.change_limits(`{"max_unit_cost": 4.10, "max_surplus": 5}`)
-    expect refused.status() == 409 and refused.text_at("code") == "cannot_tighten"
+    expect is_conflict(refused, "cannot_tighten")
     expect sale.limits() == "4.500000 0"
     expect sale.change_limits(`{"max_surplus": 5}`).status() == 200
-    expect sale.limits() == "4.500000 5" and sale.awards().size == 3
+    expect sale.limits() == "4.500000 5" and awards_seen_by(sale.buyer).size == 3
 
     expect sale.change_limits(`{"max_unit_cost": null}`).json_at("max_unit_cost") == "null"
-    expect sale.awards()[3..] == ["d 20 3"]
+    expect awards_seen_by(sale.buyer)[3..] == ["d 20 3"]
     for tighter in [`{"max_unit_cost": 20000000}`, `{"max_surplus": 4}`] {
-      expect sale.change_limits(tighter).text_at("code") == "cannot_tighten"
+      expect is_conflict(sale.change_limits(tighter), "cannot_tighten")
     }
 
     expect sale.change_limits(`{}`).status() == 200 and sale.limits() == "null 5"
@@ -1185,9 +1186,9 @@ test "until a line is opened, its limits may be lowered" {
 
     skip(1h)
     if is_lowered {
-      expect sale.awards().is_empty() and sale.constraints() == ["price_ceiling"]
+      expect awards_seen_by(sale.buyer).is_empty() and sale.constraints() == ["price_ceiling"]
     } else {
-      expect sale.awards() == ["a 99 1"]
+      expect awards_seen_by(sale.buyer) == ["a 99 1"]
     }
   })
 }
@@ -1198,10 +1199,12 @@ test "a surplus makes room for a minimum, and the line is then covered" {
       ("a", bid_body("1.00", capacity: 90)),
       ("b", bid_body("10.00", pack_size: 5, minimum: 22)),
     ])
-    expect sale.awards() == ["a 90 1"] and sale.constraints() == ["capacity", "minimum"]
-    expect sale.change_limits(`{"max_surplus": 14}`).status() == 200 and sale.awards() == ["a 90 1"]
+    expect awards_seen_by(sale.buyer) == ["a 90 1"]
+      and sale.constraints() == ["capacity", "minimum"]
+    expect sale.change_limits(`{"max_surplus": 14}`).status() == 200
+      and awards_seen_by(sale.buyer) == ["a 90 1"]
     expect sale.change_limits(`{"max_surplus": 15}`).status() == 200
-    expect sale.awards() == ["a 90 1", "b 25 2"]
+    expect awards_seen_by(sale.buyer) == ["a 90 1", "b 25 2"]
     for (name, all) in [("a", 90), ("b", 25)] {
       expect answer_latest(sale.bidders[name], all) == "confirmed"
     }
@@ -1249,7 +1252,7 @@ test "when loosenings and a decline come at once, none is lost and each unit is 
     })
 
     expect statuses == [200, 200, 200, 200] and sale.limits() == "4.500000 5"
-    expect sale.awards() == ["a 20 1", "b 10 1", "c 50 2"]
+    expect awards_seen_by(sale.buyer) == ["a 20 1", "b 10 1", "c 50 2"]
   })
 }
 
@@ -1290,7 +1293,7 @@ test "a line from before there were limits has none, and keeps its recorded reas
     expect sale.limits() == "null 0" and sale.constraints() == ["whole_packs", "capacity"]
     expect sale.coverage() == ["short 94 0 6 0"] and sale.costs() == "98.00 0.00"
     expect sale.change_limits(`{"max_surplus": 24}`).status() == 200
-      and sale.awards()[2..] == ["a 30 2"]
+      and awards_seen_by(sale.buyer)[2..] == ["a 30 2"]
     expect ann.get("/awards/2").text_at("passed_over.0.constraint") == "share_limit"
   })
 }
@@ -1302,9 +1305,7 @@ fn unit_costs(sale: Sale) -> List<Text> {
   described(sale.ranking(), "items", ["supplier", "delivered_unit_cost"])
 }
 
-fn Sale.priced_awards(self) -> List<Text> {
-  described(@buyer.get("/awards"), "items", ["supplier", "quantity", "delivered_unit_cost", "cost"])
-}
+const priced: [Str] = ["supplier", "quantity", "delivered_unit_cost", "cost"]
 
 test "only a free bid wins under a ceiling of 0" {
   with_server(() => {
@@ -1313,12 +1314,12 @@ test "only a free bid wins under a ceiling of 0" {
       ("a", bid_body("0.40", pack_size: 1_000_000, capacity: most)),
       ("b", bid_body("0.00", capacity: 10)),
     ])
-    expect sale.priced_awards() == ["b 10 0.000000 0.00"]
+    expect awards_seen_by(sale.buyer, priced) == ["b 10 0.000000 0.00"]
     expect unit_costs(sale) == ["b 0.000000", "a 0.000001"]
     expect sale.constraints() == ["capacity", "price_ceiling"]
 
     expect sale.change_limits(`{"max_unit_cost": 0.000001}`).status() == 200
-    expect sale.priced_awards()[1..] == ["a 999000000 0.000001 399.60"]
+    expect awards_seen_by(sale.buyer, priced)[1..] == ["a 999000000 0.000001 399.60"]
   })
 }
 
@@ -1334,11 +1335,11 @@ test "the least delivery charge can put a bid above the ceiling" {
         ("b", bid_body("12.00", pack_size: 1_000_000, capacity: 10_000_000)),
       ],
     )
-    expect sale.priced_awards() == ["b 10000000 0.000012 120.00"]
+    expect awards_seen_by(sale.buyer, priced) == ["b 10000000 0.000012 120.00"]
     expect unit_costs(sale) == ["b 0.000012", "a 0.000013"]
 
     expect sale.change_limits(`{"max_unit_cost": 0.000013}`).status() == 200
-    expect sale.priced_awards()[1..] == ["a 15000000 0.000013 187.35"]
+    expect awards_seen_by(sale.buyer, priced)[1..] == ["a 15000000 0.000013 187.35"]
   })
 }
 
@@ -1347,11 +1348,11 @@ test "a ceiling that's copied from the ranking admits that bid" {
     sale = opened_sale(Draft { lines: [DraftLine { quantity: 99, max_unit_cost: "0.333333" }] }, [
       ("a", bid_body("1.00", pack_size: 3)),
     ])
-    expect sale.awards().is_empty()
+    expect awards_seen_by(sale.buyer).is_empty()
     expect unit_costs(sale) == ["a 0.333334"] and sale.constraints() == ["price_ceiling"]
 
     expect sale.change_limits(`{"max_unit_cost": 0.333334}`).status() == 200
-    expect sale.priced_awards() == ["a 99 0.333334 33.00"]
+    expect awards_seen_by(sale.buyer, priced) == ["a 99 0.333334 33.00"]
   })
 }
 
@@ -1379,14 +1380,14 @@ test "an award that was made under a rounded ceiling stands, but later rounds ar
     ann = accept("ann", admin().post("/accounts/1/invitation", ""))
     a = accept("a", admin().post("/accounts/2/invitation", ""))
     sale = Sale { buyer: ann, path: "/tenders/1", line: "/lines/1" }
-    expect described(a.get("/awards"), "items", ["status", "quantity"]) == ["proposed 99"]
+    expect awards_seen_by(a, ["status", "quantity"]) == ["proposed 99"]
 
     expect answer_latest(a, 60) == "partly_confirmed"
-    expect sale.awards() == ["a 99 1"] and sale.coverage() == ["short 60 0 39 0"]
+    expect awards_seen_by(sale.buyer) == ["a 99 1"] and sale.coverage() == ["short 60 0 39 0"]
     expect sale.constraints() == ["declined", "price_ceiling"]
 
     expect sale.change_limits(`{"max_unit_cost": 0.333334}`).status() == 200
-    expect sale.awards() == ["a 99 1", "b 39 2"]
+    expect awards_seen_by(sale.buyer) == ["a 99 1", "b 39 2"]
     expect described(ann.get("/awards/2"), "passed_over", ["delivered_unit_cost", "constraint"])
       == ["0.333334 declined"]
   })
@@ -1422,10 +1423,6 @@ fn deadlines_in(reply: Reply, prefix: Str = "") -> Text {
 
 fn Sale.deadlines(self) -> Text { deadlines_in(@buyer.get(@path)) }
 
-fn is_too_late(reply: Reply) -> Bool {
-  reply.status() == 409 and reply.text_at("code") == "cannot_extend"
-}
-
 test "an extension keeps the bidding open, and suppliers see that the date has moved" {
   with_server(() => {
     sale = bid_on_sale(Draft { deadline: noon }, [("a", bid_body("2.00"))])
@@ -1440,14 +1437,14 @@ test "an extension keeps the bidding open, and suppliers see that the date has m
     skip_to("13:00")
     expect b.get("/tenders?open=true").int_at("items.size") == 1
     expect b.get("/tenders?open=false").int_at("items.size") == 0
-    expect sale.coverage() == ["sealed 0 0 100 0"] and sale.awards().is_empty()
-    expect sale.ranking().text_at("code") == "sealed"
+    expect sale.coverage() == ["sealed 0 0 100 0"] and awards_seen_by(sale.buyer).is_empty()
+    expect is_conflict(sale.ranking(), "sealed")
     expect sale.bid(b, bid_body("1.00", capacity: 60)).status() == 200
 
     skip_to("14:00")
-    expect sale.awards() == ["b 60 1", "a 40 1"]
+    expect awards_seen_by(sale.buyer) == ["b 60 1", "a 40 1"]
     late = sale.bid(b, bid_body("0.50"))
-    expect late.status() == 409 and late.text_at("code") == "bidding_closed"
+    expect is_conflict(late, "bidding_closed")
     expect b.get("/tenders?open=true").int_at("items.size") == 0
   })
 }
@@ -1466,7 +1463,7 @@ test "bids keep their place in a tie, however often the deadline is extended" {
     expect sale.own_bids(sale.bidders["a"]).body == placed
 
     skip_to("14:00")
-    expect sale.awards() == ["a 100 1"]
+    expect awards_seen_by(sale.buyer) == ["a 100 1"]
   })
 }
 
@@ -1489,8 +1486,7 @@ test "an extension covers every line of its tender, and no other tender" {
     expect a.put("/lines/2/bid", bid_body("3.00")).status() == 200
     skip_to("14:00")
     expect sale.coverage() == ["short 0 0 100 0", "awaiting_answers 0 100 0 0"]
-    expect described(ann.get("/awards"), "items", ["line_id", "supplier", "quantity", "cost"])
-      == ["2 a 100 300.00"]
+    expect awards_seen_by(ann, ["line_id", "supplier", "quantity", "cost"]) == ["2 a 100 300.00"]
   })
 }
 
@@ -1506,7 +1502,7 @@ test "an extension keeps a line's limits, which may be lowered until the new dea
     skip_to("13:00")
     expect sale.change_limits(`{"max_unit_cost": 3.00}`).status() == 200
     skip_to("14:00")
-    expect sale.awards().is_empty() and sale.constraints() == ["price_ceiling"]
+    expect awards_seen_by(sale.buyer).is_empty() and sale.constraints() == ["price_ceiling"]
   })
 }
 
@@ -1535,7 +1531,7 @@ test "only its buyer changes a tender, and only its deadline, to one that's no e
     expect sale.buyer.patch("/tenders/99", later).status() == 404
     expect sale.deadlines() == "12:00 12:00"
     skip_to("12:00")
-    expect sale.awards() == ["a 100 1"]
+    expect awards_seen_by(sale.buyer) == ["a 100 1"]
   })
 }
 
@@ -1543,10 +1539,11 @@ test "after the first award it's too late to extend, even if that's declined" {
   with_server(() => {
     sale = bid_on_sale(Draft { deadline: noon }, [("a", bid_body("1.00"))])
     skip_to("12:30")
-    expect sale.awards() == ["a 100 1"] and is_too_late(sale.extend("14:00"))
+    expect awards_seen_by(sale.buyer) == ["a 100 1"]
+      and is_conflict(sale.extend("14:00"), "cannot_extend")
     for past in ["12:15", "12:00"] { expect sale.extend(past).status() == 400 }
     expect answer_latest(sale.bidders["a"], 0) == "declined"
-    expect is_too_late(sale.extend("14:00")) and sale.deadlines() == "12:00 12:00"
+    expect is_conflict(sale.extend("14:00"), "cannot_extend") and sale.deadlines() == "12:00 12:00"
   })
 }
 
@@ -1556,9 +1553,9 @@ test "a buyer that could read the bids can't extend, even if none has won" {
       ("a", bid_body("1.00")),
     ])
     skip_to("12:30")
-    expect sale.awards().is_empty() and sale.constraints() == ["price_ceiling"]
-    expect is_too_late(sale.extend("14:00")) and sale.deadlines() == "12:00 12:00"
-    expect sale.bid(supplier("b"), bid_body("0.99")).text_at("code") == "bidding_closed"
+    expect awards_seen_by(sale.buyer).is_empty() and sale.constraints() == ["price_ceiling"]
+    expect is_conflict(sale.extend("14:00"), "cannot_extend") and sale.deadlines() == "12:00 12:00"
+    expect is_conflict(sale.bid(supplier("b"), bid_body("0.99")), "bidding_closed")
   })
 }
 
@@ -1574,13 +1571,14 @@ test "a tender that was opened with no bids is sealed again by an extension" {
     expect sale.report().json_at("is_final") == "false"
     expect a.get("/tenders?open=true").int_at("items.size") == 1
     expect sale.bid(a, bid_body("2.00")).status() == 200
-    expect sale.ranking().text_at("code") == "sealed"
+    expect is_conflict(sale.ranking(), "sealed")
     expect sale.change_limits(`{"max_unit_cost": 2.00}`).status() == 200
     skip_to("13:59")
     expect sale.coverage() == ["sealed 0 0 100 0", "sealed 0 0 100 0"]
 
     skip_to("14:00")
-    expect sale.awards() == ["a 100 1"] and is_too_late(sale.extend("15:00"))
+    expect awards_seen_by(sale.buyer) == ["a 100 1"]
+      and is_conflict(sale.extend("15:00"), "cannot_extend")
     expect refusal("update line set opened_at = null") == "line_with_bids_stays_opened"
   })
 }
@@ -1602,7 +1600,12 @@ test "one opened bid on any line stops an extension, but a bid that's still seal
     skip_to("12:30")
 
     extended = sale.extend("14:00")
-    expect if is_second_opened { is_too_late(extended) } else { extended.status() == 200 }
+    expect if is_second_opened {
+      is_conflict(extended, "cannot_extend")
+    } else {
+      extended.status() == 200
+    }
+
     expect sale.coverage()
       == List.filled(2, if is_second_opened { "short 0 0 100 0" } else { "sealed 0 0 100 0" })
     expect sale.own_bids(a).json_at("items.0") == placed.body
@@ -1622,13 +1625,14 @@ test "an overdue tender that has yet to be opened is extended, unless the admin 
     taken_over = id_of(if is_taken_over { sale.bidders["a"] } else { b })
     expect admin().post("/accounts/{taken_over}/invitation", "").status() == 201
     if is_taken_over {
-      expect is_too_late(sale.extend("14:00")) and sale.deadlines() == "12:00 12:00"
+      expect is_conflict(sale.extend("14:00"), "cannot_extend")
+        and sale.deadlines() == "12:00 12:00"
       expect refusal(forged_extension) == "exposed_bid_ends_extensions"
       expect refusal("update tender set has_exposed_bid = false") == "exposed_bid_ends_extensions"
     } else {
       expect deadlines_in(sale.extend("14:00")) == "14:00 12:00"
       skip_to("14:00")
-      expect sale.awards() == ["a 100 1"]
+      expect awards_seen_by(sale.buyer) == ["a 100 1"]
     }
   })
 }
@@ -1643,7 +1647,7 @@ test "a new invitation withdraws a bid until the new deadline, and doesn't stop 
     expect sale.own_bids(impostor).int_at("items.size") == 0
     expect sale.extend("15:00").status() == 200
     skip_to("15:00")
-    expect sale.awards() == ["b 100 1"]
+    expect awards_seen_by(sale.buyer) == ["b 100 1"]
   })
 }
 
@@ -1702,7 +1706,7 @@ test "a tender from before there were extensions has its own deadline as the ori
     sale = Sale { buyer: ann, path: "/tenders/1", line: "/lines/1" }
     expect sale.deadlines() == "12:00 12:00" and deadlines_in(sale.extend("14:00")) == "14:00 12:00"
     skip_to("14:00")
-    expect sale.awards() == ["a 100 1"]
+    expect awards_seen_by(sale.buyer) == ["a 100 1"]
   })
 }
 
@@ -1734,9 +1738,9 @@ test "a bid that's sent again keeps its time, and its place in a tie" {
     expect sale.own_bids(a).json_at("items.0") == placed.body
 
     skip_to("12:00")
-    expect sale.awards() == ["a 100 1"]
+    expect awards_seen_by(sale.buyer) == ["a 100 1"]
     late = sale.bid(keyed, body)
-    expect late.status() == 409 and late.text_at("code") == "bidding_closed"
+    expect is_conflict(late, "bidding_closed")
   })
 }
 
@@ -1762,7 +1766,7 @@ test "a bid that changes a term, or follows a withdrawal, is placed anew even un
     times = described(sale.own_bids(a), "items", ["placed_at"])
     expect times.map(placed_at => placed_at.starts_with("2027-03-01T11:00:")) == [true, true, true]
     skip_to("12:00")
-    expect sale.awards() == ["b 100 1", "b 100 1", "b 100 1"]
+    expect awards_seen_by(sale.buyer) == ["b 100 1", "b 100 1", "b 100 1"]
   })
 }
 
@@ -1840,7 +1844,7 @@ test "a tender's key outlasts its buyer's token" {
     expect retried_again.status() == 201 and retried_again.body == first.body
 
     other = post_tender(with_key(ann), Draft { title: "Nails" })
-    expect other.status() == 409 and other.text_at("code") == "key_reused"
+    expect is_conflict(other, "key_reused")
     expect ann.get("/tenders").int_at("items.size") == 1
 
     bo = buyer("bo")
@@ -1877,7 +1881,7 @@ test "whatever happens to an account for a day, each of its keys publishes one t
       if draft == first.draft {
         expect reply.status() == 201 and reply.body == first.reply
       } else {
-        expect reply.status() == 409 and reply.text_at("code") == "key_reused"
+        expect is_conflict(reply, "key_reused")
       }
     }
 
@@ -2031,7 +2035,9 @@ fn Market.extend(edit self) {
   }
 }
 
-fn ModelLine.awards(self) -> Reply { @sale.buyer.get("/awards?line_id={@id}") }
+fn ModelLine.award_paths(self) -> List<Text> {
+  awards_seen_by(@sale.buyer, ["id"], "line_id={@id}").map(id => "/awards/{id}")
+}
 
 fn Market.answer_an_award(edit self) {
   edit line = @lines[@rng.below(@lines.size)]
@@ -2040,14 +2046,14 @@ fn Market.answer_an_award(edit self) {
   at = @rng.below(line.model.awards.size)
   award = copy line.model.awards[at]
   confirmed = [0, award.quantity, @rng.below(award.quantity + 3)][@rng.below(3)]
-  path = "/awards/{line.awards().int_at("items.{at}.id")}"
+  path = line.award_paths()[at]
   expect answer(@suppliers[award.offer.name], path, confirmed).status()
     == line.model.answer(at, confirmed)
   line.expect_same_awards()
 }
 
 fn ModelLine.expect_same_awards(self) {
-  expect described(@awards(), "items", ["supplier", "quantity", "status", "cost"])
+  expect awards_seen_by(@sale.buyer, ["supplier", "quantity", "status", "cost"], "line_id={@id}")
     == @model.awards.map(award => {
       cost = award.quantity / award.offer.pack_size * (award.offer.price + award.offer.delivery)
       "{award.offer.name} {award.quantity} {award.status} {cost}.00"
@@ -2089,9 +2095,9 @@ fn ModelLine.expect_same_ranking_and_reasons(self) {
     == @model.ranked().map(bid => ceiling_json(bid.shown_cost()))
   expect @sale.constraints() == @model.ranked().map(bid => @model.constraint(bid))
 
-  listed = @awards()
+  paths = @award_paths()
   for at, award in @model.awards {
-    shown = @sale.buyer.get("/awards/{listed.int_at("items.{at}.id")}")
+    shown = @sale.buyer.get(paths[at])
     expect described(shown, "passed_over", ["supplier", "constraint"]) == award.passed_over
   }
 }
@@ -2256,7 +2262,7 @@ test "when extensions and bids come at once, the latest deadline stands and no b
     skip_to("13:30")
     expect sale.coverage() == ["sealed 0 0 100 0"]
     skip_to("14:00")
-    expect sale.awards() == ["b 60 1", "a 40 1"]
+    expect awards_seen_by(sale.buyer) == ["b 60 1", "a 40 1"]
   })
 }
 
@@ -2294,7 +2300,7 @@ test "whatever fails during an extension, the line is opened at the deadline tha
       or (reply.end is not :status(200)
         and (sale.deadlines(), sale.coverage()) == ("12:00 12:00", ["awaiting_answers 0 100 0 0"]))
     skip_to("14:00")
-    expect sale.awards() == ["a 100 1"]
+    expect awards_seen_by(sale.buyer) == ["a 100 1"]
   })
 }
 
@@ -2310,7 +2316,7 @@ test "whatever fails at the deadline, the awards are proposed once" {
     })
 
     expect becomes_true(5m, () => not awards_seen_by(contest.buyer).is_empty())
-    expect awards_seen_by(contest.buyer) == ["sam 60", "uma 30", "vic 8"]
+    expect awards_seen_by(contest.buyer) == ["sam 60 1", "uma 30 1", "vic 8 1"]
   })
 }
 
@@ -2321,7 +2327,8 @@ test "whatever fails during a decline, its quantity is passed on once" {
     (sam, path) = (with_key(contest.bidders["sam"]), award_of(contest.bidders["sam"]))
     _ = simulate(() => answer(sam, path, 0))
     expect answer(sam, path, 0).text_at("status") == "declined"
-    expect contest.proposed() == ["uma 30", "vic 8", "tia 60"]
+    expect awards_seen_by(contest.buyer, query: "status=proposed")
+      == ["uma 30 1", "vic 8 1", "tia 60 2"]
   })
 }
 
@@ -2347,7 +2354,7 @@ test "once a line is opened, its bids are closed by any clock" {
     if is_clock_slow { scenarios.move_clock(-1m) }
 
     for late in [contest.bid(bidder, bid_body("0.01")), contest.withdraw(bidder)] {
-      expect late.status() == 409 and late.text_at("code") == "bidding_closed"
+      expect is_conflict(late, "bidding_closed")
     }
 
     expect admin().post("/accounts/{id_of(bidder)}/invitation", "").status() == 201
@@ -2361,7 +2368,7 @@ test "a copy with a slow clock doesn't seal opened bids again" {
     sale =
       opened_sale(Draft { lines: [DraftLine { max_unit_cost: "0" }] }, [("a", bid_body("1.00"))])
     scenarios.move_clock(-1m)
-    expect is_too_late(sale.extend("14:00"))
+    expect is_conflict(sale.extend("14:00"), "cannot_extend")
     expect deadlines_in(sale.extend("10:00")) == "10:00 10:00"
     expect sale.coverage() == ["short 0 0 100 0"]
   })
@@ -2392,7 +2399,7 @@ test "a copy with a fast clock doesn't let the admin read a sealed bid" {
     expect tender.bid(sam, bid_body("2.00")).status() == 200
 
     skip(65m)
-    expect tender.ranking().text_at("code") == "sealed"
+    expect is_conflict(tender.ranking(), "sealed")
     impostor = accept("impostor", admin().post("/accounts/{id_of(sam)}/invitation", ""))
     expect tender.own_bids(impostor).int_at("items.size") == 0
   })
