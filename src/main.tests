@@ -34,15 +34,31 @@ fn add_account(by: TestClient, name: Str, role: Str) -> Reply {
   by.post("/accounts", json.object().text("name", name).text("role", role).finish())
 }
 
-// Exchanges the invitation in the admin's reply for a token.
-fn accept(name: Str, invited: Reply) -> TestClient {
-  exchanged = with_token(name, invited.text_at("invitation")).post("/token", "")
-  with_token(name, exchanged.text_at("token"))
+fn post_invitation(id: Int, by: TestClient = admin()) -> Reply {
+  by.post("/accounts/{id}/invitation", "")
 }
 
-fn buyer(name: Str) -> TestClient { accept(name, add_account(admin(), name, "buyer")) }
+// Whoever holds the invitation or the token that's in the reply.
+fn holder_of(reply: Reply, field: Str, name: Str = "holder") -> TestClient {
+  expect reply.status() == 201
+  with_token(name, reply.text_at(field))
+}
 
-fn supplier(name: Str) -> TestClient { accept(name, add_account(admin(), name, "supplier")) }
+// Ends the account's token, and returns whoever holds its new invitation.
+fn invite_again(id: Int) -> TestClient { holder_of(post_invitation(id), "invitation") }
+
+// Returns the client with the token that it gets for its invitation, or for its earlier token.
+fn exchange(client: TestClient) -> TestClient {
+  holder_of(client.post("/token", ""), "token", client.name)
+}
+
+fn sign_up(name: Str, role: Str) -> TestClient {
+  exchange(holder_of(add_account(admin(), name, role), "invitation", name))
+}
+
+fn buyer(name: Str) -> TestClient { sign_up(name, "buyer") }
+
+fn supplier(name: Str) -> TestClient { sign_up(name, "supplier") }
 
 fn id_of(client: TestClient) -> Int { client.get("/me").int_at("id") }
 
@@ -50,7 +66,7 @@ test "only the admin adds accounts" {
   with_server(() => {
     added = add_account(admin(), "ann", "buyer")
     expect added.status() == 201 and added.text_at("role") == "buyer"
-    expect add_account(accept("ann", added), "bo", "buyer").status() == 403
+    expect add_account(exchange(holder_of(added, "invitation")), "bo", "buyer").status() == 403
     expect add_account(anonymous(), "bo", "buyer").status() == 401
     expect add_account(admin(), "bo", "admin").status() == 400
   })
@@ -58,10 +74,9 @@ test "only the admin adds accounts" {
 
 test "an invitation is only good for one token" {
   with_server(() => {
-    added = add_account(admin(), "sam", "supplier")
-    invited = with_token("sam", added.text_at("invitation"))
+    invited = holder_of(add_account(admin(), "sam", "supplier"), "invitation")
     expect invited.get("/me").status() == 403
-    expect accept("sam", added).get("/me").text_at("name") == "sam"
+    expect exchange(invited).get("/me").text_at("name") == "sam"
     expect invited.post("/token", "").status() == 401
     expect admin().post("/token", "").status() == 403
   })
@@ -70,26 +85,26 @@ test "an invitation is only good for one token" {
 test "a new invitation ends the account's token" {
   with_server(() => {
     sam = supplier("sam")
-    path = "/accounts/{id_of(sam)}/invitation"
-    expect sam.post(path, "").status() == 403
-    invited = admin().post(path, "")
+    id = id_of(sam)
+    expect post_invitation(id, by: sam).status() == 403
+    invited = invite_again(id)
     expect sam.get("/me").status() == 401
-    expect accept("sam", invited).get("/me").text_at("name") == "sam"
-    expect admin().post("/accounts/99/invitation", "").status() == 404
+    expect exchange(invited).get("/me").text_at("name") == "sam"
+    expect post_invitation(99).status() == 404
   })
 }
 
 // The request is quick enough that the library doesn't time it out.
 test "a slow request can't carry an old token past a new invitation" {
   with_server(() => {
-    (sam, path) = (supplier("sam"), "/accounts/1/invitation")
+    sam = supplier("sam")
     statuses = tasks.map_index(2, index => {
       if index == 0 {
         return sam.with_slow_body(600ms).post("/token", "        ").status()
       }
 
       wait(200ms)
-      admin().post(path, "").status()
+      post_invitation(1).status()
     })
 
     expect statuses == [401, 201]
@@ -351,7 +366,7 @@ test "the admin can't read a sealed bid by taking over its account" {
     }
 
     wait(1h)
-    impostor = accept("impostor", admin().post("/accounts/{id_of(sam)}/invitation", ""))
+    impostor = exchange(invite_again(id_of(sam)))
     expect sealed.own_bids(impostor).int_at("items.size") == 0
     expect closed.own_bids(impostor).int_at("items.size") == 1
     expect sealed.own_bids(tia).int_at("items.size") == 1
@@ -428,7 +443,7 @@ test "bidding closes at the deadline, even if the line has yet to be opened" {
     }
 
     // Nor does a new invitation withdraw it any more.
-    sam_again = accept("sam", admin().post("/accounts/{id_of(sam)}/invitation", ""))
+    sam_again = exchange(invite_again(id_of(sam)))
     expect tender.own_bids(sam_again).json_at("items.0") == placed.body
     expect is_conflict(tender.ranking(), "sealed")
   })
@@ -1288,7 +1303,7 @@ test "a line from before there were limits has none, and keeps its recorded reas
       """,
   ]
   test_db.run(main, database.Migrations.steps[..steps_before_limits], inserts: inserts, () => {
-    ann = accept("ann", admin().post("/accounts/1/invitation", ""))
+    ann = exchange(invite_again(1))
     sale = Sale { buyer: ann, path: "/tenders/1", line: "/lines/1" }
     expect sale.limits() == "null 0" and sale.constraints() == ["whole_packs", "capacity"]
     expect sale.coverage() == ["short 94 0 6 0"] and sale.costs() == "98.00 0.00"
@@ -1377,8 +1392,8 @@ test "an award that was made under a rounded ceiling stands, but later rounds ar
   ]
   earlier_steps = database.Migrations.steps[..steps_before_exact_ceilings]
   test_db.run(main, earlier_steps, inserts: inserts, () => {
-    ann = accept("ann", admin().post("/accounts/1/invitation", ""))
-    a = accept("a", admin().post("/accounts/2/invitation", ""))
+    ann = exchange(invite_again(1))
+    a = exchange(invite_again(2))
     sale = Sale { buyer: ann, path: "/tenders/1", line: "/lines/1" }
     expect awards_seen_by(a, ["status", "quantity"]) == ["proposed 99"]
 
@@ -1623,7 +1638,7 @@ test "an overdue tender that has yet to be opened is extended, unless the admin 
 
     // B's bid is on the other tender.
     taken_over = id_of(if is_taken_over { sale.bidders["a"] } else { b })
-    expect admin().post("/accounts/{taken_over}/invitation", "").status() == 201
+    expect post_invitation(taken_over).status() == 201
     if is_taken_over {
       expect is_conflict(sale.extend("14:00"), "cannot_extend")
         and sale.deadlines() == "12:00 12:00"
@@ -1642,8 +1657,7 @@ test "a new invitation withdraws a bid until the new deadline, and doesn't stop 
     sale = bid_on_sale(Draft { deadline: noon }, [("a", bid_body("1.00")), ("b", bid_body("2.00"))])
     expect sale.extend("14:00").status() == 200
     skip_to("13:00")
-    impostor =
-      accept("impostor", admin().post("/accounts/{id_of(sale.bidders["a"])}/invitation", ""))
+    impostor = exchange(invite_again(id_of(sale.bidders["a"])))
     expect sale.own_bids(impostor).int_at("items.size") == 0
     expect sale.extend("15:00").status() == 200
     skip_to("15:00")
@@ -1654,14 +1668,15 @@ test "a new invitation withdraws a bid until the new deadline, and doesn't stop 
 test "an extension that races a new invitation never leaves the admin a sealed bid" {
   with_server(() => {
     sale = bid_on_sale(Draft { deadline: noon }, [("a", bid_body("1.00"))])
-    path = "/accounts/{id_of(sale.bidders["a"])}/invitation"
+    id = id_of(sale.bidders["a"])
     hold_up_rounds()
     skip_to("12:30")
     replies = simulate(only: [], () => tasks.map_index(2, index => {
-      if index == 0 { sale.extend("14:00") } else { admin().post(path, "") }
+      if index == 0 { sale.extend("14:00") } else { post_invitation(id) }
     }))
 
-    left = sale.own_bids(accept("impostor", replies[1])).int_at("items.size")
+    impostor = exchange(holder_of(replies[1], "invitation"))
+    left = sale.own_bids(impostor).int_at("items.size")
     expect (replies[0].status(), left) is (200, 0) | (409, 1)
   })
 }
@@ -1702,7 +1717,7 @@ test "a tender from before there were extensions has its own deadline as the ori
       """,
   ]
   test_db.run(main, database.Migrations.steps[..steps_before_extensions], inserts: inserts, () => {
-    ann = accept("ann", admin().post("/accounts/1/invitation", ""))
+    ann = exchange(invite_again(1))
     sale = Sale { buyer: ann, path: "/tenders/1", line: "/lines/1" }
     expect sale.deadlines() == "12:00 12:00" and deadlines_in(sale.extend("14:00")) == "14:00 12:00"
     skip_to("14:00")
@@ -1772,15 +1787,11 @@ test "a bid that changes a term, or follows a withdrawal, is placed anew even un
 
 // ## Telling a supplier that its bids are gone
 
-fn invite_again(id: Int) -> TestClient {
-  with_token("invited", admin().post("/accounts/{id}/invitation", "").text_at("invitation"))
-}
-
 // Replaces the client's token. Returns the time of day of its `sealed_bids_withdrawn_at`, or
 // "null", which has to be the same in that reply and in GET /me.
-fn exchange(edit client: TestClient) -> Text {
+fn notice_on_exchange(edit client: TestClient) -> Text {
   reply = client.post("/token", "")
-  client = with_token(client.name, reply.text_at("token"))
+  client = holder_of(reply, "token", client.name)
   told = reply.json_at("sealed_bids_withdrawn_at")
   expect client.get("/me").json_at("sealed_bids_withdrawn_at") == told
   told.trim_prefix(`"2027-03-01T`).first_bytes(5)
@@ -1791,21 +1802,22 @@ test "a supplier is told when a new invitation last withdrew its sealed bids" {
     sale = bid_on_sale(Draft { deadline: noon }, [("a", bid_body("1.00"))])
     var clients = [sale.bidders["a"], supplier("e"), sale.buyer]
     ids = clients.map(client => id_of(client))
-    for edit client in clients { expect exchange(edit client) == "null" }
+    for edit client in clients { expect notice_on_exchange(edit client) == "null" }
 
     skip_to("10:00")
     var d = invite_again(ids[0]), e = invite_again(ids[1]), ann = invite_again(ids[2])
     skip_to("10:15")
-    expect exchange(edit d) == "10:00" and exchange(edit e) == "10:00"
-    expect exchange(edit ann) == "null"
+    expect notice_on_exchange(edit d) == "10:00" and notice_on_exchange(edit e) == "10:00"
+    expect notice_on_exchange(edit ann) == "null"
 
     placed = sale.bid(d, bid_body("1.00"))
     skip_to("10:30")
-    expect exchange(edit d) == "10:00" and sale.own_bids(d).json_at("items.0") == placed.body
+    expect notice_on_exchange(edit d) == "10:00"
+      and sale.own_bids(d).json_at("items.0") == placed.body
 
     skip_to("11:00")
     d = invite_again(ids[0])
-    expect exchange(edit d) == "11:00" and exchange(edit e) == "10:00"
+    expect notice_on_exchange(edit d) == "11:00" and notice_on_exchange(edit e) == "10:00"
   })
 }
 
@@ -1822,7 +1834,7 @@ test "every new invitation is told of, whatever became of the supplier's bids" {
 
     skip_to(invited_at)
     var holder = invite_again(id)
-    expect exchange(edit holder) == invited_at
+    expect notice_on_exchange(edit holder) == invited_at
   })
 }
 
@@ -1832,14 +1844,14 @@ test "a tender's key outlasts its buyer's token" {
   with_server(() => {
     var ann = buyer("ann")
     (first, old_token) = (post_tender(with_key(ann)), copy ann)
-    _ = exchange(edit ann)
+    ann = exchange(ann)
     retried = post_tender(with_key(ann))
     expect retried.status() == 201 and retried.body == first.body
     expect post_tender(with_key(old_token)).status() == 401
 
     ann = invite_again(id_of(ann))
     expect post_tender(with_key(ann)).status() == 403
-    _ = exchange(edit ann)
+    ann = exchange(ann)
     retried_again = post_tender(with_key(ann))
     expect retried_again.status() == 201 and retried_again.body == first.body
 
@@ -1866,11 +1878,8 @@ test "whatever happens to an account for a day, each of its keys publishes one t
     for _ in 0..30 {
       (at, key, draft) = (rng.below(2), "k{rng.below(2)}", drafts[rng.below(2)])
       match rng.below(5) {
-        0 => _ = exchange(edit buyers[at])
-        1 => {
-          buyers[at] = invite_again(id_of(buyers[at]))
-          _ = exchange(edit buyers[at])
-        }
+        0 => buyers[at] = exchange(buyers[at])
+        1 => buyers[at] = exchange(invite_again(id_of(buyers[at])))
         2 => skip(30m)
         3 => _ = buyers[at].patch("/lines/{1 + rng.below(4)}", `{"max_surplus": 5}`)
         else => {}
@@ -1898,17 +1907,24 @@ test "whatever happens to an account for a day, each of its keys publishes one t
   })
 }
 
+// A retry that follows the exchange at once can overtake the first try. That one is then run again,
+// and the library refuses its old token with 409 and not 401, since its key has been used.
 test "a tender that races a new token is published once" {
+  is_retried_at_once = each(false, true)
   with_server(() => {
     ann = buyer("ann")
     retries = simulate(only: [], () => tasks.map_index(2, index => {
-      var client = copy ann
-      if index == 1 { _ = exchange(edit client) }
+      if index == 0 { return (post_tender(with_key(ann)), copy ann) }
+      client = exchange(ann)
+      if not is_retried_at_once { expect client.get("/me").status() == 200 }
       (post_tender(with_key(client)), client)
     }))
 
     (first, (second, ann_again)) = (retries[0].0, retries[1])
-    expect second.status() == 201 and (first.status() == 401 or first.body == second.body)
+    expect second.status() == 201
+    expect first.status() == 401
+      or first.body == second.body
+      or (is_retried_at_once and is_conflict(first, "already_done"))
     expect ann_again.get("/tenders").int_at("items.size") == 1
   })
 }
@@ -1920,8 +1936,7 @@ test "the admin can't learn of a withdrawn bid by repeating its supplier's key" 
     if has_bid { _ = tender.bid(sam, bid_body("1.00")) }
     expect tender.withdraw(with_key(sam)).status() == if has_bid { 204 } else { 404 }
 
-    var impostor = invite_again(id_of(sam))
-    _ = exchange(edit impostor)
+    impostor = exchange(invite_again(id_of(sam)))
     expect tender.withdraw(with_key(impostor)).status() == 404
   })
 }
@@ -2238,13 +2253,14 @@ test "a bid that's sent several times at once is placed once" {
 test "a bid that races a new invitation is never left for the admin to read" {
   with_server(() => {
     (ann, sam) = (buyer("ann"), supplier("sam"))
-    (tender, path) = (publish(ann), "/accounts/{id_of(sam)}/invitation")
+    (tender, id) = (publish(ann), id_of(sam))
     replies = simulate(only: [], () => tasks.map_index(2, index => {
-      if index == 0 { tender.bid(sam, bid_body("2.00")) } else { admin().post(path, "") }
+      if index == 0 { tender.bid(sam, bid_body("2.00")) } else { post_invitation(id) }
     }))
 
     expect replies[0].status() is 200 | 401
-    expect tender.own_bids(accept("impostor", replies[1])).int_at("items.size") == 0
+    impostor = exchange(holder_of(replies[1], "invitation"))
+    expect tender.own_bids(impostor).int_at("items.size") == 0
   })
 }
 
@@ -2334,15 +2350,6 @@ test "whatever fails during a decline, its quantity is passed on once" {
 
 // ## Clocks that disagree
 
-test "a stolen token is ended, even by a copy whose clock has yet to reach an opened line's deadline" {
-  with_server(() => {
-    contest = opened_contest()
-    scenarios.move_clock(-1m)
-    expect admin().post("/accounts/{id_of(contest.bidders["sam"])}/invitation", "").status() == 201
-    expect contest.bidders["sam"].get("/me").status() == 401
-  })
-}
-
 test "once a line is opened, its bids are closed by any clock" {
   (is_clock_slow, at) = (each(false, true), each(0..3))
   with_server(() => {
@@ -2357,7 +2364,7 @@ test "once a line is opened, its bids are closed by any clock" {
       expect is_conflict(late, "bidding_closed")
     }
 
-    expect admin().post("/accounts/{id_of(bidder)}/invitation", "").status() == 201
+    expect post_invitation(id_of(bidder)).status() == 201
     expect bidder.get("/me").status() == 401
     expect contest.ranking().body == ranked
   })
@@ -2400,7 +2407,7 @@ test "a copy with a fast clock doesn't let the admin read a sealed bid" {
 
     skip(65m)
     expect is_conflict(tender.ranking(), "sealed")
-    impostor = accept("impostor", admin().post("/accounts/{id_of(sam)}/invitation", ""))
+    impostor = exchange(invite_again(id_of(sam)))
     expect tender.own_bids(impostor).int_at("items.size") == 0
   })
 }
@@ -2414,7 +2421,7 @@ test "a bid reaches anyone but its author only once both clocks have passed the 
     _ = tender.bid(sam, bid_body("7654.32"))
     skip(elapsed)
 
-    impostor = accept("impostor", admin().post("/accounts/{id_of(sam)}/invitation", ""))
+    impostor = exchange(invite_again(id_of(sam)))
     for reply in [
       tender.ranking(),
       ann.get("/awards"),
