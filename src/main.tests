@@ -22,6 +22,11 @@ with Keys, KeyChecks =
 
 fn with_server(scene: fn()) { test_db.run(main, database.Migrations.steps, scene) }
 
+// Starts the server on a database that an earlier build left, with these migrations and rows.
+fn with_upgrade(earlier_steps: [db.Step], inserts: [Sql], scene: fn()) {
+  test_db.run(main, earlier_steps, inserts: inserts, scene)
+}
+
 // ## Accounts
 
 fn with_token(name: Str, token: Str) -> TestClient {
@@ -1284,13 +1289,24 @@ test "a tightening that races the opening is either refused or obeyed" {
   })
 }
 
-const steps_before_limits = 30
+// The earlier build left the accounts of Ann, A and B, whose ids are 1, 2 and 3. `inserts` add
+// Ann's tender and its line.
+fn with_upgraded_sale(earlier_steps: [db.Step], inserts: [Sql], scene: fn(Sale)) {
+  var rows: List<Sql> = [
+    """
+      insert into account (name, role, token_hash)
+      values ('ann', 'buyer', 'a'), ('a', 'supplier', 'b'), ('b', 'supplier', 'c')
+      """,
+  ]
+  rows.extend(inserts)
+  with_upgrade(earlier_steps, rows, () => {
+    scene(Sale { buyer: exchange(invite_again(1)), path: "/tenders/1", line: "/lines/1" })
+  })
+}
 
 test "a line from before there were limits has none, and keeps its recorded reasons" {
   inserts: List<Sql> = [
     """
-      insert into account (name, role, token_hash)
-      values ('ann', 'buyer', 'a'), ('a', 'supplier', 'b'), ('b', 'supplier', 'c');
       insert into tender values (1, 1, 'Stock', 'EUR', now(), 72);
       insert into line values (1, 1, 'Bolt', 'piece', 100, 100);
       insert into bid values (1, 2, 30, 30, 0, 0, 1000, now()), (1, 3, 1, 2, 0, 0, 4, now())
@@ -1302,14 +1318,12 @@ test "a line from before there were limits has none, and keeps its recorded reas
       insert into stopped_bid values (1, 1, 1, 2, 'share_limit'), (1, 1, 2, 3, 'capacity')
       """,
   ]
-  test_db.run(main, database.Migrations.steps[..steps_before_limits], inserts: inserts, () => {
-    ann = exchange(invite_again(1))
-    sale = Sale { buyer: ann, path: "/tenders/1", line: "/lines/1" }
+  with_upgraded_sale(database.steps_before_limits, inserts, sale => {
     expect sale.limits() == "null 0" and sale.constraints() == ["whole_packs", "capacity"]
     expect sale.coverage() == ["short 94 0 6 0"] and sale.costs() == "98.00 0.00"
     expect sale.change_limits(`{"max_surplus": 24}`).status() == 200
       and awards_seen_by(sale.buyer)[2..] == ["a 30 2"]
-    expect ann.get("/awards/2").text_at("passed_over.0.constraint") == "share_limit"
+    expect sale.buyer.get("/awards/2").text_at("passed_over.0.constraint") == "share_limit"
   })
 }
 
@@ -1371,13 +1385,9 @@ test "a ceiling that's copied from the ranking admits that bid" {
   })
 }
 
-const steps_before_exact_ceilings = 51
-
 test "an award that was made under a rounded ceiling stands, but later rounds are exact" {
   inserts: List<Sql> = [
     """
-      insert into account (name, role, token_hash)
-      values ('ann', 'buyer', 'a'), ('a', 'supplier', 'b'), ('b', 'supplier', 'c');
       insert into tender values (1, 1, 'Stock', 'EUR', now(), 72);
       insert into line (tender_id, item, unit, quantity, max_share_percent, max_unit_cost)
       values (1, 'Bolt', 'piece', 99, 100, 0.333333);
@@ -1390,11 +1400,8 @@ test "an award that was made under a rounded ceiling stands, but later rounds ar
       values (1, 2, 1, 1, 99, 99, now() + interval '72 hours')
       """,
   ]
-  earlier_steps = database.Migrations.steps[..steps_before_exact_ceilings]
-  test_db.run(main, earlier_steps, inserts: inserts, () => {
-    ann = exchange(invite_again(1))
+  with_upgraded_sale(database.steps_before_exact_ceilings, inserts, sale => {
     a = exchange(invite_again(2))
-    sale = Sale { buyer: ann, path: "/tenders/1", line: "/lines/1" }
     expect awards_seen_by(a, ["status", "quantity"]) == ["proposed 99"]
 
     expect answer_latest(a, 60) == "partly_confirmed"
@@ -1403,8 +1410,9 @@ test "an award that was made under a rounded ceiling stands, but later rounds ar
 
     expect sale.change_limits(`{"max_unit_cost": 0.333334}`).status() == 200
     expect awards_seen_by(sale.buyer) == ["a 99 1", "b 39 2"]
-    expect described(ann.get("/awards/2"), "passed_over", ["delivered_unit_cost", "constraint"])
-      == ["0.333334 declined"]
+    expect described(sale.buyer.get("/awards/2"), "passed_over", [
+      "delivered_unit_cost", "constraint",
+    ]) == ["0.333334 declined"]
   })
 }
 
@@ -1705,20 +1713,15 @@ test "the database only moves a deadline later, and opens no line before it" {
   })
 }
 
-const steps_before_extensions = 42
-
 test "a tender from before there were extensions has its own deadline as the original" {
   inserts: List<Sql> = [
     """
-      insert into account (name, role, token_hash) values ('ann', 'buyer', 'a'), ('a', 'supplier', 'b');
       insert into tender values (1, 1, 'Stock', 'EUR', '2027-03-01T12:00:00Z', 72);
       insert into line values (1, 1, 'Bolt', 'piece', 100, 100, null, '2027-03-01T12:00:00Z');
       insert into bid values (1, 2, 1, 1, 0, 0, 1000, now())
       """,
   ]
-  test_db.run(main, database.Migrations.steps[..steps_before_extensions], inserts: inserts, () => {
-    ann = exchange(invite_again(1))
-    sale = Sale { buyer: ann, path: "/tenders/1", line: "/lines/1" }
+  with_upgraded_sale(database.steps_before_extensions, inserts, sale => {
     expect sale.deadlines() == "12:00 12:00" and deadlines_in(sale.extend("14:00")) == "14:00 12:00"
     skip_to("14:00")
     expect awards_seen_by(sale.buyer) == ["a 100 1"]
@@ -1949,8 +1952,7 @@ test "after an upgrade, a buyer's keys are filed where its token's earlier ones 
       values ('ann', 'buyer', sha256('third token'), false, 3)
       """,
   ]
-  earlier_steps = database.Migrations.steps[..steps_before_exact_ceilings]
-  test_db.run(main, earlier_steps, inserts: inserts, () => {
+  with_upgrade(database.steps_before_exact_ceilings, inserts, () => {
     expect post_tender(with_key(with_token("ann", "third token"))).status() == 201
     expect test_db.rows("select who from acted_once") == [[some("1.3")]]
   })
