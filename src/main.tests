@@ -1,71 +1,29 @@
-// These tests run the real server beside an empty database, on a simulated network and clock.
+// Tests of the server as a whole. The others are in src/scenes, which has a file for each subject.
 import json
-import keys { FakeKeys }
 import random
 import sql
 import tasks
 import time
 import server/access_test { Customer }
-import server/db { Schema }
-import server/scenarios { Reply, TestClient, anonymous, as_user, becomes_true, kill, start, wait }
+import server/scenarios { TestClient, anonymous, becomes_true, kill, start, wait }
 import server/test_db
 import server/two_worlds
 import ./model
-
-with scenarios
-
-const admin_token: Str = "the admin's token for tests"
-
-// The test database accepts any client, so its password is empty.
-with Keys, KeyChecks =
-  FakeKeys.with_keys([("DATABASE_URL", "".bytes), ("ADMIN_TOKEN", admin_token.bytes)])
-
-fn with_server(scene: fn()) { test_db.run(main, database.Migrations.steps, scene) }
-
-// Starts the server on a database that an earlier build left, with these migrations and rows.
-fn with_upgrade(earlier_steps: [db.Step], inserts: [Sql], scene: fn()) {
-  test_db.run(main, earlier_steps, inserts: inserts, scene)
+import ./scenes/helpers/clients {
+  add_account, admin, buyer, exchange, holder_of, id_of, invite_again, post_invitation, supplier,
+  with_key, with_token,
 }
-
-// ## Accounts
-
-fn with_token(name: Str, token: Str) -> TestClient {
-  as_user(name).with_header("authorization", "Bearer {token}")
+import ./scenes/helpers/clock { moment_at, noon, skip, skip_to, today_at }
+import ./scenes/helpers/drafts { Draft, DraftLine, bid_body, extension, nuts, oil, post_tender }
+import ./scenes/helpers/forgery { forged_round, hold_up_rounds, refusal, refusal_of_all }
+import ./scenes/helpers/replies { deadlines_in, described, is_conflict }
+import ./scenes/helpers/sales {
+  Sale, bid_on_contest, bid_on_sale, capped_sale, opened_contest, opened_sale, publish,
+  with_upgraded_sale,
 }
+import ./scenes/helpers/winners { answer, answer_latest, award_of, awards_seen_by }
 
-fn admin() -> TestClient { with_token("admin", admin_token) }
-
-fn add_account(by: TestClient, name: Str, role: Str) -> Reply {
-  by.post("/accounts", json.object().text("name", name).text("role", role).finish())
-}
-
-fn post_invitation(id: Int, by: TestClient = admin()) -> Reply {
-  by.post("/accounts/{id}/invitation", "")
-}
-
-// Whoever holds the invitation or the token that's in the reply.
-fn holder_of(reply: Reply, field: Str, name: Str = "holder") -> TestClient {
-  expect reply.status() == 201
-  with_token(name, reply.text_at(field))
-}
-
-// Ends the account's token, and returns whoever holds its new invitation.
-fn invite_again(id: Int) -> TestClient { holder_of(post_invitation(id), "invitation") }
-
-// Returns the client with the token that it gets for its invitation, or for its earlier token.
-fn exchange(client: TestClient) -> TestClient {
-  holder_of(client.post("/token", ""), "token", client.name)
-}
-
-fn sign_up(name: Str, role: Str) -> TestClient {
-  exchange(holder_of(add_account(admin(), name, role), "invitation", name))
-}
-
-fn buyer(name: Str) -> TestClient { sign_up(name, "buyer") }
-
-fn supplier(name: Str) -> TestClient { sign_up(name, "supplier") }
-
-fn id_of(client: TestClient) -> Int { client.get("/me").int_at("id") }
+with main
 
 test "only the admin adds accounts" {
   with_server(() => {
@@ -114,71 +72,6 @@ test "a slow request can't carry an old token past a new invitation" {
 
     expect statuses == [401, 201]
   })
-}
-
-// ## Tenders
-
-// A tender as its buyer sends it. By default it's one line of 100 bolts with no limits, which is
-// due an hour after the scene begins. A field that's none is left out.
-data Draft {
-  title: Text = "Fasteners",
-  currency: Text = "EUR",
-  deadline: Text = today_at("10:00"),
-  max_share_percent: Int = 100,
-  answer_hours: Int? = none,
-  lines: List<DraftLine> = [DraftLine {}],
-}
-
-data DraftLine {
-  item: Text = "M8 bolt",
-  unit: Text = "piece",
-  quantity: Int = 100,
-  max_share_percent: Int? = none,
-  max_unit_cost: Text? = none,  // as it's written in JSON
-  max_surplus: Int? = none,
-  raw_member: (Text, Text)? = none,  // a name and its JSON, for what the other fields can't express
-}
-
-const nuts = DraftLine { item: "Nut" }
-const oil = DraftLine { item: "Oil", unit: "l", quantity: 7 }
-
-fn Draft.body(self) -> Text {
-  var tender = json.object()
-    .text("title", @title)
-    .text("currency", @currency)
-    .text("deadline", @deadline)
-    .int("max_share_percent", @max_share_percent)
-  if @answer_hours is some(hours) { tender = tender.int("answer_hours", hours) }
-  tender.raw_list("lines", @lines.map(line => line.body())).finish()
-}
-
-fn DraftLine.body(self) -> Text {
-  var line = json.object().text("item", @item).text("unit", @unit).int("quantity", @quantity)
-  if @max_share_percent is some(percent) { line = line.int("max_share_percent", percent) }
-  if @max_unit_cost is some(ceiling) { line = line.raw("max_unit_cost", ceiling) }
-  if @max_surplus is some(units) { line = line.int("max_surplus", units) }
-  if @raw_member is some((name, value)) { line = line.raw(name, value) }
-  line.finish()
-}
-
-fn post_tender(by: TestClient, draft: Draft = Draft {}) -> Reply {
-  by.post("/tenders", draft.body())
-}
-
-fn with_key(client: TestClient, key: Str = "k") -> TestClient {
-  client.with_header("idempotency-key", key)
-}
-
-// A published tender. `path` and `line` are its own path and its first line's.
-data Sale { buyer: TestClient, path: Text, line: Text, bidders: Map<Text, TestClient> = Map() }
-
-fn publish(by: TestClient, draft: Draft = Draft {}) -> Sale {
-  reply = post_tender(by, draft)
-  Sale {
-    buyer: by,
-    path: "/tenders/{reply.int_at("id")}",
-    line: "/lines/{reply.int_at("lines.0.id")}",
-  }
 }
 
 test "a tender is seen by its buyer and every supplier" {
@@ -266,20 +159,6 @@ test "a retry doesn't publish twice, even if a reply is lost" {
     expect ann.get("/tenders").int_at("items.size") == 1
   })
 }
-
-// ## Bids
-
-fn bid_body(price: Str, pack_size: Int = 1, minimum: Int = 0, capacity: Int = 1000) -> Text {
-  """
-    \{"pack_size": {pack_size}, "pack_price": {price}, "minimum": {minimum}, "capacity": {capacity}}
-    """
-}
-
-fn Sale.bid(self, by: TestClient, body: Str) -> Reply { by.put("{@line}/bid", body) }
-
-fn Sale.withdraw(self, by: TestClient) -> Reply { by.delete("{@line}/bid") }
-
-fn Sale.own_bids(self, by: TestClient) -> Reply { by.get("{@path}/bids") }
 
 test "a bid can be replaced or withdrawn until the deadline" {
   with_server(() => {
@@ -378,32 +257,6 @@ test "the admin can't read a sealed bid by taking over its account" {
   })
 }
 
-// ## Opening
-
-// Time passes quickest while the server is off. It then catches up on what fell due.
-fn skip(period: Duration) {
-  kill()
-  wait(period)
-  start([])
-  wait(3s)
-}
-
-// Sends a statement of the test's own, as a faulty route would. Returns why it was refused, if it
-// was.
-fn refusal(statement: Sql) -> Text? { refusal_of_all([statement]) }
-
-fn refusal_of_all(statements: [Sql]) -> Text? {
-  with db.Pool = db.new_pool(), db.Db = test_db.of_scene() {
-    _ = db.transaction(tx => {
-      for statement in statements { tx.execute(db.unchecked(statement)) }
-    }) catch e {
-      return e.operator_message().trim_prefix("it broke the rule ")
-    }
-  }
-
-  none
-}
-
 test "the buyer sees the bids ranked, but only after the deadline" {
   with_server(() => {
     (ann, bo, sam, tia) = (buyer("ann"), buyer("bo"), supplier("sam"), supplier("tia"))
@@ -425,9 +278,6 @@ test "the buyer sees the bids ranked, but only after the deadline" {
     expect sam.get(path).status() == 403 and bo.get(path).status() == 404
   })
 }
-
-// Keeps the service from opening any line or lapsing any award, as a backlog of other lines would.
-fn hold_up_rounds() { expect refusal("update line set due_at = null") is none }
 
 test "bidding closes at the deadline, even if the line has yet to be opened" {
   with_server(() => {
@@ -506,69 +356,6 @@ test "the database lets no bid be moved onto a line that's open" {
     expect refusal("update bid set line_id = 1") == "bid_keeps_its_line_and_author"
     expect refusal("update bid set supplier_id = 1") == "bid_keeps_its_line_and_author"
   })
-}
-
-// ## Awards
-
-// Ann publishes the tender, and the named suppliers bid on its first line, in this order. Their
-// accounts are added in the order of their names.
-fn bid_on_sale(draft: Draft, bids: [(Str, Text)]) -> Sale {
-  var sale = publish(buyer("ann"), draft)
-  for name in bids.map(bid => bid.0).sorted() { sale.bidders[name] = supplier(name) }
-  for (name, body) in bids { expect sale.bid(sale.bidders[name], body).status() == 200 }
-  sale
-}
-
-fn opened_sale(draft: Draft, bids: [(Str, Text)]) -> Sale {
-  sale = bid_on_sale(draft, bids)
-  skip(1h)
-  sale
-}
-
-// Ann needs 100 bolts, and no more than 60 from one supplier. The bids rank in the order of the
-// names. Sam wins 60, Tia's minimum is over the 40 that are left, Uma wins 30 and Vic 8.
-fn bid_on_contest() -> Sale {
-  bid_on_sale(Draft { max_share_percent: 60 }, [
-    ("vic", bid_body("5.60", pack_size: 4)),
-    ("sam", bid_body("10.00", pack_size: 10, minimum: 20)),
-    ("uma", bid_body("1.30", capacity: 30)),
-    ("tia", bid_body("6.00", pack_size: 5, minimum: 45)),
-  ])
-}
-
-fn opened_contest() -> Sale {
-  contest = bid_on_contest()
-  skip(1h)
-  contest
-}
-
-// Describes each item of a list in a reply by some of its fields, as in "sam 60".
-fn described(reply: Reply, list: Str, fields: [Str]) -> List<Text> {
-  List.filled_by(reply.int_at("{list}.size"), index => {
-    fields.map(field => reply.text_at("{list}.{index}.{field}")).join(" ")
-  })
-}
-
-// Describes each award that GET /awards lists, as in "sam 60 1".
-fn awards_seen_by(
-  client: TestClient,
-  fields: [Str] = ["supplier", "quantity", "round"],
-  query: Str = "",
-) -> List<Text> {
-  described(client.get("/awards?{query}"), "items", fields)
-}
-
-// The path of the supplier's latest award.
-fn award_of(winner: TestClient) -> Text {
-  "/awards/{awards_seen_by(winner, ["id"]).last() else panic("the supplier has won nothing")}"
-}
-
-fn is_conflict(reply: Reply, code: Str) -> Bool {
-  reply.status() == 409 and reply.text_at("code") == code
-}
-
-fn Sale.passed_over_for(self, winner: Str) -> List<Text> {
-  described(@buyer.get(award_of(@bidders[winner])), "passed_over", ["supplier", "constraint"])
 }
 
 test "awards are proposed at the deadline, and name what ruled out each cheaper bid" {
@@ -663,21 +450,6 @@ test "the database refuses an award that breaks a constraint" {
   })
 }
 
-// Returns the statements that open the contest's line and save a first round, as a faulty service
-// might. It gives each supplier so many units, and ranks them in this order.
-fn forged_round(turns: [(Str, Int)]) -> List<Sql> {
-  var statements: List<Sql> = ["update line set opened_at = now(), rounds = 1"]
-  for index, (name, won) in turns {
-    statements.push("""
-      insert into award (line_id, supplier_id, round, rank, quantity, held, answer_by)
-      select 1, id, 1, {index + 1}, {won}, {won}, now() from account
-      where name = {name} and {won} > 0
-      """)
-  }
-
-  statements
-}
-
 const true_turns: [(Str, Int)] = [("sam", 60), ("tia", 0), ("uma", 30), ("vic", 8)]
 
 // The deadline has passed, and the service has yet to open the line.
@@ -747,16 +519,6 @@ test "the database refuses to leave open what a bidder could take" {
   })
 }
 
-// ## Answers
-
-fn answer(winner: TestClient, path: Str, confirmed: Int) -> Reply {
-  winner.post("{path}/answer", json.object().int("confirmed", confirmed).finish())
-}
-
-fn answer_latest(winner: TestClient, confirmed: Int) -> Text {
-  answer(winner, award_of(winner), confirmed).text_at("status")
-}
-
 test "a declined quantity passes down the ranking" {
   with_server(() => {
     contest = opened_contest()
@@ -819,8 +581,6 @@ test "when winners decline at once, each unit is passed on once" {
   })
 }
 
-// ## Lapses
-
 test "an award that isn't answered in time is passed on" {
   with_server(() => {
     contest = opened_contest()
@@ -877,8 +637,6 @@ test "each award has the buyer's time to answer, from when it's proposed" {
   })
 }
 
-// ## The report
-
 test "the report follows a line until nothing more can be covered" {
   with_server(() => {
     contest = bid_on_contest()
@@ -917,33 +675,6 @@ test "each line is awarded by itself, and one with no bids is uncovered" {
     expect answer(sam, "/awards/{for_bolts}", 70).status() == 200
     expect tender.report().json_at("is_final") == "true"
   })
-}
-
-// ## A line's limits
-
-fn Sale.ranking(self) -> Reply { @buyer.get("{@line}/ranking") }
-
-// What the ranking says is stopping each bid, or "null".
-fn Sale.constraints(self) -> List<Text> {
-  ranking = @ranking()
-  List.filled_by(ranking.int_at("items.size"), at => {
-    ranking.json_at("items.{at}.constraint").trim_chars(`"`)
-  })
-}
-
-fn Sale.report(self) -> Reply { @buyer.get("{@path}/report") }
-
-// Each line's state, and what's confirmed, awaiting, uncovered and surplus.
-fn Sale.coverage(self) -> List<Text> {
-  described(@report(), "lines", ["state", "confirmed", "awaiting", "uncovered", "surplus"])
-}
-
-// What's confirmed and what awaits an answer, which are the same for the line and the whole report.
-fn Sale.costs(self) -> Text {
-  report = @report()
-  costs = "{report.json_at("confirmed_cost")} {report.json_at("awaiting_cost")}"
-  expect described(report, "lines", ["confirmed_cost", "awaiting_cost"]) == [costs]
-  costs
 }
 
 test "the last pack may go over, by no more than the surplus" {
@@ -996,16 +727,6 @@ test "only the shortfall below the quantity is passed on" {
       and sale.coverage() == ["awaiting_answers 50 50 0 0"]
     expect sale.costs() == "50.00 100.00"
   })
-}
-
-// Only A's and B's bids are within the ceiling, and B's is just at it.
-fn capped_sale() -> Sale {
-  opened_sale(Draft { lines: [DraftLine { max_unit_cost: "4.10" }] }, [
-    ("a", bid_body("4.00", capacity: 20)),
-    ("b", `{"pack_size": 10, "pack_price": 40.00, "delivery_per_pack": 1.00, "capacity": 10}`),
-    ("c", bid_body("4.50", capacity: 50)),
-    ("d", bid_body("4000")),
-  ])
 }
 
 test "a bid above the ceiling is ranked, but wins nothing" {
@@ -1149,16 +870,6 @@ test "the database refuses a round that misuses the surplus" {
   })
 }
 
-// ## Changing a line's limits
-
-fn Sale.change_limits(self, body: Str) -> Reply { @buyer.patch(@line, body) }
-
-// The ceiling and the surplus, as the tender shows them.
-fn Sale.limits(self) -> Text {
-  shown = @buyer.get(@path)
-  "{shown.json_at("lines.0.max_unit_cost")} {shown.int_at("lines.0.max_surplus")}"
-}
-
 test "a loosening reopens a short line, and a tightening changes nothing" {
   with_server(() => {
     sale = capped_sale()
@@ -1289,21 +1000,6 @@ test "a tightening that races the opening is either refused or obeyed" {
   })
 }
 
-// The earlier build left the accounts of Ann, A and B, whose ids are 1, 2 and 3. `inserts` add
-// Ann's tender and its line.
-fn with_upgraded_sale(earlier_steps: [db.Step], inserts: [Sql], scene: fn(Sale)) {
-  var rows: List<Sql> = [
-    """
-      insert into account (name, role, token_hash)
-      values ('ann', 'buyer', 'a'), ('a', 'supplier', 'b'), ('b', 'supplier', 'c')
-      """,
-  ]
-  rows.extend(inserts)
-  with_upgrade(earlier_steps, rows, () => {
-    scene(Sale { buyer: exchange(invite_again(1)), path: "/tenders/1", line: "/lines/1" })
-  })
-}
-
 test "a line from before there were limits has none, and keeps its recorded reasons" {
   inserts: List<Sql> = [
     """
@@ -1326,8 +1022,6 @@ test "a line from before there were limits has none, and keeps its recorded reas
     expect sale.buyer.get("/awards/2").text_at("passed_over.0.constraint") == "share_limit"
   })
 }
-
-// ## Bids that are barely above the ceiling
 
 // Each bid's supplier and delivered unit cost.
 fn unit_costs(sale: Sale) -> List<Text> {
@@ -1415,36 +1109,6 @@ test "an award that was made under a rounded ceiling stands, but later rounds ar
     ]) == ["0.333334 declined"]
   })
 }
-
-// ## Extending a deadline
-
-// A time on the scene's day, such as "14:00".
-fn today_at(time_of_day: Str) -> Text { "2027-03-01T{time_of_day}:00Z" }
-
-fn moment_at(time_of_day: Str) -> Moment {
-  time.parse(today_at(time_of_day)) else panic("it's a time")
-}
-
-fn skip_to(time_of_day: Str) { skip(moment_at(time_of_day) - Clock.now()) }
-
-const noon = today_at("12:00")
-
-fn extension(to: Str) -> Text { json.object().text("deadline", to).finish() }
-
-fn Sale.extend(self, time_of_day: Str) -> Reply {
-  @buyer.patch(@path, extension(today_at(time_of_day)))
-}
-
-// The times of day of a tender's deadline and of its original one.
-fn deadlines_in(reply: Reply, prefix: Str = "") -> Text {
-  ["deadline", "original_deadline"]
-    .map(
-      field => reply.text_at("{prefix}{field}").replace("2027-03-01T", "").replace(":00.000Z", "")
-    )
-    .join(" ")
-}
-
-fn Sale.deadlines(self) -> Text { deadlines_in(@buyer.get(@path)) }
 
 test "an extension keeps the bidding open, and suppliers see that the date has moved" {
   with_server(() => {
@@ -1728,8 +1392,6 @@ test "a tender from before there were extensions has its own deadline as the ori
   })
 }
 
-// ## Sending a bid again
-
 test "a bid that's sent again keeps its time, and its place in a tie" {
   with_server(() => {
     // B's account is the older, so only the times put A first.
@@ -1788,8 +1450,6 @@ test "a bid that changes a term, or follows a withdrawal, is placed anew even un
   })
 }
 
-// ## Telling a supplier that its bids are gone
-
 // Replaces the client's token. Returns the time of day of its `sealed_bids_withdrawn_at`, or
 // "null", which has to be the same in that reply and in GET /me.
 fn notice_on_exchange(edit client: TestClient) -> Text {
@@ -1840,8 +1500,6 @@ test "every new invitation is told of, whatever became of the supplier's bids" {
     expect notice_on_exchange(edit holder) == invited_at
   })
 }
-
-// ## Retrying a tender
 
 test "a tender's key outlasts its buyer's token" {
   with_server(() => {
@@ -1957,8 +1615,6 @@ test "after an upgrade, a buyer's keys are filed where its token's earlier ones 
     expect test_db.rows("select who from acted_once") == [[some("1.3")]]
   })
 }
-
-// ## Against a plain model
 
 data ModelLine { id: Int, sale: Sale, model: model.Line }
 
@@ -2222,8 +1878,6 @@ test "the server tells a repeated bid from a new one as a plain model does" {
   })
 }
 
-// ## Races and failures
-
 test "a bid that races the deadline is either refused or ranked" {
   with_server(() => {
     ann = buyer("ann")
@@ -2350,8 +2004,6 @@ test "whatever fails during a decline, its quantity is passed on once" {
   })
 }
 
-// ## Clocks that disagree
-
 test "once a line is opened, its bids are closed by any clock" {
   (is_clock_slow, at) = (each(false, true), each(0..3))
   with_server(() => {
@@ -2381,24 +2033,6 @@ test "a copy with a slow clock doesn't seal opened bids again" {
     expect deadlines_in(sale.extend("10:00")) == "10:00 10:00"
     expect sale.coverage() == ["short 0 0 100 0"]
   })
-}
-
-// A fast server is ten minutes ahead of the database, whose own now() is hidden by this one.
-fn with_clocks(is_server_fast: Bool, scene: fn()) {
-  if not is_server_fast { return with_server(scene) }
-
-  slow_now: Sql = """
-    create or replace function public.now() returns timestamptz language sql stable
-    as $$ select pg_catalog.now() - interval '10 minutes' $$
-    """
-  url = "{test_db.url}&options=-c%20search_path%3Dpublic,pg_catalog"
-  test_db.run(
-    main,
-    database.Migrations.steps,
-    settings: ["DATABASE_URL={url}"],
-    inserts: [slow_now],
-    scene,
-  )
 }
 
 test "a copy with a fast clock doesn't let the admin read a sealed bid" {
@@ -2437,8 +2071,6 @@ test "a bid reaches anyone but its author only once both clocks have passed the 
       == [if is_over { "awaiting_answers 0 60 40 0" } else { "sealed 0 0 100 0" }]
   })
 }
-
-// ## Keeping parties apart
 
 // A buyer and a supplier, with an answered award, an unanswered one and a sealed bid.
 fn set_up_parties(name: Str) -> Customer {
