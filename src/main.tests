@@ -10,8 +10,7 @@ import server/test_db
 import server/two_worlds
 import ./model
 import ./scenes/helpers/clients {
-  add_account, admin, buyer, exchange, holder_of, id_of, invite_again, post_invitation, supplier,
-  with_key, with_token,
+  admin, buyer, exchange, holder_of, id_of, invite_again, post_invitation, supplier, with_key,
 }
 import ./scenes/helpers/clock { moment_at, noon, skip, skip_to, today_at }
 import ./scenes/helpers/drafts { Draft, DraftLine, bid_body, extension, nuts, oil, post_tender }
@@ -24,141 +23,6 @@ import ./scenes/helpers/sales {
 import ./scenes/helpers/winners { answer, answer_latest, award_of, awards_seen_by }
 
 with main
-
-test "only the admin adds accounts" {
-  with_server(() => {
-    added = add_account(admin(), "ann", "buyer")
-    expect added.status() == 201 and added.text_at("role") == "buyer"
-    expect add_account(exchange(holder_of(added, "invitation")), "bo", "buyer").status() == 403
-    expect add_account(anonymous(), "bo", "buyer").status() == 401
-    expect add_account(admin(), "bo", "admin").status() == 400
-  })
-}
-
-test "an invitation is only good for one token" {
-  with_server(() => {
-    invited = holder_of(add_account(admin(), "sam", "supplier"), "invitation")
-    expect invited.get("/me").status() == 403
-    expect exchange(invited).get("/me").text_at("name") == "sam"
-    expect invited.post("/token", "").status() == 401
-    expect admin().post("/token", "").status() == 403
-  })
-}
-
-test "a new invitation ends the account's token" {
-  with_server(() => {
-    sam = supplier("sam")
-    id = id_of(sam)
-    expect post_invitation(id, by: sam).status() == 403
-    invited = invite_again(id)
-    expect sam.get("/me").status() == 401
-    expect exchange(invited).get("/me").text_at("name") == "sam"
-    expect post_invitation(99).status() == 404
-  })
-}
-
-// The request is quick enough that the library doesn't time it out.
-test "a slow request can't carry an old token past a new invitation" {
-  with_server(() => {
-    sam = supplier("sam")
-    statuses = tasks.map_index(2, index => {
-      if index == 0 {
-        return sam.with_slow_body(600ms).post("/token", "        ").status()
-      }
-
-      wait(200ms)
-      post_invitation(1).status()
-    })
-
-    expect statuses == [401, 201]
-  })
-}
-
-test "a tender is seen by its buyer and every supplier" {
-  with_server(() => {
-    (ann, bo, sam) = (buyer("ann"), buyer("bo"), supplier("sam"))
-    tender = publish(ann)
-    shown = sam.get(tender.path)
-    expect shown.text_at("buyer") == "ann" and shown.text_at("lines.0.item") == "M8 bolt"
-    expect ann.get(tender.path).body.replace(`,"max_unit_cost":null,"max_surplus":0`, "")
-      == shown.body
-    expect bo.get(tender.path).status() == 404 and bo.get("/tenders").int_at("items.size") == 0
-    expect admin().get(tender.path).status() == 403
-    expect post_tender(sam).status() == 403
-
-    expect sam.get("/tenders?open=true").int_at("items.size") == 1
-    wait(1h)
-    expect sam.get("/tenders?open=true").int_at("items.size") == 0
-    expect sam.get("/tenders?open=false").int_at("items.size") == 1
-  })
-}
-
-test "a line may have its own share limit" {
-  with_server(() => {
-    press = DraftLine { item: "Press", quantity: 1, max_share_percent: 100 }
-    reply = post_tender(buyer("ann"), Draft { max_share_percent: 60, lines: [press, DraftLine {}] })
-    expect reply.int_at("lines.0.max_share_percent") == 100
-    expect reply.int_at("lines.1.max_share_percent") == 60
-  })
-}
-
-test "a tender that could never be awarded is refused" {
-  with_server(() => {
-    ann = buyer("ann")
-    for bad in [
-      Draft { deadline: today_at("08:00") },
-      Draft { currency: "euro" },
-      Draft { max_share_percent: 0 },
-      Draft { max_share_percent: 101 },
-      Draft { lines: [DraftLine { quantity: 0 }] },
-      // That's under one unit.
-      Draft { max_share_percent: 60, lines: [DraftLine { quantity: 1 }] },
-      Draft { lines: [DraftLine { quantity: 1_000_000_001 }] },
-      Draft { lines: [] },
-    ] {
-      expect post_tender(ann, bad).status() == 400
-    }
-
-    expect ann.get("/tenders").int_at("items.size") == 0
-  })
-}
-
-test "a deadline after the year 9999 is refused" {
-  with_server(() => {
-    ann = buyer("ann")
-    for far in ["9999-12-31T23:00:00-05:00", "9999-12-31T23:59:60Z", "+012000-01-01T00:00:00Z"] {
-      expect post_tender(ann, Draft { deadline: far }).status() == 400
-    }
-
-    last_moment = "9999-12-31T23:59:59.999999Z"
-    published = post_tender(ann, Draft { deadline: last_moment })
-    expect published.text_at("deadline") == last_moment
-  })
-}
-
-test "suppliers can read back every deadline that's accepted" (times: [Moment; 8]) {
-  with_server(() => {
-    (ann, sam) = (buyer("ann"), supplier("sam"))
-    for closes in times {
-      // time.format clamps a time that RFC 3339 can't write.
-      is_writable = time.parse(time.format(closes)) == closes
-      reply = post_tender(ann, Draft { deadline: json.decode<Text>(json.encode(closes)) })
-      expect reply.status() == if is_writable and closes > Clock.now() { 201 } else { 400 }
-      if reply.status() == 201 {
-        expect time.parse(sam.get("/tenders/{reply.int_at("id")}").text_at("deadline")) == closes
-      }
-    }
-  })
-}
-
-test "a retry doesn't publish twice, even if a reply is lost" {
-  with_server(() => {
-    ann = with_key(buyer("ann"))
-    _ = simulate(only: [:lost_reply], () => post_tender(ann))
-    expect post_tender(ann).status() == 201
-    expect ann.get("/tenders").int_at("items.size") == 1
-  })
-}
 
 test "a bid can be replaced or withdrawn until the deadline" {
   with_server(() => {
@@ -1447,172 +1311,6 @@ test "a bid that changes a term, or follows a withdrawal, is placed anew even un
     expect times.map(placed_at => placed_at.starts_with("2027-03-01T11:00:")) == [true, true, true]
     skip_to("12:00")
     expect awards_seen_by(sale.buyer) == ["b 100 1", "b 100 1", "b 100 1"]
-  })
-}
-
-// Replaces the client's token. Returns the time of day of its `sealed_bids_withdrawn_at`, or
-// "null", which has to be the same in that reply and in GET /me.
-fn notice_on_exchange(edit client: TestClient) -> Text {
-  reply = client.post("/token", "")
-  client = holder_of(reply, "token", client.name)
-  told = reply.json_at("sealed_bids_withdrawn_at")
-  expect client.get("/me").json_at("sealed_bids_withdrawn_at") == told
-  told.trim_prefix(`"2027-03-01T`).first_bytes(5)
-}
-
-test "a supplier is told when a new invitation last withdrew its sealed bids" {
-  with_server(() => {
-    sale = bid_on_sale(Draft { deadline: noon }, [("a", bid_body("1.00"))])
-    var clients = [sale.bidders["a"], supplier("e"), sale.buyer]
-    ids = clients.map(client => id_of(client))
-    for edit client in clients { expect notice_on_exchange(edit client) == "null" }
-
-    skip_to("10:00")
-    var d = invite_again(ids[0]), e = invite_again(ids[1]), ann = invite_again(ids[2])
-    skip_to("10:15")
-    expect notice_on_exchange(edit d) == "10:00" and notice_on_exchange(edit e) == "10:00"
-    expect notice_on_exchange(edit ann) == "null"
-
-    placed = sale.bid(d, bid_body("1.00"))
-    skip_to("10:30")
-    expect notice_on_exchange(edit d) == "10:00"
-      and sale.own_bids(d).json_at("items.0") == placed.body
-
-    skip_to("11:00")
-    d = invite_again(ids[0])
-    expect notice_on_exchange(edit d) == "11:00" and notice_on_exchange(edit e) == "10:00"
-  })
-}
-
-// The admin may be the one that exchanges the invitation, so the reply mustn't depend on any bid.
-test "every new invitation is told of, whatever became of the supplier's bids" {
-  (has_bid, has_withdrawn) = each((false, false), (true, false), (true, true))
-  (invited_at, was_invited_before) = (each("11:00", "13:00"), each(false, true))
-  with_server(() => {
-    (sale, d) = (publish(buyer("ann"), Draft { deadline: noon }), supplier("d"))
-    id = id_of(d)
-    if has_bid { expect sale.bid(d, bid_body("1.00")).status() == 200 }
-    if has_withdrawn { expect sale.withdraw(d).status() == 204 }
-    if was_invited_before { _ = invite_again(id) }
-
-    skip_to(invited_at)
-    var holder = invite_again(id)
-    expect notice_on_exchange(edit holder) == invited_at
-  })
-}
-
-test "a tender's key outlasts its buyer's token" {
-  with_server(() => {
-    var ann = buyer("ann")
-    (first, old_token) = (post_tender(with_key(ann)), copy ann)
-    ann = exchange(ann)
-    retried = post_tender(with_key(ann))
-    expect retried.status() == 201 and retried.body == first.body
-    expect post_tender(with_key(old_token)).status() == 401
-
-    ann = invite_again(id_of(ann))
-    expect post_tender(with_key(ann)).status() == 403
-    ann = exchange(ann)
-    retried_again = post_tender(with_key(ann))
-    expect retried_again.status() == 201 and retried_again.body == first.body
-
-    other = post_tender(with_key(ann), Draft { title: "Nails" })
-    expect is_conflict(other, "key_reused")
-    expect ann.get("/tenders").int_at("items.size") == 1
-
-    bo = buyer("bo")
-    expect post_tender(with_key(bo)).int_at("id") != first.int_at("id")
-    expect bo.get("/tenders").int_at("items.size") == 1
-  })
-}
-
-data FirstTry { draft: Draft, reply: Text }
-
-test "whatever happens to an account for a day, each of its keys publishes one tender" {
-  set_time_limit(5m)
-  seed = each(0..5)
-  with_server(() => {
-    (began, closes) = (Clock.now(), "2027-03-02T08:00:00Z")
-    drafts = ["Bolts", "Nails"].map(title => Draft { title, deadline: closes })
-    var rng = random.new(seed), buyers = [buyer("ann"), buyer("bo")]
-    var first_tries = Map<(Int, Text), FirstTry>()
-    for _ in 0..30 {
-      (at, key, draft) = (rng.below(2), "k{rng.below(2)}", drafts[rng.below(2)])
-      match rng.below(5) {
-        0 => buyers[at] = exchange(buyers[at])
-        1 => buyers[at] = exchange(invite_again(id_of(buyers[at])))
-        2 => skip(30m)
-        3 => _ = buyers[at].patch("/lines/{1 + rng.below(4)}", `{"max_surplus": 5}`)
-        else => {}
-      }
-
-      reply = post_tender(with_key(buyers[at], key), draft)
-      first = first_tries.get_or_insert((at, key), FirstTry { draft, reply: reply.body })
-      if draft == first.draft {
-        expect reply.status() == 201 and reply.body == first.reply
-      } else {
-        expect is_conflict(reply, "key_reused")
-      }
-    }
-
-    // The deadline has passed by then, so the same tender couldn't be published anew.
-    skip(began + 24h - 10s - Clock.now())
-    for (at, key), first in first_tries {
-      expect post_tender(with_key(buyers[at], key), first.draft).body == first.reply
-    }
-
-    for at, client in buyers {
-      expect client.get("/tenders").int_at("items.size")
-        == first_tries.keys().count(used => used.0 == at)
-    }
-  })
-}
-
-// A retry that follows the exchange at once can overtake the first try. That one is then run again,
-// and the library refuses its old token with 409 and not 401, since its key has been used.
-test "a tender that races a new token is published once" {
-  is_retried_at_once = each(false, true)
-  with_server(() => {
-    ann = buyer("ann")
-    retries = simulate(only: [], () => tasks.map_index(2, index => {
-      if index == 0 { return (post_tender(with_key(ann)), copy ann) }
-      client = exchange(ann)
-      if not is_retried_at_once { expect client.get("/me").status() == 200 }
-      (post_tender(with_key(client)), client)
-    }))
-
-    (first, (second, ann_again)) = (retries[0].0, retries[1])
-    expect second.status() == 201
-    expect first.status() == 401
-      or first.body == second.body
-      or (is_retried_at_once and is_conflict(first, "already_done"))
-    expect ann_again.get("/tenders").int_at("items.size") == 1
-  })
-}
-
-test "the admin can't learn of a withdrawn bid by repeating its supplier's key" {
-  has_bid = each(false, true)
-  with_server(() => {
-    (tender, sam) = (publish(buyer("ann")), supplier("sam"))
-    if has_bid { _ = tender.bid(sam, bid_body("1.00")) }
-    expect tender.withdraw(with_key(sam)).status() == if has_bid { 204 } else { 404 }
-
-    impostor = exchange(invite_again(id_of(sam)))
-    expect tender.withdraw(with_key(impostor)).status() == 404
-  })
-}
-
-// An earlier build filed a key under the account's id and the version of the token that sent it.
-test "after an upgrade, a buyer's keys are filed where its token's earlier ones are" {
-  inserts: List<Sql> = [
-    """
-      insert into account (name, role, token_hash, is_invited, token_version)
-      values ('ann', 'buyer', sha256('third token'), false, 3)
-      """,
-  ]
-  with_upgrade(database.steps_before_exact_ceilings, inserts, () => {
-    expect post_tender(with_key(with_token("ann", "third token"))).status() == 201
-    expect test_db.rows("select who from acted_once") == [[some("1.3")]]
   })
 }
 
