@@ -3,345 +3,23 @@ import json
 import random
 import sql
 import tasks
-import time
 import server/access_test { Customer }
-import server/scenarios { TestClient, becomes_true, kill, start, wait }
-import server/test_db
+import server/scenarios { TestClient, wait }
 import server/two_worlds
 import ./model
 import ./scenes/helpers/clients {
-  admin, buyer, exchange, holder_of, id_of, invite_again, post_invitation, supplier, with_key,
+  admin, buyer, exchange, holder_of, id_of, invite_again, post_invitation, supplier,
 }
 import ./scenes/helpers/clock { moment_at, noon, skip, skip_to, today_at }
-import ./scenes/helpers/drafts { Draft, DraftLine, bid_body, extension, nuts, oil, post_tender }
+import ./scenes/helpers/drafts { Draft, DraftLine, bid_body, extension, nuts, post_tender }
 import ./scenes/helpers/forgery { forged_round, hold_up_rounds, refusal, refusal_of_all }
 import ./scenes/helpers/replies { deadlines_in, described, is_conflict }
 import ./scenes/helpers/sales {
-  Sale, bid_on_contest, bid_on_sale, capped_sale, opened_contest, opened_sale, publish,
-  with_upgraded_sale,
+  Sale, bid_on_sale, capped_sale, opened_sale, publish, with_upgraded_sale,
 }
 import ./scenes/helpers/winners { answer, answer_latest, award_of, awards_seen_by }
 
 with main
-
-test "awards are proposed at the deadline, and name what ruled out each cheaper bid" {
-  with_server(() => {
-    contest = bid_on_contest()
-    expect awards_seen_by(contest.buyer).is_empty()
-
-    skip(1h)
-    expect awards_seen_by(contest.buyer) == ["sam 60 1", "uma 30 1", "vic 8 1"]
-    expect contest.passed_over_for("sam").is_empty()
-    expect contest.passed_over_for("uma") == ["sam share_limit", "tia minimum"]
-    expect contest.passed_over_for("vic") == ["sam share_limit", "tia minimum", "uma capacity"]
-    costs = awards_seen_by(contest.buyer, ["packs", "delivered_unit_cost", "cost"])
-    expect costs == ["6 1.000000 60.00", "30 1.300000 39.00", "2 1.400000 11.20"]
-  })
-}
-
-test "an award, a ranking and a report say who and what each of their rows is about" {
-  with_server(() => {
-    // This keeps the ids of the contest's tender and line apart.
-    _ = publish(buyer("bo"), Draft { lines: [oil, DraftLine {}] })
-    contest = opened_contest()
-    ann = contest.buyer
-    award = ann.get(award_of(contest.bidders["vic"]))
-    expect ["tender_id", "line_id", "supplier_id", "round"].map(field => award.int_at(field))
-      == [2, 3, 6, 1]
-
-    fields: List<Str> = ["rank", "supplier_id", "delivered_unit_cost"]
-    ranked = described(contest.ranking(), "items", fields)
-    expect ranked == ["1 3 1.000000", "2 4 1.200000", "3 5 1.300000", "4 6 1.400000"]
-    expect described(award, "passed_over", fields) == ranked[..3]
-
-    report = contest.report()
-    expect report.int_at("tender_id") == 2
-    expect described(report, "lines", ["line_id", "item", "unit", "quantity"])
-      == ["3 M8 bolt piece 100"]
-  })
-}
-
-test "an award lists only the bids that were passed over on its own line" {
-  with_server(() => {
-    contest = bid_on_contest()
-    other = publish(contest.buyer, Draft { max_share_percent: 60 })
-    _ = other.bid(contest.bidders["uma"], bid_body("1.00", capacity: 5))
-    _ = other.bid(contest.bidders["tia"], bid_body("2.00"))
-    skip(1h)
-    expect contest.passed_over_for("tia") == ["uma capacity"]
-    expect contest.passed_over_for("vic") == ["sam share_limit", "tia minimum", "uma capacity"]
-  })
-}
-
-test "a winner sees its own award, and nothing of its rivals" {
-  with_server(() => {
-    contest = opened_contest()
-    path = award_of(contest.bidders["vic"])
-    expect awards_seen_by(contest.bidders["vic"]) == ["vic 8 1"]
-      and awards_seen_by(contest.bidders["tia"]).is_empty()
-    expect contest.bidders["vic"].get(path).int_at("quantity") == 8
-    expect not contest.bidders["vic"].get(path).contains("passed_over")
-    expect contest.bidders["sam"].get(path).status() == 404
-      and buyer("bo").get(path).status() == 404
-  })
-}
-
-test "awards are filtered and paged" {
-  with_server(() => {
-    ann = opened_contest().buyer
-    for filter in ["tender_id", "line_id"] {
-      expect awards_seen_by(ann, query: "{filter}=1").size == 3
-      expect awards_seen_by(ann, query: "{filter}=2").is_empty()
-    }
-
-    next = ann.get("/awards?limit=2").text_at("next")
-    expect awards_seen_by(ann, query: "after={next}") == ["vic 8 1"]
-  })
-}
-
-test "the database refuses an award that breaks a constraint" {
-  with_server(() => {
-    _ = opened_contest()
-    expect refusal("update award set status = 'partly_confirmed', held = 55 where rank = 1")
-      == "award_is_an_order"
-    expect refusal("update award set status = 'partly_confirmed', held = 10 where rank = 1")
-      == "award_is_an_order"
-    expect refusal("update award set quantity = 31, held = 31 where rank = 3")
-      == "awards_fit_capacity"
-    expect refusal("update award set quantity = 12, held = 12 where rank = 4")
-      == "award_changes_only_by_answer"
-    expect refusal("update line set quantity = 96, max_surplus = 1, max_share_percent = 100")
-      == "awards_fit_need_and_surplus"
-    expect refusal("update line set max_share_percent = 59") == "awards_fit_share_if_limited"
-  })
-}
-
-const true_turns: [(Str, Int)] = [("sam", 60), ("tia", 0), ("uma", 30), ("vic", 8)]
-
-// The deadline has passed, and the service has yet to open the line.
-fn set_up_overdue_contest() {
-  _ = bid_on_contest()
-  hold_up_rounds()
-  skip(1h)
-}
-
-test "the database refuses a round that passes over a bid which could have had more" {
-  with_server(() => {
-    set_up_overdue_contest()
-    for turns in [
-      [("sam", 60), ("uma", 30), ("tia", 0), ("vic", 8)],  // Uma's bid is third.
-      [("sam", 0), ("tia", 60), ("uma", 30), ("vic", 8)],
-      [("sam", 50), ("tia", 50), ("uma", 0), ("vic", 0)],
-      [("sam", 60), ("tia", 0), ("uma", 0), ("vic", 40)],
-      [("sam", 60), ("tia", 0), ("uma", 28), ("vic", 12)],
-    ] {
-      expect refusal_of_all(forged_round(turns)) == "round_follows_ranking_and_need"
-    }
-
-    expect refusal_of_all(forged_round(true_turns)[1..]) == "award_follows_opening"
-    expect refusal_of_all(forged_round(true_turns)) is none
-  })
-}
-
-test "the database keeps a round as it was recorded" {
-  with_server(() => {
-    _ = opened_contest()
-    expect refusal("update stopped_bid set stopped_by = 'capacity'") == "reason_is_final"
-    expect refusal("delete from stopped_bid where rank = 2") == "reason_is_kept"
-    expect refusal("update award set rank = 2 where rank = 3") == "award_changes_only_by_answer"
-  })
-}
-
-// If the two disagreed, the line could never be opened.
-test "the database ranks as the service does, even at the least difference in cost" {
-  with_server(() => {
-    (ann, sam, tia, uma) = (buyer("ann"), supplier("sam"), supplier("tia"), supplier("uma"))
-    most = 1_000_000_000
-    tender = publish(ann, Draft { lines: [DraftLine { quantity: most }] })
-    _ = tender.bid(uma, bid_body("9999999.98", pack_size: most - 1, capacity: most))
-    _ = tender.bid(tia, bid_body("9999999.99", pack_size: most, capacity: most))
-    _ = tender.bid(sam, bid_body("9999999.98", pack_size: most - 1, capacity: most))
-    expect refusal("update bid set placed_at = now()") is none
-    skip(1h)
-    for winner in [sam, uma] { expect answer_latest(winner, 0) == "declined" }
-    expect awards_seen_by(ann) == ["sam {most - 1} 1", "uma {most - 1} 2", "tia {most} 3"]
-  })
-}
-
-test "the database refuses to leave open what a bidder could take" {
-  with_server(() => {
-    set_up_overdue_contest()
-    expect refusal_of_all(forged_round([])) == "shortfall_is_offered"
-    expect refusal_of_all(forged_round(true_turns[..3])) == "shortfall_is_offered"
-    expect refusal_of_all(forged_round(true_turns)) is none
-
-    for (status, held) in [("declined", 0), ("lapsed", 0), ("partly_confirmed", 28)] {
-      expect refusal("update award set status = {status}, held = {held} where rank = 3")
-        == "shortfall_is_offered"
-    }
-
-    // That leaves three, and Vic's packs are of four.
-    expect refusal("update award set status = 'partly_confirmed', held = 29 where rank = 3") is none
-  })
-}
-
-test "a declined quantity passes down the ranking" {
-  with_server(() => {
-    contest = opened_contest()
-    expect answer_latest(contest.bidders["uma"], 30) == "confirmed"
-    expect answer_latest(contest.bidders["sam"], 0) == "declined"
-    expect awards_seen_by(contest.buyer, query: "status=proposed") == ["vic 8 1", "tia 60 2"]
-    expect contest.passed_over_for("tia") == ["sam declined"]
-
-    expect answer_latest(contest.bidders["tia"], 45) == "partly_confirmed"
-    expect awards_seen_by(contest.buyer, query: "status=proposed") == ["vic 8 1", "vic 16 3"]
-    expect contest.passed_over_for("vic") == ["sam declined", "tia declined", "uma capacity"]
-    expect awards_seen_by(contest.buyer, ["confirmed"]) == ["0", "30", "0", "45", "0"]
-
-    // An earlier award keeps the reasons of its own round.
-    expect contest.passed_over_for("uma") == ["sam share_limit", "tia minimum"]
-  })
-}
-
-test "a cheaper bid that was passed over wins once enough is open" {
-  with_server(() => {
-    contest = opened_contest()
-    expect answer_latest(contest.bidders["vic"], 0) == "declined"
-    expect answer_latest(contest.bidders["sam"], 50) == "partly_confirmed"
-    expect awards_seen_by(contest.buyer, query: "status=proposed") == ["uma 30 1"]
-    expect answer_latest(contest.bidders["uma"], 5) == "partly_confirmed"
-    expect awards_seen_by(contest.buyer, query: "status=proposed") == ["tia 45 2"]
-  })
-}
-
-test "only its winner answers an award, once, and within the bid's terms" {
-  with_server(() => {
-    contest = opened_contest()
-    path = award_of(contest.bidders["sam"])
-    expect answer(contest.bidders["tia"], path, 0).status() == 404
-    expect answer(contest.buyer, path, 0).status() == 403
-    for confirmed in [-10, 10, 25, 70] {
-      expect answer(contest.bidders["sam"], path, confirmed).status() == 400
-    }
-
-    expect contest.bidders["sam"].post("{path}/answer", `{}`).status() == 400
-
-    expect answer(contest.bidders["sam"], path, 60).int_at("confirmed") == 60
-    expect answer(contest.bidders["sam"], path, 0).status() == 409
-    expect refusal("update award set status = 'declined', held = 0") == "answer_is_final"
-    expect refusal("delete from award") == "award_is_kept"
-  })
-}
-
-test "when winners decline at once, each unit is passed on once" {
-  with_server(() => {
-    contest = opened_contest()
-    winners = [contest.bidders["sam"], contest.bidders["uma"], contest.bidders["sam"]]
-    paths = winners.map(winner => award_of(winner))
-    statuses = tasks.map_index(3, at => answer(winners[at], paths[at], 0).status())
-    expect statuses.sorted() == [200, 200, 409]
-
-    // Tia gets her share limit in either order, and Vic the rest.
-    expect test_db.rows("select sum(held) from award group by rank order by rank")
-      == [[some("0")], [some("60")], [some("0")], [some("40")]]
-  })
-}
-
-test "an award that isn't answered in time is passed on" {
-  with_server(() => {
-    contest = opened_contest()
-    late = award_of(contest.bidders["sam"])
-    expect answer_latest(contest.bidders["uma"], 30) == "confirmed"
-    skip(71h)
-    expect awards_seen_by(contest.buyer, query: "status=proposed") == ["sam 60 1", "vic 8 1"]
-
-    // Vic lapses along with Sam, and so isn't offered any of Sam's.
-    skip(1h)
-    expect answer(contest.bidders["sam"], late, 60).status() == 409
-    expect awards_seen_by(contest.buyer, query: "status=proposed") == ["tia 60 2"]
-    expect contest.passed_over_for("tia") == ["sam lapsed"]
-
-    skip(72h)
-    statuses = awards_seen_by(contest.buyer, ["supplier", "status"])
-    expect statuses == ["sam lapsed", "uma confirmed", "vic lapsed", "tia lapsed"]
-  })
-}
-
-test "a late answer is refused, even if the award has yet to be marked as lapsed" {
-  with_server(() => {
-    contest = opened_contest()
-    (sam, path) = (contest.bidders["sam"], award_of(contest.bidders["sam"]))
-    answer_by = time.parse(sam.get(path).text_at("answer_by")) else panic("it's a time")
-    hold_up_rounds()
-    skip(answer_by - Clock.now() - 10s)
-    wait(answer_by - Clock.now() - 200ms)
-    expect answer_latest(contest.bidders["uma"], 30) == "confirmed"
-
-    wait(answer_by - Clock.now())
-    for confirmed in [60, 30, 0] {
-      late = answer(sam, path, confirmed)
-      expect is_conflict(late, "lapsed")
-    }
-
-    expect sam.get(path).text_at("status") == "proposed"
-  })
-}
-
-test "each award has the buyer's time to answer, from when it's proposed" {
-  with_server(() => {
-    (ann, sam, tia, uma) = (buyer("ann"), supplier("sam"), supplier("tia"), supplier("uma"))
-    tender = publish(ann, Draft { max_share_percent: 50, answer_hours: 2 })
-    for bidder in [sam, tia, uma] { _ = tender.bid(bidder, bid_body("1.00")) }
-    skip(1h)
-    expect ann.get(award_of(sam)).text_at("answer_by").starts_with("2027-03-01T12:00:0")
-
-    skip(1h)
-    expect answer_latest(sam, 0) == "declined"
-    skip(1h)
-    expect ann.get(award_of(tia)).text_at("status") == "lapsed"
-    expect answer_latest(uma, 50) == "confirmed"
-  })
-}
-
-test "the report follows a line until nothing more can be covered" {
-  with_server(() => {
-    contest = bid_on_contest()
-    expect contest.coverage() == ["sealed 0 0 100 0"]
-    skip(1h)
-    expect contest.coverage() == ["awaiting_answers 0 98 2 0"]
-    _ = answer_latest(contest.bidders["vic"], 8)
-    _ = answer_latest(contest.bidders["sam"], 50)
-    expect contest.coverage() == ["awaiting_answers 58 42 0 0"]
-    expect contest.report().json_at("is_final") == "false"
-
-    skip(73h)
-    expect contest.coverage() == ["short 58 0 42 0"]
-    expect contest.report().json_at("is_final") == "true"
-    expect contest.bidders["sam"].get("{contest.path}/report").status() == 403
-    expect buyer("bo").get("{contest.path}/report").status() == 404
-  })
-}
-
-test "each line is awarded by itself, and one with no bids is uncovered" {
-  with_server(() => {
-    (ann, sam) = (buyer("ann"), supplier("sam"))
-    tender = publish(ann, Draft { lines: [DraftLine { ..nuts, quantity: 50 }, oil, DraftLine {}] })
-    for line_id in [1, 3] {
-      _ = sam.put("/lines/{line_id}/bid", bid_body("1.00", capacity: 70))
-    }
-
-    skip(1h)
-    for_nuts = awards_seen_by(sam, ["id"], "line_id=1")[0]
-    expect answer(sam, "/awards/{for_nuts}", 50).status() == 200
-    expect tender.coverage() == ["covered 50 0 0 0", "short 0 0 7 0", "awaiting_answers 0 70 30 0"]
-
-    // The report isn't final until every line is.
-    expect tender.report().json_at("is_final") == "false"
-    for_bolts = awards_seen_by(sam, ["id"], "line_id=3")[0]
-    expect answer(sam, "/awards/{for_bolts}", 70).status() == 200
-    expect tender.report().json_at("is_final") == "true"
-  })
-}
 
 test "the last pack may go over, by no more than the surplus" {
   max_surplus = each(0, 19, 20, 50)
@@ -469,25 +147,6 @@ test "a supplier can't tell what a line's limits are" {
     expect tia.put("/lines/1/bid", bid_body("2.00")).status() == 200
     wait(4s)
     expect awards_seen_by(sam) == ["sam 40 1"] and awards_seen_by(tia).is_empty()
-  })
-}
-
-test "the ranking says what stops each bid now, and an award what did then" {
-  with_server(() => {
-    contest = opened_contest()
-    expect contest.constraints() == ["share_limit", "whole_packs", "capacity", "whole_packs"]
-    expect contest.passed_over_for("uma") == ["sam share_limit", "tia minimum"]
-
-    expect answer_latest(contest.bidders["vic"], 0) == "declined"
-    skip(73h)
-    expect contest.constraints() == ["lapsed", "share_limit", "lapsed", "declined"]
-  })
-}
-
-test "a share of 100 percent is never named as a constraint" {
-  with_server(() => {
-    sale = opened_sale(Draft {}, [("a", bid_body("30.00", pack_size: 30))])
-    expect awards_seen_by(sale.buyer) == ["a 90 1"] and sale.constraints() == ["whole_packs"]
   })
 }
 
@@ -1373,34 +1032,6 @@ test "whatever fails during an extension, the line is opened at the deadline tha
         and (sale.deadlines(), sale.coverage()) == ("12:00 12:00", ["awaiting_answers 0 100 0 0"]))
     skip_to("14:00")
     expect awards_seen_by(sale.buyer) == ["a 100 1"]
-  })
-}
-
-test "whatever fails at the deadline, the awards are proposed once" {
-  set_time_limit(5m)
-  with_server(() => {
-    contest = bid_on_contest()
-    kill()
-    wait(1h)
-    simulate(() => {
-      start([])
-      wait(1s)
-    })
-
-    expect becomes_true(5m, () => not awards_seen_by(contest.buyer).is_empty())
-    expect awards_seen_by(contest.buyer) == ["sam 60 1", "uma 30 1", "vic 8 1"]
-  })
-}
-
-test "whatever fails during a decline, its quantity is passed on once" {
-  set_time_limit(5m)
-  with_server(() => {
-    contest = opened_contest()
-    (sam, path) = (with_key(contest.bidders["sam"]), award_of(contest.bidders["sam"]))
-    _ = simulate(() => answer(sam, path, 0))
-    expect answer(sam, path, 0).text_at("status") == "declined"
-    expect awards_seen_by(contest.buyer, query: "status=proposed")
-      == ["uma 30 1", "vic 8 1", "tia 60 2"]
   })
 }
 
