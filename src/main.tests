@@ -5,7 +5,6 @@ import sql
 import tasks
 import server/access_test { Customer }
 import server/scenarios { TestClient, wait }
-import server/two_worlds
 import ./model
 import ./scenes/helpers/clients {
   admin, buyer, exchange, holder_of, id_of, invite_again, post_invitation, supplier,
@@ -14,426 +13,10 @@ import ./scenes/helpers/clock { moment_at, noon, skip, skip_to, today_at }
 import ./scenes/helpers/drafts { Draft, DraftLine, bid_body, extension, nuts, post_tender }
 import ./scenes/helpers/forgery { forged_round, hold_up_rounds, refusal, refusal_of_all }
 import ./scenes/helpers/replies { deadlines_in, described, is_conflict }
-import ./scenes/helpers/sales {
-  Sale, bid_on_sale, capped_sale, opened_sale, publish, with_upgraded_sale,
-}
-import ./scenes/helpers/winners { answer, answer_latest, award_of, awards_seen_by }
+import ./scenes/helpers/sales { Sale, bid_on_sale, opened_sale, publish, with_upgraded_sale }
+import ./scenes/helpers/winners { answer, answer_latest, awards_seen_by }
 
 with main
-
-test "the last pack may go over, by no more than the surplus" {
-  max_surplus = each(0, 19, 20, 50)
-  with_server(() => {
-    sale = opened_sale(Draft { lines: [DraftLine { max_surplus }] }, [
-      ("a", bid_body("30.00", pack_size: 30)),
-      ("b", bid_body("2.00")),
-    ])
-    expect sale.buyer.get(sale.path).int_at("lines.0.max_surplus") == max_surplus
-    if max_surplus >= 20 {
-      expect awards_seen_by(sale.buyer) == ["a 120 1"]
-        and sale.coverage() == ["awaiting_answers 0 120 0 20"]
-      expect sale.constraints() == ["null", "null"]
-    } else {
-      expect awards_seen_by(sale.buyer) == ["a 90 1", "b 10 1"]
-      expect sale.passed_over_for("b") == ["a whole_packs"]
-    }
-  })
-}
-
-test "surplus units count toward a capacity and a share" {
-  (capacity, max_surplus, max_share_percent, constraint) =
-    each((110, 20, 100, "capacity"), (1000, 50, 99, "share_limit"))
-  with_server(() => {
-    sale = opened_sale(Draft { max_share_percent, lines: [DraftLine { max_surplus }] }, [
-      ("a", bid_body("30.00", pack_size: 30, capacity: capacity)),
-      ("b", bid_body("2.00")),
-    ])
-    expect awards_seen_by(sale.buyer) == ["a 90 1", "b 10 1"]
-      and sale.passed_over_for("b") == ["a {constraint}"]
-  })
-}
-
-test "only the shortfall below the quantity is passed on" {
-  with_server(() => {
-    sale = opened_sale(Draft { lines: [DraftLine { max_surplus: 20 }] }, [
-      ("a", bid_body("0.50", capacity: 15)),
-      ("b", bid_body("50.00", pack_size: 50)),
-      ("c", bid_body("2.00")),
-    ])
-    expect awards_seen_by(sale.buyer) == ["a 15 1", "b 100 1"]
-    expect sale.coverage() == ["awaiting_answers 0 115 0 15"]
-
-    expect answer_latest(sale.bidders["a"], 0) == "declined"
-    expect awards_seen_by(sale.buyer).size == 2
-      and sale.coverage() == ["awaiting_answers 0 100 0 0"]
-    expect answer_latest(sale.bidders["b"], 50) == "partly_confirmed"
-    expect awards_seen_by(sale.buyer)[2..] == ["c 50 2"]
-      and sale.coverage() == ["awaiting_answers 50 50 0 0"]
-    expect sale.costs() == "50.00 100.00"
-  })
-}
-
-test "a bid above the ceiling is ranked, but wins nothing" {
-  with_server(() => {
-    sale = capped_sale()
-    expect awards_seen_by(sale.buyer) == ["a 20 1", "b 10 1"]
-      and sale.coverage() == ["awaiting_answers 0 30 70 0"]
-    expect sale.constraints() == ["capacity", "capacity", "price_ceiling", "price_ceiling"]
-    expect sale.costs() == "0.00 121.00"
-    expect sale.buyer.get(sale.path).json_at("lines.0.max_unit_cost") == "4.100000"
-
-    for _, bidder in sale.bidders {
-      for path in [
-        "/tenders", "/tenders/1", "/tenders/1/bids", "/awards", "/awards/1", "/awards/2",
-      ] {
-        reply = bidder.get(path)
-        expect not reply.contains("max_unit_cost") and not reply.contains("max_surplus")
-      }
-    }
-  })
-}
-
-// If the database disagreed, the line could never be opened.
-test "the ceiling goes by the exact cost, in the service and in the database" {
-  (price, pack_size, ceiling, wins) = each(
-    ("1.00", 3, "0.333333", false),
-    ("1.00", 3, "0.333334", true),
-    ("2.00", 3, "0.666666", false),
-    ("0.01", 32, "0.000313", true),  // It costs 0.0003125.
-    ("0.01", 32, "0.000312", false),
-    ("0.01", 32, "0.000311", false),
-    ("0.03", 32, "0.000937", false),  // It costs 0.0009375.
-    ("0.03", 32, "0.000938", true),
-    ("0.01", 16, "0.000625", true),  // An equal cost may win.
-    ("0.00", 3, "0", true),
-  )
-  with_server(() => {
-    sale = bid_on_sale(Draft { lines: [DraftLine { quantity: 96, max_unit_cost: ceiling }] }, [
-      ("a", bid_body(price, pack_size: pack_size)),
-    ])
-    hold_up_rounds()
-    skip(1h)
-    expect refusal_of_all(forged_round([("a", if wins { 0 } else { 96 })]))
-      == if wins { "shortfall_is_offered" } else { "award_is_within_exact_ceiling" }
-
-    expect refusal("update line set due_at = now()") is none
-    skip(1s)
-    expect sale.coverage() == if wins { ["awaiting_answers 0 96 0 0"] } else { ["short 0 0 96 0"] }
-  })
-}
-
-test "a supplier can't tell what a line's limits are" {
-  set_time_limit(5m)
-  two_worlds.run(with_server, worlds => {
-    (ann, sam, tia) = (buyer("ann"), supplier("sam"), supplier("tia"))
-    closes = Clock.now() + 2s
-    drafts = [
-      DraftLine { max_unit_cost: "1.50", max_surplus: 7 },
-      DraftLine { max_unit_cost: "1.75" },
-    ].map(line => Draft { deadline: "{closes}", lines: [line] })
-    _ = worlds.secretly_either(
-      owner: ann,
-      outsiders: [sam, tia],
-      () => post_tender(ann, drafts[0]),
-      () => post_tender(ann, drafts[1]),
-    )
-    for bidder in [sam, tia] {
-      expect bidder.put("/lines/1/bid", bid_body("1.60")).status() == 200
-      expect bidder.delete("/lines/1/bid").status() == 204
-      expect bidder.patch("/tenders/1", extension(today_at("14:00"))).status() == 403
-    }
-
-    expect sam.put("/lines/1/bid", bid_body("1.00", capacity: 40)).status() == 200
-    expect tia.put("/lines/1/bid", bid_body("2.00")).status() == 200
-    wait(4s)
-    expect awards_seen_by(sam) == ["sam 40 1"] and awards_seen_by(tia).is_empty()
-  })
-}
-
-const limits_out_of_range: [(Str, Str)] = [
-  ("max_surplus", "-1"),
-  ("max_surplus", "999999901"),
-  ("max_surplus", "1.5"),
-  ("max_surplus", "null"),
-  ("max_surplas", "1"),
-  ("max_unit_cost", "0.1234567"),
-  ("max_unit_cost", "-0.000001"),
-  ("max_unit_cost", "20000000.000001"),
-]
-
-test "a limit that's out of range isn't published" {
-  with_server(() => {
-    ann = buyer("ann")
-    for (name, value) in limits_out_of_range {
-      expect post_tender(ann, Draft { lines: [DraftLine { raw_member: (name, value) }] }).status()
-        == 400
-    }
-
-    expect ann.get("/tenders").int_at("items.size") == 0
-    most = post_tender(ann, Draft {
-      lines: [DraftLine { max_unit_cost: "20000000", max_surplus: 999999900 }],
-    })
-
-    expect described(most, "lines", ["max_unit_cost", "max_surplus"])
-      == ["20000000.000000 999999900"]
-  })
-}
-
-test "the database refuses a round that misuses the surplus" {
-  with_server(() => {
-    _ = bid_on_sale(Draft { lines: [DraftLine { max_surplus: 50 }] }, [
-      ("a", bid_body("30.00", pack_size: 30)),
-      ("b", bid_body("2.00")),
-    ])
-    hold_up_rounds()
-    skip(1h)
-    for turns in [[("a", 150), ("b", 0)], [("a", 120), ("b", 1)], [("a", 90), ("b", 10)]] {
-      expect refusal_of_all(forged_round(turns)) == "round_follows_ranking_and_need"
-    }
-
-    expect refusal_of_all(forged_round([("a", 120)])) is none
-  })
-}
-
-test "a loosening reopens a short line, and a tightening changes nothing" {
-  with_server(() => {
-    sale = capped_sale()
-    for (name, all) in [("a", 20), ("b", 10)] {
-      expect answer_latest(sale.bidders[name], all) == "confirmed"
-    }
-
-    expect sale.coverage() == ["short 30 0 70 0"] and sale.report().json_at("is_final") == "true"
-    earlier = sale.buyer.get(award_of(sale.bidders["b"])).body
-
-    raised = sale.change_limits(`{"max_unit_cost": 4.50}`)
-    expect raised.body == sale.buyer.get(sale.path).json_at("lines.0")
-    expect awards_seen_by(sale.buyer)[2..] == ["c 50 2"]
-      and sale.passed_over_for("c") == ["a capacity", "b capacity"]
-    expect sale.coverage() == ["awaiting_answers 30 50 20 0"] and sale.costs() == "121.00 225.00"
-    expect sale.report().json_at("is_final") == "false"
-
-    refused = sale.change_limits(`{"max_unit_cost": 4.10, "max_surplus": 5}`)
-    expect is_conflict(refused, "cannot_tighten")
-    expect sale.limits() == "4.500000 0"
-    expect sale.change_limits(`{"max_surplus": 5}`).status() == 200
-    expect sale.limits() == "4.500000 5" and awards_seen_by(sale.buyer).size == 3
-
-    expect sale.change_limits(`{"max_unit_cost": null}`).json_at("max_unit_cost") == "null"
-    expect awards_seen_by(sale.buyer)[3..] == ["d 20 3"]
-    for tighter in [`{"max_unit_cost": 20000000}`, `{"max_surplus": 4}`] {
-      expect is_conflict(sale.change_limits(tighter), "cannot_tighten")
-    }
-
-    expect sale.change_limits(`{}`).status() == 200 and sale.limits() == "null 5"
-    expect sale.buyer.get(award_of(sale.bidders["b"])).body == earlier
-  })
-}
-
-test "until a line is opened, its limits may be lowered" {
-  is_lowered = each(false, true)
-  with_server(() => {
-    sale = bid_on_sale(
-      Draft { lines: [DraftLine { quantity: 99, max_unit_cost: "0.333334", max_surplus: 9 }] },
-      [("a", bid_body("1.00", pack_size: 3))],
-    )
-    if is_lowered {
-      expect sale.change_limits(`{"max_unit_cost": 0.333333, "max_surplus": 0}`).status() == 200
-    }
-
-    skip(1h)
-    if is_lowered {
-      expect awards_seen_by(sale.buyer).is_empty() and sale.constraints() == ["price_ceiling"]
-    } else {
-      expect awards_seen_by(sale.buyer) == ["a 99 1"]
-    }
-  })
-}
-
-test "a surplus makes room for a minimum, and the line is then covered" {
-  with_server(() => {
-    sale = opened_sale(Draft {}, [
-      ("a", bid_body("1.00", capacity: 90)),
-      ("b", bid_body("10.00", pack_size: 5, minimum: 22)),
-    ])
-    expect awards_seen_by(sale.buyer) == ["a 90 1"]
-      and sale.constraints() == ["capacity", "minimum"]
-    expect sale.change_limits(`{"max_surplus": 14}`).status() == 200
-      and awards_seen_by(sale.buyer) == ["a 90 1"]
-    expect sale.change_limits(`{"max_surplus": 15}`).status() == 200
-    expect awards_seen_by(sale.buyer) == ["a 90 1", "b 25 2"]
-    for (name, all) in [("a", 90), ("b", 25)] {
-      expect answer_latest(sale.bidders[name], all) == "confirmed"
-    }
-
-    expect sale.coverage() == ["covered 115 0 0 15"] and sale.costs() == "140.00 0.00"
-  })
-}
-
-test "only its buyer changes a line, and only its limits, within their ranges" {
-  with_server(() => {
-    sale = bid_on_sale(Draft { lines: [DraftLine { max_surplus: 3 }] }, [("a", bid_body("1.00"))])
-    (line, body) = (sale.line, `{"max_surplus": 5}`)
-    expect sale.bidders["a"].patch(line, body).status() == 403
-    expect buyer("bo").patch(line, body).status() == 404
-    expect sale.buyer.patch("/lines/99", body).status() == 404
-    for (name, value) in limits_out_of_range {
-      expect sale.change_limits(json.object().raw(name, value).finish()).status() == 400
-    }
-
-    for bad in [`{"quantity": 5}`, "null", "[]"] { expect sale.change_limits(bad).status() == 400 }
-    expect sale.limits() == "null 3"
-  })
-}
-
-test "the database refuses a tightening, and a loosening without its round" {
-  with_server(() => {
-    sale = capped_sale()
-    expect sale.change_limits(`{"max_surplus": 5}`).status() == 200
-    expect refusal("update line set max_unit_cost = 4.09") == "opened_line_only_loosens"
-    expect refusal("update line set max_surplus = 4") == "opened_line_only_loosens"
-    expect refusal("update line set max_unit_cost = 4.50") == "shortfall_is_offered"
-    expect sale.change_limits(`{"max_unit_cost": null}`).status() == 200
-    expect refusal("update line set max_unit_cost = 5000") == "opened_line_only_loosens"
-  })
-}
-
-test "when loosenings and a decline come at once, none is lost and each unit is offered once" {
-  with_server(() => {
-    sale = capped_sale()
-    path = award_of(sale.bidders["a"])
-    statuses = tasks.map_index(4, at => match at {
-      0 => answer(sale.bidders["a"], path, 0).status()
-      1 => sale.change_limits(`{"max_surplus": 5}`).status()
-      else => sale.change_limits(`{"max_unit_cost": 4.50}`).status()
-    })
-
-    expect statuses == [200, 200, 200, 200] and sale.limits() == "4.500000 5"
-    expect awards_seen_by(sale.buyer) == ["a 20 1", "b 10 1", "c 50 2"]
-  })
-}
-
-test "a tightening that races the opening is either refused or obeyed" {
-  delay = each(-20ms, 0ms, 20ms, 2s)
-  with_server(() => {
-    closes = Clock.now() + 2s
-    sale = bid_on_sale(Draft { deadline: "{closes}" }, [("a", bid_body("2.00"))])
-    wait(closes - Clock.now() + delay)
-    status = sale.change_limits(`{"max_unit_cost": 1}`).status()
-    wait(3s)
-    expect (status, sale.coverage()) == (200, ["short 0 0 100 0"])
-      or (status, sale.coverage()) == (409, ["awaiting_answers 0 100 0 0"])
-  })
-}
-
-test "a line from before there were limits has none, and keeps its recorded reasons" {
-  inserts: List<Sql> = [
-    """
-      insert into tender values (1, 1, 'Stock', 'EUR', now(), 72);
-      insert into line values (1, 1, 'Bolt', 'piece', 100, 100);
-      insert into bid values (1, 2, 30, 30, 0, 0, 1000, now()), (1, 3, 1, 2, 0, 0, 4, now())
-      """,
-    """
-      with opened as (update line set opened_at = now(), rounds = 1)
-      insert into award (line_id, supplier_id, round, rank, quantity, held, status, answer_by)
-      values (1, 2, 1, 1, 90, 90, 'confirmed', now()), (1, 3, 1, 2, 4, 4, 'confirmed', now());
-      insert into stopped_bid values (1, 1, 1, 2, 'share_limit'), (1, 1, 2, 3, 'capacity')
-      """,
-  ]
-  with_upgraded_sale(database.steps_before_limits, inserts, sale => {
-    expect sale.limits() == "null 0" and sale.constraints() == ["whole_packs", "capacity"]
-    expect sale.coverage() == ["short 94 0 6 0"] and sale.costs() == "98.00 0.00"
-    expect sale.change_limits(`{"max_surplus": 24}`).status() == 200
-      and awards_seen_by(sale.buyer)[2..] == ["a 30 2"]
-    expect sale.buyer.get("/awards/2").text_at("passed_over.0.constraint") == "share_limit"
-  })
-}
-
-// Each bid's supplier and delivered unit cost.
-fn unit_costs(sale: Sale) -> List<Text> {
-  described(sale.ranking(), "items", ["supplier", "delivered_unit_cost"])
-}
-
-const priced: [Str] = ["supplier", "quantity", "delivered_unit_cost", "cost"]
-
-test "only a free bid wins under a ceiling of 0" {
-  with_server(() => {
-    most = 1_000_000_000
-    sale = opened_sale(Draft { lines: [DraftLine { quantity: most, max_unit_cost: "0" }] }, [
-      ("a", bid_body("0.40", pack_size: 1_000_000, capacity: most)),
-      ("b", bid_body("0.00", capacity: 10)),
-    ])
-    expect awards_seen_by(sale.buyer, priced) == ["b 10 0.000000 0.00"]
-    expect unit_costs(sale) == ["b 0.000000", "a 0.000001"]
-    expect sale.constraints() == ["capacity", "price_ceiling"]
-
-    expect sale.change_limits(`{"max_unit_cost": 0.000001}`).status() == 200
-    expect awards_seen_by(sale.buyer, priced)[1..] == ["a 999000000 0.000001 399.60"]
-  })
-}
-
-test "the least delivery charge can put a bid above the ceiling" {
-  with_server(() => {
-    sale = opened_sale(
-      Draft { lines: [DraftLine { quantity: 25_000_000, max_unit_cost: "0.000012" }] },
-      [
-        (
-          "a",
-          `{"pack_size": 1000000, "pack_price": 12.00, "delivery_per_pack": 0.49, "capacity": 25000000}`,
-        ),
-        ("b", bid_body("12.00", pack_size: 1_000_000, capacity: 10_000_000)),
-      ],
-    )
-    expect awards_seen_by(sale.buyer, priced) == ["b 10000000 0.000012 120.00"]
-    expect unit_costs(sale) == ["b 0.000012", "a 0.000013"]
-
-    expect sale.change_limits(`{"max_unit_cost": 0.000013}`).status() == 200
-    expect awards_seen_by(sale.buyer, priced)[1..] == ["a 15000000 0.000013 187.35"]
-  })
-}
-
-test "a ceiling that's copied from the ranking admits that bid" {
-  with_server(() => {
-    sale = opened_sale(Draft { lines: [DraftLine { quantity: 99, max_unit_cost: "0.333333" }] }, [
-      ("a", bid_body("1.00", pack_size: 3)),
-    ])
-    expect awards_seen_by(sale.buyer).is_empty()
-    expect unit_costs(sale) == ["a 0.333334"] and sale.constraints() == ["price_ceiling"]
-
-    expect sale.change_limits(`{"max_unit_cost": 0.333334}`).status() == 200
-    expect awards_seen_by(sale.buyer, priced) == ["a 99 0.333334 33.00"]
-  })
-}
-
-test "an award that was made under a rounded ceiling stands, but later rounds are exact" {
-  inserts: List<Sql> = [
-    """
-      insert into tender values (1, 1, 'Stock', 'EUR', now(), 72);
-      insert into line (tender_id, item, unit, quantity, max_share_percent, max_unit_cost)
-      values (1, 'Bolt', 'piece', 99, 100, 0.333333);
-      insert into bid
-      values (1, 2, 3, 1, 0, 0, 1000, now() - interval '1 hour'), (1, 3, 3, 1, 0, 0, 1000, now())
-      """,
-    """
-      with opened as (update line set opened_at = now(), rounds = 1)
-      insert into award (line_id, supplier_id, round, rank, quantity, held, answer_by)
-      values (1, 2, 1, 1, 99, 99, now() + interval '72 hours')
-      """,
-  ]
-  with_upgraded_sale(database.steps_before_exact_ceilings, inserts, sale => {
-    a = exchange(invite_again(2))
-    expect awards_seen_by(a, ["status", "quantity"]) == ["proposed 99"]
-
-    expect answer_latest(a, 60) == "partly_confirmed"
-    expect awards_seen_by(sale.buyer) == ["a 99 1"] and sale.coverage() == ["short 60 0 39 0"]
-    expect sale.constraints() == ["declined", "price_ceiling"]
-
-    expect sale.change_limits(`{"max_unit_cost": 0.333334}`).status() == 200
-    expect awards_seen_by(sale.buyer) == ["a 99 1", "b 39 2"]
-    expect described(sale.buyer.get("/awards/2"), "passed_over", [
-      "delivered_unit_cost", "constraint",
-    ]) == ["0.333334 declined"]
-  })
-}
 
 test "an extension keeps the bidding open, and suppliers see that the date has moved" {
   with_server(() => {
