@@ -1,12 +1,28 @@
 // Tests of the server as a whole. The others are in src/scenes, which has a file for each subject.
 import server/access_test { Customer }
-import server/scenarios { wait }
+import server/db { Schema }
+import server/scenarios { anonymous, run_command, wait }
+import server/test_db
 import ./scenes/helpers/clients { admin, buyer, supplier }
 import ./scenes/helpers/drafts { Draft, DraftLine, bid_body, extension }
 import ./scenes/helpers/sales { publish }
 import ./scenes/helpers/winners { answer_latest }
 
 with main
+
+test "the server doesn't start without an admin's token of 16 bytes" {
+  token: Str? = each(none, some("fifteen bytes.."))
+  _ = Keys.known.swap_remove("ADMIN_TOKEN")
+  if token is some(short) { Keys.known["ADMIN_TOKEN"] = copy short.bytes }
+  test_db.run(main, database.Migrations.steps, autostart: false, () => {
+    ended = run_command("")
+    expect ended.exit_code == 2 and ended.stderr.contains("ADMIN_TOKEN")
+  })
+}
+
+test "anyone may ask whether the server is running" {
+  with_server(() => { expect anonymous().get("/healthz").status() == 200 })
+}
 
 // A buyer and a supplier, with an answered award, an unanswered one and a sealed bid.
 fn set_up_parties(name: Str) -> Customer {

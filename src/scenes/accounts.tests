@@ -6,7 +6,7 @@ import ./helpers/clients {
   add_account, admin, buyer, exchange, holder_of, id_of, invite_again, post_invitation, supplier,
 }
 import ./helpers/clock { noon, skip_to }
-import ./helpers/drafts { Draft, bid_body }
+import ./helpers/drafts { Draft, bid_body, post_tender }
 import ./helpers/sales { bid_on_sale, publish }
 
 with main
@@ -28,6 +28,13 @@ test "an invitation is only good for one token" {
     expect exchange(invited).get("/me").text_at("name") == "sam"
     expect invited.post("/token", "").status() == 401
     expect admin().post("/token", "").status() == 403
+  })
+}
+
+test "an invitation isn't enough to publish with" {
+  with_server(() => {
+    refused = post_tender(holder_of(add_account(admin(), "ann", "buyer"), "invitation"))
+    expect refused.status() == 403 and refused.text_at("code") == "invitation_only"
   })
 }
 

@@ -9,7 +9,7 @@ import ./helpers/clock { skip }
 import ./helpers/drafts { Draft, bid_body }
 import ./helpers/forgery { hold_up_rounds, refusal }
 import ./helpers/replies { is_conflict }
-import ./helpers/sales { opened_contest, publish }
+import ./helpers/sales { opened_contest, publish, two_bid_sale }
 import ./helpers/winners { answer, answer_latest, award_of, awards_seen_by }
 
 with main
@@ -40,6 +40,18 @@ test "a cheaper bid that was passed over wins once enough is open" {
     expect awards_seen_by(contest.buyer, query: "status=proposed") == ["uma 30 1"]
     expect answer_latest(contest.bidders["uma"], 5) == "partly_confirmed"
     expect awards_seen_by(contest.buyer, query: "status=proposed") == ["tia 45 2"]
+  })
+}
+
+test "a partly confirmed award keeps its quantity and cost, and is listed under that status" {
+  with_server(() => {
+    sale = two_bid_sale()
+    expect answer_latest(sale.bidders["a"], 30) == "partly_confirmed"
+    fields: List<Str> = ["supplier", "quantity", "packs", "cost", "confirmed"]
+    expect awards_seen_by(sale.buyer, fields, "status=partly_confirmed") == ["a 100 10 100.00 30"]
+    expect awards_seen_by(sale.buyer, query: "status=confirmed").is_empty()
+    expect sale.buyer.get("/awards?status=won").status() == 400
+    expect sale.costs() == "30.00 140.00"
   })
 }
 

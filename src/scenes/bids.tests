@@ -55,6 +55,16 @@ test "a bid that could never be awarded is refused" {
   })
 }
 
+test "only a supplier lists its bids, and only on a tender that exists" {
+  with_server(() => {
+    (tender, sam) = (publish(buyer("ann")), supplier("sam"))
+    listed = tender.own_bids(sam)
+    expect listed.status() == 200 and listed.json_at("items") == "[]"
+    expect tender.own_bids(tender.buyer).status() == 403
+    expect sam.get("/tenders/99/bids").status() == 404
+  })
+}
+
 test "a replaced bid keeps none of its old terms, and loses its place in a tie" {
   with_server(() => {
     (ann, sam, tia) = (buyer("ann"), supplier("sam"), supplier("tia"))

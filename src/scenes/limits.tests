@@ -10,7 +10,7 @@ import ./helpers/clock { skip }
 import ./helpers/drafts { Draft, DraftLine, bid_body, post_tender }
 import ./helpers/forgery { refusal }
 import ./helpers/replies { described, is_conflict }
-import ./helpers/sales { bid_on_sale, capped_sale, with_upgraded_sale }
+import ./helpers/sales { bid_on_sale, capped_sale, opened_sale, with_upgraded_sale }
 import ./helpers/winners { answer, answer_latest, award_of, awards_seen_by }
 
 with main
@@ -113,6 +113,15 @@ test "a loosening reopens a short line, and a tightening changes nothing" {
 
     expect sale.change_limits(`{}`).status() == 200 and sale.limits() == "null 5"
     expect sale.buyer.get(award_of(sale.bidders["b"])).body == earlier
+  })
+}
+
+test "a change that's out of range is refused as that, even if it's a tightening too" {
+  with_server(() => {
+    sale = opened_sale(Draft { lines: [DraftLine { max_unit_cost: "4" }] }, [])
+    expect sale.change_limits(`{"max_unit_cost": 3, "max_surplus": 999999901}`).status() == 400
+    in_range = sale.change_limits(`{"max_unit_cost": 3, "max_surplus": 999999900}`)
+    expect is_conflict(in_range, "cannot_tighten") and sale.limits() == "4.000000 0"
   })
 }
 

@@ -9,7 +9,8 @@ import ./helpers/clients { buyer, exchange, id_of, invite_again, supplier, with_
 import ./helpers/clock { skip }
 import ./helpers/drafts { Draft, bid_body, post_tender }
 import ./helpers/replies { is_conflict }
-import ./helpers/sales { publish }
+import ./helpers/sales { Sale, publish, two_bid_sale }
+import ./helpers/winners { answer, award_of, awards_seen_by }
 
 with main
 
@@ -46,6 +47,22 @@ test "a tender's key outlasts its buyer's token" {
     bo = buyer("bo")
     expect post_tender(with_key(bo)).int_at("id") != first.int_at("id")
     expect bo.get("/tenders").int_at("items.size") == 1
+  })
+}
+
+test "a change of limits that's retried after a new token gets its first reply, and undoes nothing" {
+  with_server(() => {
+    sale = publish(buyer("ann"))
+    first = with_key(sale.buyer).patch(sale.line, `{"max_surplus": 5}`)
+    later = Sale { ..sale, buyer: exchange(sale.buyer) }
+    expect later.change_limits(`{"max_surplus": 9}`).status() == 200
+
+    retried = with_key(later.buyer).patch(sale.line, `{"max_surplus": 5}`)
+    expect retried.status() == 200
+      and retried.int_at("max_surplus") == 5
+      and retried.body == first.body
+    expect is_conflict(with_key(later.buyer).patch(sale.line, `{"max_surplus": 6}`), "key_reused")
+    expect later.limits() == "null 9"
   })
 }
 
@@ -128,6 +145,19 @@ test "after an upgrade, a buyer's keys are filed where its token's earlier ones 
 }
 
 // ## A supplier's keys
+
+test "an answer's key lasts only as long as its token, and the answer is still taken once" {
+  with_server(() => {
+    sale = two_bid_sale()
+    (a, path) = (sale.bidders["a"], award_of(sale.bidders["a"]))
+    expect awards_seen_by(a) == ["a 100 1"]
+    (first, again) = (answer(with_key(a), path, 30), answer(with_key(a), path, 30))
+    expect first.status() == 200 and again.status() == 200 and again.body == first.body
+
+    expect is_conflict(answer(with_key(exchange(a)), path, 30), "already_answered")
+    expect awards_seen_by(sale.bidders["b"], ["quantity", "cost"]) == ["70 140.00"]
+  })
+}
 
 test "the admin can't learn of a withdrawn bid by repeating its supplier's key" {
   has_bid = each(false, true)

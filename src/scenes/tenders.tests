@@ -6,6 +6,7 @@ import ../main { with_server }
 import ./helpers/clients { admin, buyer, supplier }
 import ./helpers/clock { today_at }
 import ./helpers/drafts { Draft, DraftLine, post_tender }
+import ./helpers/replies { described }
 import ./helpers/sales { publish }
 
 with main
@@ -26,6 +27,17 @@ test "a tender is seen by its buyer and every supplier" {
     wait(1h)
     expect sam.get("/tenders?open=true").int_at("items.size") == 0
     expect sam.get("/tenders?open=false").int_at("items.size") == 1
+  })
+}
+
+test "tenders are listed a hundred at a time, oldest first" {
+  with_server(() => {
+    ann = buyer("ann")
+    ids = List.filled_by(101, _ => post_tender(ann).text_at("id"))
+    first = ann.get("/tenders")
+    expect described(first, "items", ["id"]) == ids[..100]
+    rest = ann.get("/tenders?after={first.text_at("next")}")
+    expect described(rest, "items", ["id"]) == ids[100..] and not rest.contains(`"next"`)
   })
 }
 
@@ -56,6 +68,26 @@ test "a tender that could never be awarded is refused" {
     }
 
     expect ann.get("/tenders").int_at("items.size") == 0
+  })
+}
+
+test "a title, the time to answer and the number of lines are refused just past their bounds" {
+  with_server(() => {
+    ann = buyer("ann")
+    longest = Draft { title: "é".repeat(200), answer_hours: 8760 }
+    published = post_tender(ann, longest)
+    expect published.status() == 201 and published.text_at("title") == longest.title
+    expect published.int_at("answer_hours") == 8760
+
+    for bad in [
+      Draft { title: "é".repeat(201) },
+      Draft { title: "" },
+      Draft { answer_hours: 0 },
+      Draft { answer_hours: 8761 },
+      Draft { lines: List.filled(1001, DraftLine {}) },
+    ] {
+      expect post_tender(ann, bad).status() == 400
+    }
   })
 }
 

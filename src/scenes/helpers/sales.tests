@@ -55,6 +55,14 @@ pub fn opened_contest() -> Sale {
   contest
 }
 
+// A wins all 100 at 1.00 a unit, in packs of 10. B is next, at 2.00.
+pub fn two_bid_sale() -> Sale {
+  opened_sale(Draft {}, [
+    ("a", `{"pack_size": 10, "pack_price": 9.00, "delivery_per_pack": 1.00, "capacity": 1000}`),
+    ("b", bid_body("2.00")),
+  ])
+}
+
 // Only A's and B's bids are within the ceiling, and B's is just at it.
 pub fn capped_sale() -> Sale {
   opened_sale(Draft { lines: [DraftLine { max_unit_cost: "4.10" }] }, [
