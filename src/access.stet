@@ -24,79 +24,98 @@ pub Role is Row
 const account_rank = 0
 pub const admin_rank = 1
 
-data TokenOwner is Row { id: Int, role: Role, key_series: Int, token_version: Int }
-
-// Whose idempotency keys a request's key is among, as in "7.2". A buyer's outlast its tokens. A
-// supplier's don't, or the admin could take its account over and replay the withdrawal of a bid.
-fn TokenOwner.key_owner(self) -> Text {
-  "{@id}.{if @role == :buyer { @key_series } else { @token_version }}"
+// What decides an account's access.
+pub type Credentials {
+  id: Int,
+  role: Role,
+  is_invited: Bool,    // whether its token is an invitation, which has yet to be exchanged
+  token_version: Int,  // This goes up with each new token or invitation.
+  key_series: Int,     // This never changes.
 }
 
-// The admin's token is a setting. Every other is stored, as its hash. A caller's id is its key
-// owner and which of the account's tokens was used, as in "7.2/5". The library goes by the first
-// part.
-pub fn sign_in(request: http.SignInRequest, admin_token: keys.Key) -> auth.SignIn<Text> {
+Credentials is Row
+
+// Who sent a request. An account's credentials are as they were when its token was looked up.
+pub type Identity = admin | account(Credentials)
+
+// The library files idempotency keys under this text, so a change to it would lose the stored ones.
+// An account's is its id and then the series of its keys, as in "7.2". A buyer has one series for
+// good. A supplier has one for each token, or the admin could take its account over and replay the
+// withdrawal of a bid.
+fn Identity.key_owner(self) -> Text {
+  :account(account) = self else return "admin"
+  series = match account.role {
+    :buyer => account.key_series
+    :supplier => account.token_version
+  }
+
+  "{account.id}.{series}"
+}
+
+// The admin's token is a setting. Every other is stored, as its hash.
+pub fn sign_in(request: http.SignInRequest, admin_token: keys.Key) -> auth.SignIn<Identity> {
   proof = auth.verify_key("ADMIN_TOKEN", request.bearer(), admin_token) catch e {
     return auth.key_unavailable(e)
   }
 
   if proof is not none {
-    return auth.by_proof_lookup(proof, _ => :found("admin", admin_rank))
+    return auth.by_proof_lookup_with_id(
+      proof,
+      _ => :found(Identity.admin, admin_rank),
+      identity => identity.key_owner(),
+    )
   }
 
   auth.by_hash_with_id(
     request.bearer(),
     hash => {
-      owner = Accounts.whole().find_by_token<TokenOwner>("token_hash", hash) else return :unknown
-      :found("{owner.key_owner()}/{owner.token_version}", account_rank)
+      found = Accounts.whole().find_by_token<Credentials>("token_hash", hash) else return :unknown
+      :found(Identity.account(found), account_rank)
     },
-    id => id.cut('/').0,
+    identity => identity.key_owner(),
   )
 }
 
 // ## Callers
 
-data Standing is Row { id: Int, role: Role, is_invited: Bool, token_version: Int }
-
-// This is read in the request's own transaction, so a new invitation shuts out a write that's
+// They're read again in the request's own transaction, so a new invitation shuts out a write that's
 // already under way.
-fn standing_of(caller: SignedIn<Text>, edit tx: Tx) -> Standing {
-  (key_owner, token_version) = caller.id.cut('/')
-  id = key_owner.cut('.').0.to_int() else fail error.forbidden("the admin takes no part in tenders")
-  standing = error.found(tx.find<Standing>(Accounts.rows(), id))
-  if token_version?.to_int() != standing.token_version {
+fn current_credentials(caller: SignedIn<Identity>, edit tx: Tx) -> Credentials {
+  :account(at_sign_in) = caller.id else fail error.forbidden("the admin takes no part in tenders")
+  current = error.found(tx.find<Credentials>(Accounts.rows(), at_sign_in.id))
+  if current.token_version != at_sign_in.token_version {
     fail error.new(401, "the token has been replaced")
   }
 
-  standing
+  current
 }
 
 // Whoever holds an account's token, or its invitation.
 pub check Holder { pub readonly id: Int }
 
-pub Holder is verbs.Caller<Text> {
+pub Holder is verbs.Caller<Identity> {
   checks = ["account"]
 
-  fn admit(take by: SignedIn<Text>, _given: (), edit tx: Tx) -> Holder {
-    Holder { id: standing_of(by, edit tx).id }
+  fn admit(take by: SignedIn<Identity>, _given: (), edit tx: Tx) -> Holder {
+    Holder { id: current_credentials(by, edit tx).id }
   }
 }
 
 // A buyer or a supplier. The admin has seen their invitation, so that isn't enough.
 pub check Party { pub readonly id: Int, pub readonly role: Role }
 
-pub Party is verbs.Caller<Text> {
+pub Party is verbs.Caller<Identity> {
   checks = ["account", "own token"]
 
-  fn admit(take by: SignedIn<Text>, _given: (), edit tx: Tx) -> Party { party_of(by, edit tx) }
+  fn admit(take by: SignedIn<Identity>, _given: (), edit tx: Tx) -> Party { party_of(by, edit tx) }
 }
 
 pub check Buyer { pub readonly party: Party }
 
-pub Buyer is verbs.Caller<Text> {
+pub Buyer is verbs.Caller<Identity> {
   checks = ["account", "own token", "buyer"]
 
-  fn admit(take by: SignedIn<Text>, _given: (), edit tx: Tx) -> Buyer {
+  fn admit(take by: SignedIn<Identity>, _given: (), edit tx: Tx) -> Buyer {
     party_of(by, edit tx).as_buyer() else fail error.forbidden("only a buyer may do that")
   }
 }
@@ -107,23 +126,23 @@ pub fn Party.as_buyer(self) -> Buyer? {
 
 pub check Supplier { pub readonly party: Party }
 
-pub Supplier is verbs.Caller<Text> {
+pub Supplier is verbs.Caller<Identity> {
   checks = ["account", "own token", "supplier"]
 
-  fn admit(take by: SignedIn<Text>, _given: (), edit tx: Tx) -> Supplier {
+  fn admit(take by: SignedIn<Identity>, _given: (), edit tx: Tx) -> Supplier {
     party = party_of(by, edit tx)
     if party.role != :supplier { fail error.forbidden("only a supplier may do that") }
     Supplier { party }
   }
 }
 
-fn party_of(caller: SignedIn<Text>, edit tx: Tx) -> Party {
-  standing = standing_of(caller, edit tx)
-  if standing.is_invited {
+fn party_of(caller: SignedIn<Identity>, edit tx: Tx) -> Party {
+  account = current_credentials(caller, edit tx)
+  if account.is_invited {
     fail error.forbidden("exchange the invitation at POST /token first", code: "invitation_only")
   }
 
-  Party { id: standing.id, role: standing.role }
+  Party { id: account.id, role: account.role }
 }
 
 // ## Accounts
@@ -135,7 +154,7 @@ Accounts is tables.Shared {
   fixed = ["role", "key_series"]
 }
 
-pub fn all_accounts(_: Staff<Text>) -> sql.Writable<Accounts, sql.Everyone> { Accounts.rows() }
+pub fn all_accounts(_: Staff<Identity>) -> sql.Writable<Accounts, sql.Everyone> { Accounts.rows() }
 
 pub fn held_account(holder: Holder) -> sql.Writable<Accounts, sql.Everyone> {
   Accounts.rows().where("id = {holder.id}")
@@ -175,7 +194,7 @@ pub fn own_tenders(buyer: Buyer) -> sql.Writable<Tenders, sql.Everyone> {
   Tenders.rows().restrict_to("buyer_id = {buyer.party.id}")
 }
 
-pub fn all_tenders(_: Staff<Text>) -> sql.Writable<Tenders, sql.Everyone> { Tenders.rows() }
+pub fn all_tenders(_: Staff<Identity>) -> sql.Writable<Tenders, sql.Everyone> { Tenders.rows() }
 
 pub fn own_lines(buyer: Buyer) -> sql.Writable<Lines, sql.Everyone> {
   Lines.rows().restrict_to("tender_id in (select id from {own_tenders(buyer)})")

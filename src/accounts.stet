@@ -8,10 +8,10 @@ import server/db { Tx }
 import server/http { Staff }
 import server/row
 import server/verbs { Verbs }
-import ./access { Holder, Party, Role }
+import ./access { Holder, Identity, Party, Role }
 import ./tender_box
 
-pub fn add_routes(edit router: http.Router<Text>) {
+pub fn add_routes(edit router: http.Router<Identity>) {
   // A token is never stored, so a retry can't be sent the same one.
   router.change("POST /accounts", add_account, key: :ignored)
   router.change("POST /accounts/:id/invitation", invite_again, key: :ignored)
@@ -24,7 +24,7 @@ type Name = Text where 1 <= it.char_count() <= 100
 data NewAccount is Json { name: Name, role: Role }
 data Account is Json, Row { id: Int, name: Text, role: Role }
 
-fn add_account(admin: Staff<Text>, edit tx: Tx, new: NewAccount) -> http.Response {
+fn add_account(admin: Staff<Identity>, edit tx: Tx, new: NewAccount) -> http.Response {
   invitation = auth.new_token()
   account = row.required(tx.execute_one<Account>("""
     insert into {access.all_accounts(admin)} (name, role, token_hash)
@@ -36,7 +36,7 @@ fn add_account(admin: Staff<Text>, edit tx: Tx, new: NewAccount) -> http.Respons
 // For a token that was lost or stolen, which stops working. The admin could use the new invitation
 // itself, so the account's sealed bids are withdrawn first. For the same reason, a supplier is told
 // when that was whether or not it had any.
-fn invite_again(admin: Staff<Text>, edit tx: Tx, id: Int) -> http.Response {
+fn invite_again(admin: Staff<Identity>, edit tx: Tx, id: Int) -> http.Response {
   tender_box.prepare_for_takeover(admin, edit tx, id)
   invitation = auth.new_token()
   tx.must_change("""

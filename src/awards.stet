@@ -7,7 +7,7 @@ import server/http
 import server/owned
 import server/row_ids { Id }
 import server/verbs { Verbs }
-import ./access { Awards, Buyer, Party, Supplier }
+import ./access { Awards, Buyer, Identity, Party, Supplier }
 import ./allocation { Constraint }
 import ./amounts { Money, Quantity, UnitCost }
 import ./rounds
@@ -15,7 +15,7 @@ import ./standing { Status }
 import ./tender_box
 import ./terms { Terms, is_order }
 
-pub fn add_routes(edit router: http.Router<Text>) {
+pub fn add_routes(edit router: http.Router<Identity>) {
   router.query("GET /awards", list_awards)
   router.query("GET /awards/:id", show_award)
   router.change("POST /awards/:id/answer", answer)

@@ -5,11 +5,11 @@ import json { Json }
 import server/db { Tx }
 import server/http
 import server/verbs { Verbs }
-import ./access { Supplier }
+import ./access { Identity, Supplier }
 import ./tender_box
 import ./terms { Terms }
 
-pub fn add_routes(edit router: http.Router<Text>) {
+pub fn add_routes(edit router: http.Router<Identity>) {
   // A stored reply would be a copy of the bid that outlived its withdrawal.
   router.change("PUT /lines/:id/bid", place, key: :ignored)
   router.change("DELETE /lines/:id/bid", withdraw)

@@ -6,7 +6,7 @@ import sql { Row }
 import server/db { Tx }
 import server/http
 import server/verbs { Verbs }
-import ./access { Buyer }
+import ./access { Buyer, Identity }
 import ./allocation { Constraint }
 import ./amounts { UnitCost }
 import ./plan
@@ -15,7 +15,7 @@ import ./standing { Holding }
 import ./tender_box
 import ./terms { Terms }
 
-pub fn add_routes(edit router: http.Router<Text>) {
+pub fn add_routes(edit router: http.Router<Identity>) {
   router.query("GET /lines/:id/ranking", show_ranking)
 }
 

@@ -9,7 +9,7 @@ import system
 import server/config
 import server/db { Db, Tx }
 import server/http
-import ./access
+import ./access { Identity }
 import ./accounts
 import ./awards
 import ./bids
@@ -29,7 +29,7 @@ claim never uses tender_box.all_bids except [
   tender_box.prepare_for_takeover,
 ]
 
-fn add_routes(edit router: http.Router<Text>) {
+fn add_routes(edit router: http.Router<Identity>) {
   accounts.add_routes(edit router)
   tenders.add_routes(edit router)
   bids.add_routes(edit router)

@@ -6,11 +6,11 @@ import sql { Row }
 import server/db { Tx }
 import server/http
 import server/verbs { Verbs }
-import ./access { Buyer }
+import ./access { Buyer, Identity }
 import ./amounts { Money, Quantity }
 import ./awards { BidKey }
 
-pub fn add_routes(edit router: http.Router<Text>) {
+pub fn add_routes(edit router: http.Router<Identity>) {
   router.query("GET /tenders/:id/report", show_report)
 }
 

@@ -5,7 +5,7 @@ import server/db { Tx }
 import server/http { Staff }
 import server/row
 import server/tables
-import ./access { LineFacts, Party, Supplier }
+import ./access { Identity, LineFacts, Party, Supplier }
 import ./ranking { Bid }
 import ./terms { Terms }
 
@@ -172,7 +172,7 @@ pub fn withdraw(bidding: Bidding, edit tx: Tx) {
 // Withdraws the supplier's sealed bids, and doesn't say whether there were any, so that the admin
 // can't tell. A bid is sealed until both this server's clock and the database's have passed its
 // deadline, as they must to open its line.
-pub fn prepare_for_takeover(admin: Staff<Text>, edit tx: Tx, supplier_id: Int) {
+pub fn prepare_for_takeover(admin: Staff<Identity>, edit tx: Tx, supplier_id: Int) {
   tx.execute("""
     delete from {all_bids()}
     where supplier_id = {supplier_id} and exists (

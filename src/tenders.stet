@@ -9,13 +9,13 @@ import server/owned
 import server/row
 import server/row_ids { Id }
 import server/verbs { Verbs }
-import ./access { Buyer, Lines, Party, Tenders }
+import ./access { Buyer, Identity, Lines, Party, Tenders }
 import ./amounts { Ceiling, Hours, Percent, PositiveQuantity }
 import ./limits { Limits }
 import ./rounds
 import ./tender_box
 
-pub fn add_routes(edit router: http.Router<Text>) {
+pub fn add_routes(edit router: http.Router<Identity>) {
   // This fits the most lines, each with the longest texts.
   router.with(http.Options { max_body: 4_000_000 }, large => large.change("POST /tenders", publish))
   router.query("GET /tenders", list_tenders)
