@@ -130,10 +130,10 @@ fn show_award(party: Party, edit tx: Tx, id: Id<Awards>) -> Award {
   Award { ..shown, passed_over: passed_over(buyer, edit tx, award) }
 }
 
-data StoppedBid is Row { rank: Int, key: BidKey, name: Text, stopped_by: Constraint }
+data StoredPassedOver is Row { rank: Int, key: BidKey, name: Text, stopped_by: Constraint }
 
 fn passed_over(buyer: Buyer, edit tx: Tx, award: StoredAward) -> List<PassedOver> {
-  stopped = tx.all<StoppedBid>("""
+  stopped = tx.all<StoredPassedOver>("""
     select rank, line_id, supplier_id, name, stopped_by
     from {access.stopped_bids(buyer)} join {access.account_names()} rival on rival.id = supplier_id
     where line_id = {award.line_id} and round = {award.round} and rank < {award.rank}

@@ -33,10 +33,10 @@ RankedBid is Json { writes_null = true }
 
 data Ranking is Json { items: List<RankedBid> }
 
-data StoredLine is Row { is_opened: Bool, line: plan.Line }
+data LineToRank is Row { is_opened: Bool, line: plan.Line }
 
 fn show_ranking(buyer: Buyer, edit tx: Tx, id: Int) -> Ranking {
-  stored = error.found(tx.one<StoredLine>("""
+  stored = error.found(tx.one<LineToRank>("""
     select line.*, answer_hours, opened_at is not null as is_opened
     from {access.own_lines(buyer)} join {access.own_tenders(buyer)} on tender.id = tender_id
     where line.id = {id}

@@ -12,8 +12,8 @@ pub data Limits {
 pub Limits is Json
 pub Limits is Row
 
-// Whether all that a line of this quantity could come to hold is still a Quantity.
-pub fn Limits.suit(self, quantity: Quantity) -> Bool {
+// Whether a line of this quantity, with all of its allowed surplus, still holds a Quantity.
+pub fn Limits.surplus_is_in_range(self, quantity: Quantity) -> Bool {
   Quantity.of(quantity + @max_surplus) is not none
 }
 

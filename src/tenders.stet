@@ -85,7 +85,8 @@ data StoredLine is Row {
   opened_at: Moment?,
 }
 
-data Line {
+// A line as a reply shows it.
+data ShownLine {
   id: Id<Lines>,
   item: Text,
   unit: Text,
@@ -96,16 +97,16 @@ data Line {
 }
 
 // A limit that's none is left out, and a ceiling of some(none) is null.
-Line is Json
+ShownLine is Json
 
-fn StoredLine.shown_to(self, party: Party) -> Line {
+fn StoredLine.shown_to(self, party: Party) -> ShownLine {
   claim if party.role == :supplier { result.max_unit_cost is none and result.max_surplus is none }
   claim if party.role == :buyer {
     result.max_unit_cost == some(@limits.max_unit_cost)
       and result.max_surplus == @limits.max_surplus
   }
 
-  public = Line {
+  public = ShownLine {
     id: @id,
     item: @item,
     unit: @unit,
@@ -115,7 +116,7 @@ fn StoredLine.shown_to(self, party: Party) -> Line {
 
   match party.role {
     :supplier => public
-    :buyer => Line {
+    :buyer => ShownLine {
       ..public,
       max_unit_cost: some(@limits.max_unit_cost),
       max_surplus: @limits.max_surplus,
@@ -123,7 +124,7 @@ fn StoredLine.shown_to(self, party: Party) -> Line {
   }
 }
 
-data Tender is Json { heading: format.Flat<Heading>, lines: List<Line> }
+data Tender is Json { heading: format.Flat<Heading>, lines: List<ShownLine> }
 Tender is row_ids.Searchable { skip lines }  // They last as long as the tender does.
 
 fn check_is_future(deadline: Moment) {
@@ -149,7 +150,7 @@ fn publish(buyer: Buyer, edit tx: Tx, new: NewTender) -> Created<Tender> {
       fail error.bad_request("the share limit of lines[{index}] is less than one unit")
     }
 
-    if not line.limits.value.suit(line.quantity) {
+    if not line.limits.value.surplus_is_in_range(line.quantity) {
       fail error.bad_request("the quantity and max_surplus of lines[{index}] are over 1000000000")
     }
 
@@ -273,7 +274,7 @@ fn move_deadline(buyer: Buyer, edit tx: Tx, id: Id<Tenders>, deadline: Moment) {
     """)
 }
 
-fn change_limits(buyer: Buyer, edit tx: Tx, id: Id<Lines>, patch: http.Patch<Limits>) -> Line {
+fn change_limits(buyer: Buyer, edit tx: Tx, id: Id<Lines>, patch: http.Patch<Limits>) -> ShownLine {
   // An opened line's limits are only loosened, and a round follows. A sealed line has no round.
   claim if succeeds {
     any Tx.find<StoredLine>(_, _, _) returned some(found) {
@@ -289,7 +290,7 @@ fn change_limits(buyer: Buyer, edit tx: Tx, id: Id<Lines>, patch: http.Patch<Lim
 
   line = error.found(tx.find<StoredLine>(access.own_lines(buyer), id))
   wanted = patch.applied_to(line.limits)
-  if not wanted.suit(line.quantity) {
+  if not wanted.surplus_is_in_range(line.quantity) {
     fail error.bad_request("the line's quantity and max_surplus are over 1000000000")
   }
 
