@@ -15,6 +15,9 @@ import ./awards
 import ./bids
 import ./comparison
 import ./database
+import ./extensions
+import ./limit_changes
+import ./publishing
 import ./report
 import ./rounds
 import ./tender_box
@@ -31,7 +34,10 @@ claim never uses tender_box.all_bids except [
 
 fn add_routes(edit router: http.Router<Identity>) {
   accounts.add_routes(edit router)
+  publishing.add_routes(edit router)
   tenders.add_routes(edit router)
+  extensions.add_routes(edit router)
+  limit_changes.add_routes(edit router)
   bids.add_routes(edit router)
   comparison.add_routes(edit router)
   awards.add_routes(edit router)
