@@ -5,10 +5,10 @@ fn bidder(pack_size: Quantity = 1, minimum: Quantity = 0, capacity: Quantity = 1
 fn outcome(
   ranked: [Bidder],
   share_limit: Quantity?,
-  open: Int,
+  uncovered: Int,
   limits: Limits = Limits {},
 ) -> List<(Int, Constraint?)> {
-  allocate(ranked, Bounds { share_limit, limits }, open)
+  allocate(ranked, Bounds { share_limit, limits }, uncovered)
     .map(turn => (Int(turn.awarded), turn.stopped_by))
 }
 
@@ -37,7 +37,7 @@ test "a bidder that turned an award down gets no more" {
   expect outcome(ranked, 100, 100) == [(0, :declined), (0, :lapsed)]
 }
 
-test "a bidder covers what's open with its smallest order, if the surplus allows that" {
+test "a bidder covers what's uncovered with its smallest order, if the surplus allows that" {
   ranked = [bidder(pack_size: 30), bidder(minimum: 40)]
   expect outcome(ranked, none, 100, Limits { max_surplus: 19 })
     == [(90, :whole_packs), (0, :minimum)]

@@ -15,6 +15,9 @@ pub type Price = Money where 0 <= it <= 10_000_000
 pub type UnitCost = Decimal(6)
 pub type Ceiling = UnitCost where 0 <= it <= 20_000_000
 
+// Money's `units` are cents, and a unit cost's are millionths. Claims use this to compare the two.
+pub const millionths_per_cent = 10_000
+
 // The most of a line that one supplier may hold, or none if there's no limit.
 pub fn share_limit(needed: Quantity, max_share: Percent) -> Quantity? {
   claim (result is none) == (max_share == 100)

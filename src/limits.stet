@@ -1,7 +1,7 @@
 // The limits that a buyer sets on a line. Suppliers are never shown them.
 import json { Json }
 import sql { Row }
-import ./amounts { Ceiling, Quantity }
+import ./amounts { Ceiling, Quantity, millionths_per_cent }
 import ./terms { Terms, is_order }
 
 pub data Limits {
@@ -19,7 +19,7 @@ pub fn Limits.surplus_is_in_range(self, quantity: Quantity) -> Bool {
 
 // Whether the exact delivered unit cost is above the ceiling.
 pub spec fn is_too_dear(terms: Terms, limits: Limits) -> Bool {
-  pack_millionths = (terms.pack_price.units + terms.delivery_per_pack.units) * 10_000
+  pack_millionths = (terms.pack_price.units + terms.delivery_per_pack.units) * millionths_per_cent
   limits.max_unit_cost is some(ceiling) and pack_millionths > ceiling.units * terms.pack_size
 }
 
@@ -34,7 +34,7 @@ pub fn Limits.rule_out(self, terms: Terms) -> Bool {
 pub proof fn cost_is_within_ceiling(terms: Terms, quantity: Quantity, limits: Limits) {
   require is_order(terms, quantity), not is_too_dear(terms, limits)
   claim if limits.max_unit_cost is some(ceiling) {
-    terms.cost_of(quantity).units * 10_000 <= quantity * ceiling.units
+    terms.cost_of(quantity).units * millionths_per_cent <= quantity * ceiling.units
   }
 }
 

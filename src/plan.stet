@@ -1,8 +1,8 @@
 // Works out a round from what's stored about a line, and returns the rows that record it. A round
-// is one walk down the line's ranking.
+// is one walk down the line's ranking. allocation.stet says what `uncovered` and `left` mean.
 import sql { Row }
 import ./allocation { Bounds, Constraint, Turn, is_fair, total }
-import ./amounts { Hours, Percent, Quantity }
+import ./amounts { Hours, Percent, Quantity, millionths_per_cent }
 import ./limits { Limits, cost_is_within_ceiling, is_too_dear }
 import ./ranking { Bid, ranks_above }
 import ./standing { Holding, has_declined, has_lapsed, held_by }
@@ -28,7 +28,7 @@ fn Line.bounds(self) -> Bounds {
 }
 
 // This is negative if the line has a surplus.
-fn Line.open_after(self, awards: [Holding]) -> Int {
+fn Line.uncovered_after(self, awards: [Holding]) -> Int {
   @quantity - awards.sum(award => Int(award.held))
 }
 
@@ -52,8 +52,8 @@ spec fn awarded(awards: [NewAward]) -> Int { awards.sum(award => award.quantity)
 
 // The bids may be in any order.
 pub fn next_round(line: Line, bids: [Bid], earlier: [Holding], now: Moment) -> Round {
-  spec open = line.quantity - earlier.sum(award => award.held)
-  spec room = open + line.limits.max_surplus
+  spec uncovered = line.quantity - earlier.sum(award => award.held)
+  spec left = uncovered + line.limits.max_surplus
   spec in_order = ranking.ranked(bids)
 
   // Each bid in the ranking has a fair turn, given its supplier's own earlier awards.
@@ -65,7 +65,7 @@ pub fn next_round(line: Line, bids: [Bid], earlier: [Holding], now: Moment) -> R
           turns[at],
           standing.bidders(in_order, earlier)[at],
           line.bounds(),
-          open - total(turns[..at]),
+          uncovered - total(turns[..at]),
         )
       }
   }
@@ -77,18 +77,18 @@ pub fn next_round(line: Line, bids: [Bid], earlier: [Holding], now: Moment) -> R
     }
   }
 
-  // No award costs more than its quantity times the ceiling. A cent is 10,000 of a ceiling's units.
+  // No award costs more than its quantity times the ceiling.
   claim every award in result.awards {
     cost = in_order[award.place.rank - 1].terms.cost_of(award.quantity)
     if line.limits.max_unit_cost is some(ceiling) {
-      cost.units * 10_000 <= award.quantity * ceiling.units
+      cost.units * millionths_per_cent <= award.quantity * ceiling.units
     }
   } by {
     cost_is_within_ceiling(in_order[award.place.rank - 1].terms, award.quantity, line.limits)
   }
 
   // The buyer isn't sold more than it accepts, or anything once it has enough.
-  claim awarded(result.awards) <= if open > 0 { room } else { 0 }
+  claim awarded(result.awards) <= if uncovered > 0 { left } else { 0 }
 
   // No cheaper bid is passed over in silence.
   claim every award in result.awards {
@@ -102,12 +102,12 @@ pub fn next_round(line: Line, bids: [Bid], earlier: [Holding], now: Moment) -> R
     }
   }
 
-  // Nothing is left uncovered that a bidder who won nothing here could have delivered.
+  // Nothing stays uncovered that a bidder who won nothing here could have delivered.
   claim every bid in bids {
     every quantity: Int {
-      if awarded(result.awards) < open
+      if awarded(result.awards) < uncovered
           and may_win(bid, quantity, line, earlier)
-          and quantity <= room - awarded(result.awards) {
+          and quantity <= left - awarded(result.awards) {
         any award in result.awards { award.place.supplier_id == bid.supplier_id }
       }
     }
@@ -116,27 +116,30 @@ pub fn next_round(line: Line, bids: [Bid], earlier: [Holding], now: Moment) -> R
   claim every award in result.awards { award.answer_by == now + 1h * line.answer_hours }
 
   ranked = ranking.ranked(bids)
-  turns =
-    allocation.allocate(standing.bidders(ranked, earlier), line.bounds(), line.open_after(earlier))
+  turns = allocation.allocate(
+    standing.bidders(ranked, earlier),
+    line.bounds(),
+    line.uncovered_after(earlier),
+  )
   record(line, ranked, turns, now + 1h * line.answer_hours)
 }
 
 // Returns what keeps each of the bids from what's uncovered now, in the same order.
 pub fn constraints(line: Line, bids: [Bid], awards: [Holding]) -> List<Constraint?> {
-  spec open = line.quantity - awards.sum(award => award.held)
+  spec uncovered = line.quantity - awards.sum(award => award.held)
   claim result.size == bids.size
 
   // It's what would stop the bid if it had the next turn.
   claim every at in 0..bids.size {
     any turn: Turn {
       result[at] == turn.stopped_by
-        and is_fair(turn, standing.bidders(bids, awards)[at], line.bounds(), open)
+        and is_fair(turn, standing.bidders(bids, awards)[at], line.bounds(), uncovered)
     }
   }
 
-  (bounds, left) = (line.bounds(), line.open_after(awards))
+  (bounds, uncovered_now) = (line.bounds(), line.uncovered_after(awards))
   standing.bidders(bids, awards)
-    .map(bidder => allocation.take_turn(bidder, bounds, left).stopped_by)
+    .map(bidder => allocation.take_turn(bidder, bounds, uncovered_now).stopped_by)
 }
 
 spec fn is_place_of(place: Place, line: Line, ranked: [Bid], at: Int) -> Bool {

@@ -22,7 +22,7 @@ fn attend_to_line(_: Text, edit tx: Tx, key: Str) {
   run_round(edit tx, line_id)
 }
 
-// Offers whatever is open on the line to its bidders, cheapest first.
+// Offers whatever is uncovered on the line to its bidders, cheapest first.
 pub fn run_round(edit tx: Tx, line_id: Int) {
   claim if succeeds { propose_awards(line_id: line_id) returned _ }
 

@@ -1,7 +1,7 @@
 // What a supplier offers on one line.
 import json { Json }
 import sql { Row }
-import ./amounts { Money, PositiveQuantity, Price, Quantity, UnitCost }
+import ./amounts { Money, PositiveQuantity, Price, Quantity, UnitCost, millionths_per_cent }
 
 // The pack size, the minimum and the capacity all count the line's units.
 pub data Terms {
@@ -29,7 +29,7 @@ pub fn Terms.cost_of(self, quantity: Quantity) -> Money {
 // Rounded up, so it's the lowest ceiling that admits the bid. The ranking goes by the exact cost.
 pub fn Terms.delivered_unit_cost(self) -> UnitCost {
   // It's never under the exact cost, and less than a millionth over.
-  spec pack_millionths = (@pack_price.units + @delivery_per_pack.units) * 10_000
+  spec pack_millionths = (@pack_price.units + @delivery_per_pack.units) * millionths_per_cent
   claim 0 <= result.units * @pack_size - pack_millionths < @pack_size
 
   pack_cost =

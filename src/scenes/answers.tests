@@ -32,7 +32,7 @@ test "a declined quantity passes down the ranking" {
   })
 }
 
-test "a cheaper bid that was passed over wins once enough is open" {
+test "a cheaper bid that was passed over wins once enough is uncovered" {
   with_server(() => {
     contest = opened_contest()
     expect answer_latest(contest.bidders["vic"], 0) == "declined"

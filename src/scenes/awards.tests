@@ -194,7 +194,7 @@ test "the database ranks as the service does, even at the least difference in co
   })
 }
 
-test "the database refuses to leave open what a bidder could take" {
+test "the database refuses to leave uncovered what a bidder could take" {
   with_server(() => {
     set_up_overdue_contest()
     expect refusal_of_all(forged_round([])) == "shortfall_is_offered"

@@ -222,7 +222,7 @@ test "once a line is opened, its bids are closed by any clock" {
   })
 }
 
-test "the database opens no line early, and freezes the bids on one that's open" {
+test "the database opens no line early, and freezes the bids on one that's opened" {
   with_server(() => {
     tender = publish(buyer("ann"), Draft { max_share_percent: 60 })
 
@@ -242,7 +242,7 @@ test "the database opens no line early, and freezes the bids on one that's open"
   })
 }
 
-test "the database lets no bid be moved onto a line that's open" {
+test "the database lets no bid be moved onto a line that's opened" {
   with_server(() => {
     ann = buyer("ann")
     _ = publish(ann)
